@@ -1,0 +1,49 @@
+// What one father remembers of each pool, and which pool that makes his favorite.
+
+pub const max_pools = 7
+
+// A sandgrouse's breast feathers hold about 25 ml, which is this many drops.
+pub const full_load = 500
+
+pub type PoolId = Int where 0 <= it < max_pools
+pub type Load = Int where 0 <= it <= full_load
+
+// For each pool that he has tried, how many drops reached the nest the last time.
+pub type Memory { deliveries: List<Load?> } where deliveries.size == max_pools
+
+pub fn Memory.new() -> Memory {
+  claim every pool: PoolId { result.delivery(pool) is none }
+
+  Memory { deliveries: List.filled(max_pools, none) }
+}
+
+pub fn Memory.delivery(self, pool: PoolId) -> Load? { @deliveries[pool] }
+
+// Whether he remembers this pool, and remembers none that did better.
+pub spec fn Memory.is_best(self, pool: PoolId) -> Bool {
+  drops = @delivery(pool) else return false
+  every other in 0..max_pools { (@delivery(other) else 0) <= drops }
+}
+
+// Of pools that did equally well, he prefers the one with the lowest number.
+pub fn Memory.favorite(self) -> PoolId? {
+  claim if result is some(pool) { @is_best(pool) }
+  claim (result is none) == (every pool in 0..max_pools { @delivery(pool) is none })
+
+  var best: PoolId? = none, most = -1
+  for pool in 0..max_pools {
+    if @delivery(pool) is some(drops) and drops > most { (best, most) = (pool, drops) }
+  }
+
+  best
+}
+
+// Replaces what he remembers of one pool. With none, he forgets it.
+pub fn Memory.record(edit self, pool: PoolId, drops: Load?) {
+  claim @delivery(pool) == drops
+  claim every other in 0..max_pools {
+    other == pool or @delivery(other) == (old self).delivery(other)
+  }
+
+  @deliveries[pool] = drops
+}
