@@ -1,0 +1,117 @@
+// Where every drop is. Other modules can only move water through these methods, so the rules here
+// hold whatever the birds, the falcon and the viewer do.
+import ./father { Father }
+import ./memory { Load, PoolId, max_pools }
+
+// `supplied` is all the water that has ever been put in a pool.
+pub type Ledger {
+  pub readonly pools: List<Int>,
+  pub readonly fathers: List<Father>,
+  pub readonly drunk: Int = 0,
+  pub readonly evaporated: Int = 0,
+  pub readonly supplied: Int = 0,
+} where pools.size == max_pools
+  // Every drop is in a pool, in feathers, drunk or evaporated.
+  claim @pools.sum() + @fathers.sum(father => father.carried()) + @drunk + @evaporated == @supplied
+  // The books can't be balanced by a debt.
+  claim every drops in @pools { drops >= 0 }
+  claim @drunk >= 0 and @evaporated >= 0
+
+pub fn Ledger.new(father_count: Size) -> Ledger {
+  claim result.supplied == 0 and result.fathers.size == father_count
+
+  Ledger { pools: List.filled(max_pools, 0), fathers: List.filled(father_count, Father()) }
+}
+
+pub fn Ledger.in_pools(self) -> Int { @pools.sum() }
+
+pub fn Ledger.in_feathers(self) -> Int {
+  claim @in_pools() + result + @drunk + @evaporated == @supplied
+
+  @fathers.sum(father => father.carried())
+}
+
+// ## Pools
+
+// This is the only way that water enters the desert.
+pub fn Ledger.fill(edit self, pool: PoolId, drops: Size) {
+  claim @pools[pool] == old @pools[pool] + drops and @supplied == old @supplied + drops
+  claim @fathers == old @fathers
+
+  @pools[pool] += drops
+  @supplied += drops
+}
+
+pub fn Ledger.dry_pool(edit self, pool: PoolId, most: Size) {
+  claim @pools[pool] == max(old @pools[pool] - most, 0)
+  claim @evaporated - old @evaporated == old @pools[pool] - @pools[pool]
+  claim @fathers == old @fathers and @supplied == old @supplied
+
+  drops = min(most, @pools[pool])
+  @pools[pool] -= drops
+  @evaporated += drops
+}
+
+// Has everyone forget a pool, so that its number can be given to a new one. That's refused while
+// it has any water, or any father is on a trip to it.
+pub fn Ledger.bury(edit self, pool: PoolId) -> Bool {
+  claim result == (@pools[pool] == 0 and not (old @fathers).any(father => father.is_visiting(pool)))
+  claim if result {
+    every father in @fathers { father.memory.delivery(pool) is none }
+  }
+
+  claim if not result { @fathers == old @fathers }
+  claim @supplied == old @supplied
+
+  if @pools[pool] > 0 or @fathers.any(father => father.is_visiting(pool)) { return false }
+  for edit father in @fathers { father.forget(pool) }
+  true
+}
+
+// ## Trips
+
+pub fn Ledger.set_out(edit self, father: Size, scout: PoolId?) {
+  require father < @fathers.size
+  claim if old @fathers[father].trip is none and @fathers[father].trip is some(trip) {
+    trip.soaked == 0 and trip.is_scouting == (scout is not none)
+  }
+
+  claim @supplied == old @supplied
+
+  @fathers[father].set_out(scout)
+}
+
+// Moves up to `most` drops into his feathers, from the pool that he set out for.
+pub fn Ledger.soak(edit self, father: Size, most: Load) {
+  require father < @fathers.size
+
+  // What he's said to have soaked up is just what his pool lost.
+  claim if old @fathers[father].trip is some(trip) {
+    @fathers[father].soaked() - trip.soaked == (old @pools)[trip.pool] - @pools[trip.pool]
+  }
+
+  claim @supplied == old @supplied
+
+  pool = @fathers[father].trip?.pool else return
+  @pools[pool] -= @fathers[father].soak(min(most, @pools[pool]))
+}
+
+pub fn Ledger.dry_feathers(edit self, father: Size, most: Load) {
+  require father < @fathers.size
+  claim @fathers[father].carried() == max(old @fathers[father].carried() - most, 0)
+  claim @drunk == old @drunk and @pools == old @pools and @supplied == old @supplied
+
+  @evaporated += @fathers[father].dry(most)
+}
+
+// The chicks drink all that he has left, and this returns how much that was.
+pub fn Ledger.arrive(edit self, father: Size) -> Load {
+  require father < @fathers.size
+  claim result == old @fathers[father].carried() and @drunk == old @drunk + result
+  claim result <= old @fathers[father].soaked()
+  claim @supplied == old @supplied
+
+  drops = @fathers[father].arrive()
+  @drunk += drops
+  drops
+}

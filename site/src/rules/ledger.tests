@@ -1,0 +1,43 @@
+fn Ledger.totals(self) -> (Int, Int, Int, Int) {
+  (@in_pools(), @in_feathers(), @drunk, @evaporated)
+}
+
+test "water goes from a pool to the feathers, and then to the air and the chicks" {
+  var ledger = Ledger(1)
+  ledger.fill(2, 1000)
+  ledger.dry_pool(2, 100)
+  ledger.set_out(0, 2)
+  ledger.soak(0, 400)
+  expect ledger.totals() == (500, 400, 0, 100)
+
+  ledger.dry_feathers(0, 150)
+  expect ledger.arrive(0) == 250
+  expect ledger.totals() == (500, 0, 250, 250)
+}
+
+test "fathers who soak at the same time share the last of a pool" {
+  var ledger = Ledger(3)
+  ledger.fill(0, 130)
+  ledger.fill(1, 9000)
+  for father in 0..3 { ledger.set_out(father, 0) }
+  for _ in 0..2 {
+    for father in 0..3 { ledger.soak(father, 30) }
+  }
+
+  expect ledger.fathers.map(father => father.carried()) == [60, 40, 30]
+  expect ledger.pools[..2] == [0, 9000]
+}
+
+test "a pool is forgotten only when it's dry and nobody is visiting it" {
+  var ledger = Ledger(1)
+  ledger.fill(4, 50)
+  expect not ledger.bury(4)
+
+  ledger.set_out(0, 4)
+  ledger.soak(0, 50)
+  expect not ledger.bury(4)
+
+  expect ledger.arrive(0) == 50
+  expect ledger.bury(4)
+  expect ledger.fathers[0].memory.favorite() is none
+}
