@@ -1,0 +1,66 @@
+// A waterhole: where it is, the shape of its shore, and how it fills and dries.
+import shading { Vec2, direction, sin, sqrt }
+import ../rules/ledger { Ledger }
+import ../rules/memory { PoolId }
+import ./day { Period, ticks_per_second }
+
+pub const full_drops = 4_000_000
+pub const full_radius = 44.0
+pub const shower_ticks = 3 * ticks_per_second
+
+// Sand covers a pan that has been dry for this long.
+pub const burial_ticks = 40 * ticks_per_second
+
+const places_per_radius = 2.6
+
+// `seed` sets its shape. `radius` is the water's, which follows the ledger.
+pub type Pool {
+  pub readonly id: PoolId,
+  pub readonly at: Vec2,
+  pub readonly seed: F32,
+  pub readonly radius: F32 = 0,
+  pub readonly rain_ticks: Int = shower_ticks,
+  pub readonly dry_ticks: Int = 0,
+}
+
+// A new pool is empty, with a shower over it.
+pub fn Pool.new(id: PoolId, at: Vec2, seed: F32) -> Pool { Pool { id, at, seed } }
+
+pub fn Pool.start_shower(edit self) { @rain_ticks = shower_ticks }
+
+pub fn Pool.is_dry(self) -> Bool { @radius == 0 and @rain_ticks == 0 }
+
+pub fn Pool.is_covered(self) -> Bool { @is_dry() and @dry_ticks >= burial_ticks }
+
+// How many birds can soak at once. The shore gets shorter as the pool shrinks.
+pub fn Pool.places(self) -> Int { (@radius * places_per_radius).ceil().to_int_clamped() }
+
+pub fn Pool.step(edit self, edit ledger: Ledger, period: Period) {
+  if @rain_ticks > 0 {
+    // Each tick of a shower brings an even share of what's missing, so the last leaves it full.
+    ledger.fill(@id, (full_drops - ledger.pools[@id]) / @rain_ticks)
+    @rain_ticks -= 1
+  } else {
+    ledger.dry_pool(@id, period.heat * @radius.ceil().to_int_clamped())
+  }
+
+  @radius = full_radius * sqrt(F32(ledger.pools[@id]) / F32(full_drops))
+  @dry_ticks = if @is_dry() { @dry_ticks + 1 } else { 0 }
+}
+
+// The angle at which a place lies from the pool's center.
+pub fn Pool.bearing_of(self, place: Vec2) -> F32 { (place.y - @at.y).atan2(place.x - @at.x) }
+
+// The place on this bearing that's `inland` from the water's edge.
+pub fn Pool.shore(self, bearing: F32, inland: F32) -> Vec2 {
+  @at + direction(bearing) * (@radius * outline(@seed, bearing) + inland)
+}
+
+// How far the shore is on this bearing, in radii. The birds and the shaders both use this, so a
+// bird stands where the water's edge is drawn.
+pub fn outline(seed: F32, bearing: F32) -> F32 {
+  1
+    + 0.14 * sin(2 * bearing + seed)
+    + 0.08 * sin(3 * bearing + seed * 2.3)
+    + 0.035 * sin(5 * bearing + seed * 4.1)
+}
