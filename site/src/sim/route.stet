@@ -5,6 +5,9 @@ import ./pool { Pool }
 // A bird covers this distance in a tick.
 const flight_speed = 4.5
 
+// Wet feathers lose this many drops in each tick of flight.
+pub const drying_rate = 2
+
 // Routes gather into this many flyways round each pool, as a feather's barbs gather to its shaft.
 const flyways = 7.0
 

@@ -1,0 +1,36 @@
+// When a father passes over his favorite pool to try another. Nothing here needs a proof, since the
+// ledger marks whatever this proposes as a scouting trip.
+import random { Rng }
+import shading { Vec2 }
+import ../rules/memory { Memory, PoolId, full_load }
+import ./pool { Pool }
+import ./route { drying_rate, flight_ticks }
+
+// The chance that he tries a pool that he has no reason to try.
+const whim = 0.002
+
+// Returns the pool that he's to scout on this trip, if any.
+pub fn propose(nest: Vec2, memory: Memory, pools: [Pool], edit rng: Rng) -> PoolId? {
+  wet = pools.filter(pool => not pool.is_dry()).sorted_by(pool => flight_ticks(nest, pool.at))
+  favorite = memory.favorite() else return wet.first()?.id
+  best = memory.delivery(favorite) else panic("a favorite is always remembered")
+
+  for pool in wet {
+    if pool.id == favorite { continue }
+    gain = best_hope(nest, pool) - best
+    if rng.chance(curiosity(gain, memory.delivery(pool.id) is none)) { return pool.id }
+  }
+
+  none
+}
+
+// What he could bring home from this pool, if nothing kept him from the water.
+fn best_hope(nest: Vec2, pool: Pool) -> Int {
+  full_load - drying_rate * flight_ticks(nest, pool.at)
+}
+
+// The chance that he tries a pool which might deliver `gain` more drops than his favorite.
+fn curiosity(gain: Int, is_new: Bool) -> F64 {
+  if gain <= 0 { return whim }
+  if is_new { 0.8 } else { min(0.02 + F64(gain) / 400.0, 0.8) }
+}
