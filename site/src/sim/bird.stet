@@ -1,0 +1,131 @@
+// A father's commute: he flies out, waits for a place, soaks, and races home as he dries.
+import random { Rng }
+import shading { Vec2, direction, mix, smoothstep }
+import ../rules/ledger { Ledger }
+import ../rules/memory { full_load }
+import ./day { Period, ticks_per_second }
+import ./pool { Pool }
+import ./route { Route, drying_rate }
+import ./scouting
+
+// He won't leave his chicks for longer than this after he lands, however little he has soaked up.
+// That's how a crowd costs him water.
+pub const patience_ticks = 72
+
+// His feathers take up this many drops in a tick.
+const soaking_rate = 10
+
+const walking_speed = 1.3
+
+pub type Activity = resting | flying_out | waiting | soaking | flying_home
+
+// `id` is his place in the ledger, which has his water, his memory and the pool that he chose.
+// `ticks` is how long he has been at his activity, and `stay_ticks` how long ago he landed.
+pub type Bird {
+  pub readonly id: Size,
+  pub readonly route: Route,
+  pub readonly at: Vec2,
+  pub readonly was_at: Vec2,
+  pub readonly facing: Vec2,
+  pub readonly activity: Activity = :resting,
+  pub readonly ticks: Int = 0,
+  pub readonly stay_ticks: Int = 0,
+  rest_ticks: Int = 0,
+}
+
+pub fn Bird.new(id: Size, nest: Vec2) -> Bird {
+  route = Route { nest, via: nest, landing: nest }
+  Bird { id, route, at: nest, was_at: nest, facing: direction(F32(id)) }
+}
+
+// Fathers wake at different times, or they'd all reach the water together.
+pub fn Bird.wake(edit self, edit rng: Rng) { @rest_ticks = rng.below(11 * ticks_per_second) }
+
+pub fn Bird.take_place(edit self) { @begin(:soaking) }
+
+fn Bird.begin(edit self, activity: Activity) { (@activity, @ticks) = (activity, 0) }
+
+pub fn Bird.step(edit self, edit ledger: Ledger, pools: [Pool], period: Period, edit rng: Rng) {
+  @was_at = @at
+  @ticks += 1
+  match @activity {
+    :resting => if period.is_commute { @get_ready(edit ledger, pools, edit rng) }
+    :flying_out => @fly_out()
+    :waiting | :soaking => @visit(edit ledger, @destination(ledger, pools))
+    :flying_home => @fly_home(edit ledger, edit rng)
+  }
+}
+
+fn Bird.destination(self, ledger: Ledger, pools: [Pool]) -> Pool {
+  pools.first_where(pool => ledger.fathers[@id].is_visiting(pool.id))
+    else panic("a pool is never buried while a father is visiting it")
+}
+
+// ## At the nest
+
+fn Bird.get_ready(edit self, edit ledger: Ledger, pools: [Pool], edit rng: Rng) {
+  @rest_ticks -= 1
+  if @rest_ticks > 0 { return }
+
+  ledger.set_out(@id, scouting.propose(@at, ledger.fathers[@id].memory, pools, edit rng))
+  if ledger.fathers[@id].trip is none { return @wake(edit rng) }
+
+  pool = @destination(ledger, pools)
+  landing = pool.shore(pool.bearing_of(@at) + F32(rng.float()) * 0.3, mix(7, 19, F32(rng.float())))
+  @route = Route(@route.nest, pool, landing)
+  @stay_ticks = 0
+  @begin(:flying_out)
+}
+
+// ## In the air
+
+// How much of his flight is behind him, from 0 to 1. He's slowest at either end of it.
+pub fn Bird.progress(self) -> F32 {
+  elapsed = min(F32(@ticks) / F32(@route.ticks()), 1)
+  mix(elapsed, smoothstep(0, 1, elapsed), 0.5)
+}
+
+fn Bird.fly_out(edit self) {
+  @fly_to(@route.point(@progress()))
+  if @ticks >= @route.ticks() { @begin(:waiting) }
+}
+
+fn Bird.fly_home(edit self, edit ledger: Ledger, edit rng: Rng) {
+  @fly_to(@route.point(1 - @progress()))
+  ledger.dry_feathers(@id, drying_rate)
+  if @ticks < @route.ticks() { return }
+
+  _ = ledger.arrive(@id)
+  @rest_ticks = 2 * ticks_per_second + rng.below(2 * ticks_per_second)
+  @begin(:resting)
+}
+
+fn Bird.fly_to(edit self, place: Vec2) {
+  @face(place)
+  @at = place
+}
+
+fn Bird.face(edit self, place: Vec2) { @facing = (place - @at).normalize() else @facing }
+
+// ## At the pool
+
+fn Bird.visit(edit self, edit ledger: Ledger, pool: Pool) {
+  @stay_ticks += 1
+  is_full = ledger.fathers[@id].carried() == full_load
+  if is_full or pool.is_dry() or @stay_ticks > patience_ticks {
+    @route.landing = @at
+    @begin(:flying_home)
+  } else if @activity is :waiting {
+    _ = @walk(pool, mix(7, 19, shading.random(@id)))
+  } else if @walk(pool, -0.14 * pool.radius * shading.random(@id)) {
+    ledger.soak(@id, soaking_rate)
+  }
+}
+
+// Steps toward the place that's `inland` from the water's edge, and returns whether he's there.
+fn Bird.walk(edit self, pool: Pool, inland: F32) -> Bool {
+  way = pool.shore(pool.bearing_of(@at), inland) - @at
+  @at += way.normalize_or_zero() * min(way.length(), walking_speed)
+  @face(pool.at)
+  way.length() <= walking_speed
+}
