@@ -1,0 +1,114 @@
+// The whole simulation, a tick at a time. It knows nothing of the screen.
+import random { Rng }
+import shading { Vec2 }
+import ../rules/ledger { Ledger }
+import ../rules/memory { PoolId, max_pools }
+import ./bird { Bird }
+import ./day { Period }
+import ./land { Land }
+import ./pool { Pool, full_radius }
+
+pub const usual_nest_count = 1600
+
+// Rain that's asked for this near to a pool falls on that pool, so that no two overlap.
+const pool_spacing = 2.7 * full_radius
+
+// A night shower comes whenever fewer pools than this hold water.
+const fewest_wet_pools = 3
+
+pub type Desert {
+  pub readonly land: Land,
+  pub readonly ledger: Ledger,
+  pub readonly birds: List<Bird>,
+  pub readonly pools: List<Pool> = [],
+  pub readonly tick: Int = 0,
+  rng: Rng,
+}
+
+// A desert at its first dawn, with no water yet.
+pub fn Desert.new(seed: Int, land: Land, nest_count: Size = usual_nest_count) -> Desert {
+  var rng = random.new(seed)
+  birds = List.filled_by(nest_count, id => Bird(id, land.nest_site(edit rng)))
+  Desert { land, ledger: Ledger(nest_count), birds, rng }
+}
+
+// ## Opening pools
+
+// Sends a shower, which opens a pool or refills the one that's there. Returns none if it would
+// have opened one too many.
+pub fn Desert.rain_at(edit self, place: Vec2) -> PoolId? {
+  site = @land.confine(place)
+  if @pool_near(site) is some(id) {
+    for edit pool in @pools {
+      if pool.id == id { pool.start_shower() }
+    }
+
+    return id
+  }
+
+  id = try @unused_pool_id()
+  @pools.push(Pool(id, site, F32(@rng.float()) * 100))
+  id
+}
+
+pub fn Desert.pool_near(self, place: Vec2) -> PoolId? {
+  nearest = try @pools.min_by(pool => (pool.at - place).length().to_int_clamped())
+  if (nearest.at - place).length() < pool_spacing { nearest.id } else { none }
+}
+
+fn Desert.unused_pool_id(self) -> PoolId? {
+  for id in 0..max_pools {
+    if @pools.all(pool => pool.id != id) { return id }
+  }
+
+  none
+}
+
+// ## Time
+
+pub fn Desert.step(edit self) {
+  period = day.period_at(@tick)
+  if Period.night.begins(@tick) { @pass_night() }
+  if Period.dawn.begins(@tick) {
+    for edit bird in @birds { bird.wake(edit @rng) }
+  }
+
+  for edit pool in @pools { pool.step(edit @ledger, period) }
+  @give_out_places()
+  for edit bird in @birds { bird.step(edit @ledger, @pools, period, edit @rng) }
+  @tick += 1
+}
+
+// Sand covers the old pans, and rain keeps a desert that nobody tends from drying out for good.
+fn Desert.pass_night(edit self) {
+  @pools.retain(pool => not (pool.is_covered() and @ledger.bury(pool.id)))
+
+  lasting = @pools.count(pool => pool.radius > full_radius / 3 or pool.rain_ticks > 0)
+  for _ in lasting..fewest_wet_pools { _ = @rain_at(@thirstiest_place()) }
+}
+
+// Of a few places that are picked at random, the one that's farthest from any pool.
+fn Desert.thirstiest_place(edit self) -> Vec2 {
+  places = List.filled_by(12, _ => @land.random_place(edit @rng) * 0.68)
+  places.max_by(
+    place => @pools.map(pool => (pool.at - place).length().to_int_clamped()).min() else 0
+  ) else panic("there are twelve places")
+}
+
+// Each free place at a shore goes to whoever landed there first.
+fn Desert.give_out_places(edit self) {
+  var free = List.filled(max_pools, 0), queue = List<(Size, PoolId)>()
+  for pool in @pools { free[pool.id] = pool.places() }
+  for bird in @birds {
+    pool = @ledger.fathers[bird.id].trip?.pool else continue
+    if bird.activity is :soaking { free[pool] -= 1 }
+    if bird.activity is :waiting { queue.push((bird.id, pool)) }
+  }
+
+  queue.sort_by(((id, _)) => -@birds[id].stay_ticks)
+  for (id, pool) in queue {
+    if free[pool] <= 0 { continue }
+    free[pool] -= 1
+    @birds[id].take_place()
+  }
+}

@@ -1,0 +1,90 @@
+import shading { vec2 }
+import ./day { ticks_per_day }
+
+const west = vec2(-300, 0)
+const east = vec2(300, 0)
+
+fn desert_with(sites: [Vec2], nest_count: Size = 200) -> Desert {
+  var desert = Desert(1, Land(1.6), nest_count)
+  for site in sites { _ = desert.rain_at(site) }
+  desert
+}
+
+fn Desert.run(edit self, ticks: Int) {
+  for _ in 0..ticks { @step() }
+}
+
+// Of the fathers whose nests are in a region, the percentage who favor this pool.
+fn Desert.following(self, pool: PoolId, is_in_region: fn(Vec2) -> Bool) -> Int {
+  locals = @birds.filter(bird => is_in_region(bird.route.nest))
+  100 * locals.count(bird => @ledger.fathers[bird.id].memory.favorite() == pool) / locals.size
+}
+
+test "without crowds, the desert is divided by which pool is nearer" {
+  var desert = desert_with([west, east])
+  desert.run(ticks_per_day)
+  expect desert.following(0, nest => nest.x < -40) == 100
+  expect desert.following(1, nest => nest.x > 40) == 100
+}
+
+test "a new pool wins over the nests around it within a morning" {
+  var desert = desert_with([west])
+  desert.run(500)
+  expect desert.rain_at(east) == 1
+  desert.run(850)
+
+  // The farthest fathers only have time for one more trip, and four in five spend it there.
+  expect desert.following(1, nest => nest.x > 100) > 80
+  expect desert.following(1, nest => nest.x < -100) == 0
+}
+
+test "a crowd drives fathers past the nearest pool" {
+  sites = [Vec2.zero(), vec2(690, 0)]
+  var quiet = desert_with(sites), crowded = desert_with(sites, 1000)
+  quiet.run(1300)
+  crowded.run(1300)
+  expect quiet.following(1, nest => 0 < nest.x < 300) == 0
+  expect crowded.following(1, nest => 0 < nest.x < 300) > 33
+}
+
+test "nobody is given a place at a full shore, or ahead of one who landed earlier" {
+  var desert = desert_with([west], 1000), longest_queue = 0
+  for _ in 0..500 {
+    desert.step()
+    soaking = desert.birds.filter(bird => bird.activity is :soaking)
+    waiting = desert.birds.filter(bird => bird.activity is :waiting)
+    for newcomer in soaking.filter(bird => bird.ticks == 1) {
+      expect soaking.size <= desert.pools[0].places()
+      expect waiting.all(bird => bird.stay_ticks <= newcomer.stay_ticks)
+    }
+
+    longest_queue = max(longest_queue, waiting.size)
+  }
+
+  expect longest_queue > 50
+}
+
+test "rain refills a pool that it falls beside, and can't open an eighth" {
+  var desert = desert_with(List.filled_by(7, k => vec2(F32(k) * 150 - 450, 0)), 0)
+  expect desert.rain_at(vec2(0, 300)) is none
+  expect desert.rain_at(vec2(90, 30)) == 4
+  expect desert.pools.size == 7
+}
+
+test "rain that's asked for beyond the desert falls at its edge" {
+  desert = desert_with([vec2(9000, 0)], 0)
+  expect desert.pools[0].at == vec2(desert.land.size.x / 2, 0)
+}
+
+test "left alone, pools dry up and others open, and everyone is home by dawn" {
+  set_time_limit(120s)
+  var desert = desert_with([west], 600)
+  for _ in 0..14 {
+    drunk_before = desert.ledger.drunk
+    desert.run(ticks_per_day)
+    expect desert.ledger.drunk > drunk_before
+    expect desert.birds.all(bird => bird.activity is :resting)
+  }
+
+  expect desert.pools.all(pool => pool.at != west)
+}
