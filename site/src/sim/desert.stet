@@ -32,6 +32,14 @@ pub fn Desert.new(seed: Int, land: Land, nest_count: Size = usual_nest_count) ->
   Desert { land, ledger: Ledger(nest_count), birds, rng }
 }
 
+// A morning that's under way at three pools, so that there's something to see at once.
+pub fn Desert.opening_scene(land: Land) -> Desert {
+  var desert = Desert(1, land)
+  for site in land.first_pool_sites() { _ = desert.rain_at(site) }
+  for _ in 0..20 * day.ticks_per_second { desert.step() }
+  desert
+}
+
 // ## Opening pools
 
 // Sends a shower, which opens a pool or refills the one that's there. Returns none if it would

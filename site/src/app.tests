@@ -1,0 +1,81 @@
+import math { tau }
+import shading { Vec2, direction, vec2 }
+import test_tabs { BrowserTab, TestColor, css, open_blank_tab, open_tab, role, wait }
+import ./sim/desert { Desert }
+import ./sim/land { Land }
+
+with test_tabs
+
+// The desert is 1386 by 866, so in this window one of its units is 0.693 pixels.
+const window = vec2(960, 600)
+const pixels_per_unit = 0.6928
+
+// A tab that has drawn its first frame, before the desert has moved on from its opening scene.
+fn open_desert() -> BrowserTab {
+  tab = open_blank_tab()
+  tab.add_gpu()
+  tab.resize(960, 600)
+  tab.visit("/")
+  wait(40ms)
+  tab.set_frame_rate(4)
+  tab
+}
+
+// The page always opens on this desert, so a test can find out from it where things should be.
+fn opening_scene() -> Desert { Desert.opening_scene(Land(1.6)) }
+
+// Drawing is slow in a test, so only the last frame is drawn.
+fn let_pass(tab: BrowserTab, time: Duration) {
+  tab.set_gpu_drawing(false)
+  wait(time - 250ms)
+  tab.set_gpu_drawing(true)
+  wait(250ms)
+}
+
+fn color_of(tab: BrowserTab, place: Vec2) -> TestColor {
+  pixel = window / 2 + place * pixels_per_unit
+  tab.color_at(css("canvas"), F64(pixel.x), F64(pixel.y))
+}
+
+// The colors of twelve places in a ring.
+fn ring(tab: BrowserTab, center: Vec2, radius: F32) -> List<TestColor> {
+  List.filled_by(12, k => color_of(tab, center + direction(F32(k) * tau / 12) * radius))
+}
+
+// A glint or a bird may hide any one place, so this looks at several.
+fn shows_pool(tab: BrowserTab, center: Vec2) -> Bool { ring(tab, center, 14).count(is_water) >= 8 }
+
+fn is_water(color: TestColor) -> Bool { color.b > color.r + 30 and color.g > color.r + 20 }
+
+fn is_sand(color: TestColor) -> Bool { color.r > color.g + 40 and color.r > color.b + 40 }
+
+test "the page opens on three pools in red sand" {
+  set_time_limit(2m)
+  tab = open_desert()
+  pools = opening_scene().pools
+  expect pools.size == 3
+  for pool in pools { expect shows_pool(tab, pool.at) }
+  expect is_sand(color_of(tab, vec2(-680, 420)))
+}
+
+test "night turns the sand dark, and morning brings it back" {
+  set_time_limit(2m)
+  (tab, corner) = (open_desert(), vec2(-680, 420))
+  by_day = color_of(tab, corner)
+  let_pass(tab, 55s)
+  expect 15 < color_of(tab, corner).r < by_day.r / 2
+  let_pass(tab, 25s)
+  expect (color_of(tab, corner).r - by_day.r).abs() < 5
+}
+
+test "the desert is drawn again after the GPU is lost" {
+  set_time_limit(2m)
+  tab = open_desert()
+  tab.lose_gpu(missing_for: 1s)
+  let_pass(tab, 4s)
+  expect shows_pool(tab, opening_scene().pools[0].at)
+}
+
+test "a browser with no GPU is told so" {
+  expect open_tab("/").texts(role(:alert)) == ["This page needs a browser that has WebGPU."]
+}

@@ -1,0 +1,20 @@
+// Draws the desert, from the ground up.
+import browser
+import graphics { Frame }
+import shading { Camera2d, black }
+import ../sim/desert { Desert }
+import ./ground
+import ./light { Light }
+import ./water
+
+// `between` is how far the clock has gone toward the next tick, from 0 to 1.
+pub fn draw(canvas: HTMLCanvasElement, desert: Desert, between: F32, view: Camera2d) {
+  frame = Frame.new(canvas)
+  light = Light(desert.tick, between, view.size.y / F32(frame.height))
+
+  frame.render_to_screen(black, (edit pass) => {
+    pass.camera = view
+    pass.fill(pixel => ground.color_at(pixel.position_2d(), light))
+    water.draw(edit pass, desert.pools, light)
+  })
+}
