@@ -79,3 +79,26 @@ test "the desert is drawn again after the GPU is lost" {
 test "a browser with no GPU is told so" {
   expect open_tab("/").texts(role(:alert)) == ["This page needs a browser that has WebGPU."]
 }
+
+// The average color of the routes to a pool, at a point where they've drawn together.
+fn fan_color(tab: BrowserTab, desert: Desert, pool: Int) -> TestColor {
+  flights = desert.flights.filter(flight => flight.pool == pool and not flight.is_scouting)
+  colors = flights[..30].map(flight => color_of(tab, flight.route.point(0.6)))
+  TestColor {
+    r: colors.sum(c => c.r) / 30,
+    g: colors.sum(c => c.g) / 30,
+    b: colors.sum(c => c.b) / 30,
+  }
+}
+
+test "each pool's flights draw a pale fan in its own color" {
+  set_time_limit(2m)
+  (tab, desert) = (open_desert(), opening_scene())
+  (bone, sky, honey) =
+    (fan_color(tab, desert, 0), fan_color(tab, desert, 1), fan_color(tab, desert, 2))
+  bare = color_of(tab, vec2(-680, 420))
+  for fan in [bone, sky, honey] { expect fan.g > bare.g + 40 }
+
+  // The sand shows through every fan, so they're compared with each other.
+  expect sky.b - sky.g > bone.b - bone.g + 8 and bone.b - bone.g > honey.b - honey.g + 8
+}

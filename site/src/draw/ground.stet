@@ -2,9 +2,9 @@
 import shading { Rgb, Vec2, clamp, fract, mix, noise, sin, smoothstep, srgb, vec2 }
 import ./light { Light }
 
-const flat_color = srgb(0x8c3220)
-const dune_color = srgb(0xb04824)
-const stone_color = srgb(0x66271f)
+const flat_color = srgb(0x7c2a1c)
+const dune_color = srgb(0x9c3d20)
+const stone_color = srgb(0x5a221c)
 
 // The dunes lie across this direction.
 const wind = vec2(-0.85, -0.53)

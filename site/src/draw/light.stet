@@ -1,6 +1,6 @@
 // The sun and the moon, which color everything else.
 import math { pi }
-import shading { Rgb, Vec2, direction, mix, rgb, saturate, sin, smoothstep }
+import shading { Rgb, Vec2, direction, gray, mix, rgb, saturate, sin, smoothstep }
 import ../sim/day { ticks_per_day, ticks_per_second }
 
 // `shadow` is where the top of something 1 high casts its shadow, and `night` runs from 0 to 1.
@@ -27,8 +27,8 @@ pub fn Light.new(tick: Int, between: F32, pixel: F32) -> Light {
   arc = mix(phase * 0.66, 1, smoothstep(0.6, 0.84, phase)) * smoothstep(1, 0.87, phase)
   length = mix(2.4, 0.7, saturate(sin(arc * pi)))
   Light {
-    direct: rgb(0.85, 0.5, 0.3).mix(rgb(0.82, 0.8, 0.66), high).mix(rgb(0.06, 0.17, 0.4), night),
-    ambient: rgb(0.2, 0.2, 0.46).mix(rgb(0.3, 0.29, 0.42), high).mix(rgb(0.04, 0.09, 0.3), night),
+    direct: rgb(0.85, 0.5, 0.3).mix(rgb(0.82, 0.8, 0.66), high).mix(rgb(0.09, 0.13, 0.33), night),
+    ambient: rgb(0.2, 0.2, 0.46).mix(rgb(0.3, 0.29, 0.42), high).mix(rgb(0.04, 0.05, 0.2), night),
     sky: rgb(0.9, 0.42, 0.36).mix(rgb(0.3, 0.62, 0.85), high).mix(rgb(0.03, 0.08, 0.25), night),
     shadow: direction(mix(0.3, pi - 0.3, arc)) * -length,
     night,
@@ -38,7 +38,10 @@ pub fn Light.new(tick: Int, between: F32, pixel: F32) -> Light {
 }
 
 // How a surface looks when it gets `sun` times as much direct light as level ground does.
-pub fn Light.shade(self, color: Rgb, sun: F32 = 1) -> Rgb { color * (@ambient + @direct * sun) }
+pub fn Light.shade(self, color: Rgb, sun: F32 = 1) -> Rgb {
+  // Moonlight washes colors out. Without that, red sand would have no blue to give back.
+  color.mix(gray((color.r + color.g + color.b) / 3), @night * 0.75) * (@ambient + @direct * sun)
+}
 
 // What a full shadow multiplies level ground by.
 pub fn Light.shadow_tint(self) -> Rgb { (@ambient + @direct * 0.25) / (@ambient + @direct) }

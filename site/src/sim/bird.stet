@@ -43,6 +43,8 @@ pub fn Bird.wake(edit self, edit rng: Rng) { @rest_ticks = rng.below(11 * ticks_
 
 pub fn Bird.take_place(edit self) { @begin(:soaking) }
 
+pub fn Bird.has_just_set_out(self) -> Bool { @activity is :flying_out and @ticks == 0 }
+
 fn Bird.begin(edit self, activity: Activity) { (@activity, @ticks) = (activity, 0) }
 
 pub fn Bird.step(edit self, edit ledger: Ledger, pools: [Pool], period: Period, edit rng: Rng) {
@@ -79,11 +81,7 @@ fn Bird.get_ready(edit self, edit ledger: Ledger, pools: [Pool], edit rng: Rng) 
 
 // ## In the air
 
-// How much of his flight is behind him, from 0 to 1. He's slowest at either end of it.
-pub fn Bird.progress(self) -> F32 {
-  elapsed = min(F32(@ticks) / F32(@route.ticks()), 1)
-  mix(elapsed, smoothstep(0, 1, elapsed), 0.5)
-}
+fn Bird.progress(self) -> F32 { @route.progress(F32(@ticks)) }
 
 fn Bird.fly_out(edit self) {
   @fly_to(@route.point(@progress()))

@@ -7,6 +7,7 @@ import ./bird { Bird }
 import ./day { Period }
 import ./land { Land }
 import ./pool { Pool, full_radius }
+import ./route { Route }
 
 pub const usual_nest_count = 1600
 
@@ -16,11 +17,17 @@ const pool_spacing = 2.7 * full_radius
 // A night shower comes whenever fewer pools than this hold water.
 const fewest_wet_pools = 3
 
+// The fans are drawn from this many of the latest flights.
+pub const kept_flights = 4000
+
+pub data Flight { route: Route, pool: PoolId, is_scouting: Bool, started: Int }
+
 pub type Desert {
   pub readonly land: Land,
   pub readonly ledger: Ledger,
   pub readonly birds: List<Bird>,
   pub readonly pools: List<Pool> = [],
+  pub readonly flights: List<Flight> = [],
   pub readonly tick: Int = 0,
   rng: Rng,
 }
@@ -85,6 +92,22 @@ pub fn Desert.step(edit self) {
   @give_out_places()
   for edit bird in @birds { bird.step(edit @ledger, @pools, period, edit @rng) }
   @tick += 1
+  @record_flights()
+}
+
+fn Desert.record_flights(edit self) {
+  for bird in @birds {
+    if bird.has_just_set_out() and @ledger.fathers[bird.id].trip is some(trip) {
+      @flights.push(Flight {
+        route: bird.route,
+        pool: trip.pool,
+        is_scouting: trip.is_scouting,
+        started: @tick,
+      })
+    }
+  }
+
+  @flights.remove_range(0, max(@flights.size - kept_flights, 0))
 }
 
 // Sand covers the old pans, and rain keeps a desert that nobody tends from drying out for good.

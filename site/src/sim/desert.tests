@@ -88,3 +88,9 @@ test "left alone, pools dry up and others open, and everyone is home by dawn" {
 
   expect desert.pools.all(pool => pool.at != west)
 }
+
+test "only the latest flights are kept" {
+  var desert = desert_with([west, east], 1600)
+  desert.run(1000)
+  expect desert.flights.size == kept_flights and desert.flights.last()?.started == 1000
+}

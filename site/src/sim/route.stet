@@ -1,5 +1,5 @@
 // The curve that a bird flies between his nest and a pool.
-import shading { Vec2, direction, sin }
+import shading { Vec2, direction, mix, saturate, sin, smoothstep }
 import ./pool { Pool }
 
 // A bird covers this distance in a tick.
@@ -27,6 +27,12 @@ pub fn Route.point(self, along: F32) -> Vec2 {
 }
 
 pub fn Route.ticks(self) -> Int { flight_ticks(@nest, @landing) }
+
+// How much of the route is behind a bird after so many ticks. He's slowest at either end of it.
+pub fn Route.progress(self, ticks: F32) -> F32 {
+  elapsed = saturate(ticks / F32(@ticks()))
+  mix(elapsed, smoothstep(0, 1, elapsed), 0.5)
+}
 
 pub fn flight_ticks(from: Vec2, to: Vec2) -> Int {
   1 + ((to - from).length() / flight_speed).to_int_clamped()
