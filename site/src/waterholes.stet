@@ -10,6 +10,8 @@ pub table Waterhole | label: Str     | hex: u32 {
   lilac             | "Lilac Hollow" | 0xc8b4ff
   jade              | "Jade Seep"    | 0x80f0dc
   rose              | "Rose Basin"   | 0xffb0d0
+  lime              | "Lime Wash"    | 0xe4f488
+  slate             | "Slate Tank"   | 0x9cb0ff
 }
 
 pub fn Waterhole.of(pool: PoolId) -> Waterhole { Waterhole.all[pool] }

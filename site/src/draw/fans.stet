@@ -3,7 +3,7 @@
 import gpu
 import graphics { Frame, RenderPass, Texture }
 import shading {
-  Camera2d, Rgb, Rgba, Vec2, abs, exp, fract, mix, smoothstep, sqrt, step, transparent,
+  Camera2d, Rgb, Rgba, Vec2, abs, exp, fract, mix, smoothstep, sqrt, step, transparent, white,
 }
 import ../sim/desert { Desert, kept_flights }
 import ../sim/route { Route }
@@ -43,12 +43,12 @@ pub fn trace(
   })
 }
 
-// However many threads cross a pixel, it only nears their average color, and never burns out.
+// However many threads cross a pixel, it only nears a paler shade of their average color.
 pub fn draw(edit pass: RenderPass, traced: Texture, light: Light) {
   pass.fill_with_alpha(:alpha, pixel => {
     sum = pixel.sample(traced, pixel.uv)
-    tint = sum.rgb() / max(sum.a, 0.0001)
-    (tint * mix(0.95, 0.7, light.night)).with_alpha(0.85 * (1 - exp(-sum.a)))
+    tint = (sum.rgb() / max(sum.a, 0.0001)).mix(white, 0.3 * smoothstep(0.1, 1.4, sum.a))
+    (tint * mix(0.95, 0.7, light.night)).with_alpha(0.9 * (1 - exp(-sum.a)))
   })
 }
 

@@ -1,6 +1,6 @@
 // What one father remembers of each pool, and which pool that makes his favorite.
 
-pub const max_pools = 7
+pub const max_pools = 9
 
 // A sandgrouse's breast feathers hold about 25 ml, which is this many drops.
 pub const full_load = 500

@@ -47,19 +47,29 @@ pub fn Bird.has_just_set_out(self) -> Bool { @activity is :flying_out and @ticks
 
 fn Bird.begin(edit self, activity: Activity) { (@activity, @ticks) = (activity, 0) }
 
-pub fn Bird.step(edit self, edit ledger: Ledger, pools: [Pool], period: Period, edit rng: Rng) {
+pub fn Bird.step(
+  edit self,
+  edit ledger: Ledger,
+  edit pools: [Pool],
+  period: Period,
+  edit rng: Rng,
+) {
   @was_at = @at
   @ticks += 1
   match @activity {
     :resting => if period.is_commute { @get_ready(edit ledger, pools, edit rng) }
     :flying_out => @fly_out()
-    :waiting | :soaking => @visit(edit ledger, @destination(ledger, pools))
+    :waiting | :soaking => {
+      index = @destination(ledger, pools)
+      @visit(edit ledger, edit pools[index])
+    }
     :flying_home => @fly_home(edit ledger, edit rng)
   }
 }
 
-fn Bird.destination(self, ledger: Ledger, pools: [Pool]) -> Pool {
-  pools.first_where(pool => ledger.fathers[@id].is_visiting(pool.id))
+// Where in `pools` the one is that the ledger sent him to.
+fn Bird.destination(self, ledger: Ledger, pools: [Pool]) -> Size {
+  pools.find_where(pool => ledger.fathers[@id].is_visiting(pool.id))
     else panic("a pool is never buried while a father is visiting it")
 }
 
@@ -72,7 +82,7 @@ fn Bird.get_ready(edit self, edit ledger: Ledger, pools: [Pool], edit rng: Rng) 
   ledger.set_out(@id, scouting.propose(@at, ledger.fathers[@id].memory, pools, edit rng))
   if ledger.fathers[@id].trip is none { return @wake(edit rng) }
 
-  pool = @destination(ledger, pools)
+  pool = pools[@destination(ledger, pools)]
   landing = pool.shore(pool.bearing_of(@at) + F32(rng.float()) * 0.3, mix(7, 19, F32(rng.float())))
   @route = Route(@route.nest, pool, landing)
   @stay_ticks = 0
@@ -107,10 +117,11 @@ fn Bird.face(edit self, place: Vec2) { @facing = (place - @at).normalize() else 
 
 // ## At the pool
 
-fn Bird.visit(edit self, edit ledger: Ledger, pool: Pool) {
+fn Bird.visit(edit self, edit ledger: Ledger, edit pool: Pool) {
   @stay_ticks += 1
   is_full = ledger.fathers[@id].carried() == full_load
   if is_full or pool.is_dry() or @stay_ticks > patience_ticks {
+    pool.see_off(ledger.fathers[@id].carried())
     @route.landing = @at
     @begin(:flying_home)
   } else if @activity is :waiting {

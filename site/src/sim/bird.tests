@@ -2,16 +2,16 @@ import shading { vec2 }
 import ./pool { shower_ticks }
 
 // One father, whose nest is `distance` from the center of a full pool.
-type Commute { bird: Bird, pool: Pool, ledger: Ledger, rng: Rng }
+type Commute { bird: Bird, pools: List<Pool>, ledger: Ledger, rng: Rng }
 
 fn Commute.new(distance: F32) -> Commute {
   var pool = Pool(2, Vec2.zero(), 0), ledger = Ledger(1)
   for _ in 0..shower_ticks { pool.step(edit ledger, :night) }
-  Commute { bird: Bird(0, vec2(distance, 0)), pool, ledger, rng: random.new(1) }
+  Commute { bird: Bird(0, vec2(distance, 0)), pools: [pool], ledger, rng: random.new(1) }
 }
 
 fn Commute.step(edit self, period: Period = :morning) {
-  @bird.step(edit @ledger, [@pool], period, edit @rng)
+  @bird.step(edit @ledger, edit @pools, period, edit @rng)
 }
 
 fn Commute.run_until(edit self, activity: Activity) {

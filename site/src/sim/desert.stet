@@ -14,8 +14,8 @@ pub const usual_nest_count = 1600
 // Rain that's asked for this near to a pool falls on that pool, so that no two overlap.
 const pool_spacing = 2.7 * full_radius
 
-// A night shower comes whenever fewer pools than this hold water.
-const fewest_wet_pools = 3
+// A shower comes on any night when the shores have places for fewer birds than this.
+const fewest_places = 380
 
 // The fans are drawn from this many of the latest flights.
 pub const kept_flights = 4000
@@ -39,11 +39,11 @@ pub fn Desert.new(seed: Int, land: Land, nest_count: Size = usual_nest_count) ->
   Desert { land, ledger: Ledger(nest_count), birds, rng }
 }
 
-// A morning that's under way at three pools, so that there's something to see at once.
+// The second morning at three pools, so that there are fans to see at once.
 pub fn Desert.opening_scene(land: Land) -> Desert {
   var desert = Desert(1, land)
   for site in land.first_pool_sites() { _ = desert.rain_at(site) }
-  for _ in 0..20 * day.ticks_per_second { desert.step() }
+  for _ in 0..day.ticks_per_day + 16 * day.ticks_per_second { desert.step() }
   desert
 }
 
@@ -90,7 +90,7 @@ pub fn Desert.step(edit self) {
 
   for edit pool in @pools { pool.step(edit @ledger, period) }
   @give_out_places()
-  for edit bird in @birds { bird.step(edit @ledger, @pools, period, edit @rng) }
+  for edit bird in @birds { bird.step(edit @ledger, edit @pools, period, edit @rng) }
   @tick += 1
   @record_flights()
 }
@@ -113,9 +113,7 @@ fn Desert.record_flights(edit self) {
 // Sand covers the old pans, and rain keeps a desert that nobody tends from drying out for good.
 fn Desert.pass_night(edit self) {
   @pools.retain(pool => not (pool.is_covered() and @ledger.bury(pool.id)))
-
-  lasting = @pools.count(pool => pool.radius > full_radius / 3 or pool.rain_ticks > 0)
-  for _ in lasting..fewest_wet_pools { _ = @rain_at(@thirstiest_place()) }
+  if @pools.sum(pool => pool.places()) < fewest_places { _ = @rain_at(@thirstiest_place()) }
 }
 
 // Of a few places that are picked at random, the one that's farthest from any pool.

@@ -40,7 +40,7 @@ test "a new pool wins over the nests around it within a morning" {
 
 test "a crowd drives fathers past the nearest pool" {
   sites = [Vec2.zero(), vec2(690, 0)]
-  var quiet = desert_with(sites), crowded = desert_with(sites, 1000)
+  var quiet = desert_with(sites), crowded = desert_with(sites, 1600)
   quiet.run(1300)
   crowded.run(1300)
   expect quiet.following(1, nest => 0 < nest.x < 300) == 0
@@ -64,11 +64,11 @@ test "nobody is given a place at a full shore, or ahead of one who landed earlie
   expect longest_queue > 50
 }
 
-test "rain refills a pool that it falls beside, and can't open an eighth" {
-  var desert = desert_with(List.filled_by(7, k => vec2(F32(k) * 150 - 450, 0)), 0)
+test "rain refills a pool that it falls beside, and can't open a tenth" {
+  var desert = desert_with(List.filled_by(9, k => vec2(F32(k) * 150 - 600, 0)), 0)
   expect desert.rain_at(vec2(0, 300)) is none
-  expect desert.rain_at(vec2(90, 30)) == 4
-  expect desert.pools.size == 7
+  expect desert.rain_at(vec2(90, 30)) == 5
+  expect desert.pools.size == 9
 }
 
 test "rain that's asked for beyond the desert falls at its edge" {

@@ -1,24 +1,26 @@
 // A waterhole: where it is, the shape of its shore, and how it fills and dries.
-import shading { Vec2, direction, sin, sqrt }
+import shading { Vec2, direction, mix, sin, sqrt }
 import ../rules/ledger { Ledger }
-import ../rules/memory { PoolId }
+import ../rules/memory { Load, PoolId, full_load }
 import ./day { Period, ticks_per_second }
 
-pub const full_drops = 4_000_000
+pub const full_drops = 5_000_000
 pub const full_radius = 44.0
 pub const shower_ticks = 3 * ticks_per_second
 
 // Sand covers a pan that has been dry for this long.
-pub const burial_ticks = 40 * ticks_per_second
+pub const burial_ticks = 10 * ticks_per_second
 
-const places_per_radius = 2.6
+const places_per_radius = 3.6
 
-// `seed` sets its shape. `radius` is the water's, which follows the ledger.
+// `seed` sets its shape. `radius` is the water's, which follows the ledger. `usual_load` is how
+// wet fathers have lately been as they left, which others can see.
 pub type Pool {
   pub readonly id: PoolId,
   pub readonly at: Vec2,
   pub readonly seed: F32,
   pub readonly radius: F32 = 0,
+  pub readonly usual_load: F32 = F32(full_load),
   pub readonly rain_ticks: Int = shower_ticks,
   pub readonly dry_ticks: Int = 0,
 }
@@ -35,17 +37,23 @@ pub fn Pool.is_covered(self) -> Bool { @is_dry() and @dry_ticks >= burial_ticks 
 // How many birds can soak at once. The shore gets shorter as the pool shrinks.
 pub fn Pool.places(self) -> Int { (@radius * places_per_radius).ceil().to_int_clamped() }
 
+pub fn Pool.see_off(edit self, load: Load) { @usual_load = mix(@usual_load, F32(load), 0.012) }
+
 pub fn Pool.step(edit self, edit ledger: Ledger, period: Period) {
   if @rain_ticks > 0 {
     // Each tick of a shower brings an even share of what's missing, so the last leaves it full.
     ledger.fill(@id, (full_drops - ledger.pools[@id]) / @rain_ticks)
     @rain_ticks -= 1
   } else {
-    ledger.dry_pool(@id, period.heat * @radius.ceil().to_int_clamped())
+    // A puddle has less surface than a full pool, but it's warmer, so it loses half as much.
+    ledger.dry_pool(@id, period.heat * ((full_radius + @radius) * 0.7).to_int_clamped())
   }
 
   @radius = full_radius * sqrt(F32(ledger.pools[@id]) / F32(full_drops))
   @dry_ticks = if @is_dry() { @dry_ticks + 1 } else { 0 }
+
+  // A bad name wears off, or a pool that everyone had left would never be tried again.
+  @usual_load = mix(@usual_load, F32(full_load), 0.001)
 }
 
 // The angle at which a place lies from the pool's center.

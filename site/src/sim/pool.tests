@@ -15,10 +15,10 @@ test "a shower fills a pool to the brim, and a second one doesn't flood it" {
 test "a pool keeps its water at night, and shrinks in the heat until sand covers it" {
   var pool = Pool(0, Vec2.zero(), 1), ledger = Ledger(0)
   pool.run(edit ledger, :night, 1000)
-  expect ledger.evaporated == 0 and pool.places() == 115
+  expect ledger.evaporated == 0 and pool.places() == 159
 
   while ledger.pools[0] > full_drops / 4 { pool.step(edit ledger, :afternoon) }
-  expect pool.places() == 58
+  expect pool.places() == 80
 
   while not pool.is_dry() { pool.step(edit ledger, :afternoon) }
   expect ledger.evaporated == full_drops and pool.places() == 0 and not pool.is_covered()

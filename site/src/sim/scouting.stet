@@ -2,7 +2,7 @@
 // ledger marks whatever this proposes as a scouting trip.
 import random { Rng }
 import shading { Vec2 }
-import ../rules/memory { Memory, PoolId, full_load }
+import ../rules/memory { Memory, PoolId }
 import ./pool { Pool }
 import ./route { drying_rate, flight_ticks }
 
@@ -17,20 +17,19 @@ pub fn propose(nest: Vec2, memory: Memory, pools: [Pool], edit rng: Rng) -> Pool
 
   for pool in wet {
     if pool.id == favorite { continue }
-    gain = best_hope(nest, pool) - best
+    gain = hope(nest, pool) - best
     if rng.chance(curiosity(gain, memory.delivery(pool.id) is none)) { return pool.id }
   }
 
   none
 }
 
-// What he could bring home from this pool, if nothing kept him from the water.
-fn best_hope(nest: Vec2, pool: Pool) -> Int {
-  full_load - drying_rate * flight_ticks(nest, pool.at)
+// What he might bring home from this pool, going by how wet the birds are that come from it.
+fn hope(nest: Vec2, pool: Pool) -> Int {
+  pool.usual_load.to_int_clamped() - drying_rate * flight_ticks(nest, pool.at)
 }
 
 // The chance that he tries a pool which might deliver `gain` more drops than his favorite.
 fn curiosity(gain: Int, is_new: Bool) -> F64 {
-  if gain <= 0 { return whim }
-  if is_new { 0.8 } else { min(0.02 + F64(gain) / 400.0, 0.8) }
+  (F64(gain) / (if is_new { 60.0 } else { 250.0 })).clamp(whim, 0.8)
 }

@@ -31,3 +31,11 @@ test "the less he brings home, the more often he goes back to a pool that let hi
 test "a trip to his favorite is never proposed as scouting" {
   expect times_scouted(1, [(0, 5), (1, 20)]) == 0
 }
+
+test "he doesn't bother with a pool that others are leaving dry" {
+  var pools = two_pools(), known = Memory(), rng = random.new(1)
+  known.record(0, 300)
+  for _ in 0..200 { pools[1].see_off(0) }
+  scouts = List.filled_by(1000, _ => propose(Vec2.zero(), known, pools, edit rng))
+  expect scouts.count(scout => scout == 1) < 10
+}
