@@ -32,9 +32,14 @@ fn let_pass(tab: BrowserTab, time: Duration) {
   wait(250ms)
 }
 
-fn color_of(tab: BrowserTab, place: Vec2) -> TestColor {
+fn pixel_of(place: Vec2) -> (F64, F64) {
   pixel = window / 2 + place * pixels_per_unit
-  tab.color_at(css("canvas"), F64(pixel.x), F64(pixel.y))
+  (F64(pixel.x), F64(pixel.y))
+}
+
+fn color_of(tab: BrowserTab, place: Vec2) -> TestColor {
+  (x, y) = pixel_of(place)
+  tab.color_at(css("canvas"), x, y)
 }
 
 // The colors of twelve places in a ring.
@@ -101,4 +106,21 @@ test "each pool's flights draw a pale fan in its own color" {
 
   // The sand shows through every fan, so they're compared with each other.
   expect sky.b - sky.g > bone.b - bone.g + 8 and bone.b - bone.g > honey.b - honey.g + 8
+}
+
+test "a pinch zooms in on the place between the fingers, and the wheel zooms out again" {
+  set_time_limit(2m)
+  (tab, pool, canvas) = (open_desert(), opening_scene().pools[0], css("canvas"))
+  (x, y) = pixel_of(pool.at)
+  tab.finger_down(canvas, x - 20.0, y, finger: 1)
+  tab.finger_down(canvas, x + 20.0, y, finger: 2)
+  tab.finger_move(canvas, x - 120.0, y, finger: 1)
+  tab.finger_move(canvas, x + 120.0, y, finger: 2)
+  for finger in 1..=2 { tab.finger_up(finger) }
+  wait(250ms)
+  expect ring(tab, pool.at, 100).count(is_water) >= 8
+
+  for _ in 0..10 { tab.scroll_by(canvas, 0.0, 200.0) }
+  wait(250ms)
+  expect ring(tab, pool.at, 100).count(is_water) == 0 and shows_pool(tab, pool.at)
 }

@@ -2,6 +2,7 @@
 import browser
 import graphics
 import shading { Vec2, vec2 }
+import extra/gestures { Motion }
 import ./camera { Camera }
 import ./draw/scene
 import ./sim/day { ticks_per_second }
@@ -22,6 +23,11 @@ var between = 0.0
 fn window_size() -> Vec2 {
   (width, height) = Window.size()
   vec2(F32(max(width, 1)), F32(max(height, 1)))
+}
+
+pub fn move_camera(motion: Motion) {
+  to = vec2(F32(motion.x), F32(motion.y))
+  @camera.drag(to - vec2(F32(motion.dx), F32(motion.dy)), to, F32(motion.scale))
 }
 
 pub fn advance(seconds: F64) {
