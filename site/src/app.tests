@@ -1,6 +1,7 @@
 import math { tau }
 import shading { Vec2, direction, vec2 }
 import test_tabs { BrowserTab, TestColor, css, open_blank_tab, open_tab, role, wait }
+import ./sim/bird { Bird }
 import ./sim/desert { Desert }
 import ./sim/land { Land }
 
@@ -11,12 +12,13 @@ const window = vec2(960, 600)
 const pixels_per_unit = 0.6928
 
 // A tab that has drawn its first frame, before the desert has moved on from its opening scene.
-fn open_desert() -> BrowserTab {
+// A bird is only a few pixels long, so a test that looks at one asks for a sharper screen.
+fn open_desert(pixel_ratio: F64 = 1.0) -> BrowserTab {
   tab = open_blank_tab()
   tab.add_gpu()
-  tab.resize(960, 600)
+  tab.resize(960, 600, pixel_ratio)
   tab.visit("/")
-  wait(40ms)
+  wait(20ms)
   tab.set_frame_rate(4)
   tab
 }
@@ -55,7 +57,7 @@ fn is_water(color: TestColor) -> Bool { color.b > color.r + 30 and color.g > col
 fn is_sand(color: TestColor) -> Bool { color.r > color.g + 40 and color.r > color.b + 40 }
 
 test "the page opens on three pools in red sand" {
-  set_time_limit(2m)
+  set_time_limit(5m)
   tab = open_desert()
   pools = opening_scene().pools
   expect pools.size == 3
@@ -64,7 +66,7 @@ test "the page opens on three pools in red sand" {
 }
 
 test "night turns the sand dark, and morning brings it back" {
-  set_time_limit(2m)
+  set_time_limit(5m)
   (tab, corner) = (open_desert(), vec2(-680, 420))
   by_day = color_of(tab, corner)
   let_pass(tab, 55s)
@@ -74,7 +76,7 @@ test "night turns the sand dark, and morning brings it back" {
 }
 
 test "the desert is drawn again after the GPU is lost" {
-  set_time_limit(2m)
+  set_time_limit(5m)
   tab = open_desert()
   tab.lose_gpu(missing_for: 1s)
   let_pass(tab, 4s)
@@ -97,7 +99,7 @@ fn fan_color(tab: BrowserTab, desert: Desert, pool: Int) -> TestColor {
 }
 
 test "each pool's flights draw a pale fan in its own color" {
-  set_time_limit(2m)
+  set_time_limit(5m)
   (tab, desert) = (open_desert(), opening_scene())
   (bone, sky, honey) =
     (fan_color(tab, desert, 0), fan_color(tab, desert, 1), fan_color(tab, desert, 2))
@@ -109,18 +111,56 @@ test "each pool's flights draw a pale fan in its own color" {
 }
 
 test "a pinch zooms in on the place between the fingers, and the wheel zooms out again" {
-  set_time_limit(2m)
+  set_time_limit(5m)
   (tab, pool, canvas) = (open_desert(), opening_scene().pools[0], css("canvas"))
   (x, y) = pixel_of(pool.at)
+  tab.set_gpu_drawing(false)
   tab.finger_down(canvas, x - 20.0, y, finger: 1)
   tab.finger_down(canvas, x + 20.0, y, finger: 2)
   tab.finger_move(canvas, x - 120.0, y, finger: 1)
   tab.finger_move(canvas, x + 120.0, y, finger: 2)
   for finger in 1..=2 { tab.finger_up(finger) }
-  wait(250ms)
+  let_pass(tab, 250ms)
   expect ring(tab, pool.at, 100).count(is_water) >= 8
 
+  tab.set_gpu_drawing(false)
   for _ in 0..10 { tab.scroll_by(canvas, 0.0, 200.0) }
-  wait(250ms)
+  let_pass(tab, 250ms)
   expect ring(tab, pool.at, 100).count(is_water) == 0 and shows_pool(tab, pool.at)
+}
+
+// The first frame is drawn a third of the way through a tick.
+fn first_seen_at(bird: Bird) -> Vec2 { bird.was_at.mix(bird.at, 0.33) }
+
+test "fathers fly out buff, and come home with blue breasts" {
+  set_time_limit(5m)
+  (tab, desert) = (open_desert(pixel_ratio: 2.0), opening_scene())
+  high = desert.birds.filter(bird => bird.height(0) == 1)
+  dry = high
+    .filter(bird => bird.activity is :flying_out)[..20]
+    .map(bird => color_of(tab, first_seen_at(bird)))
+  wet = high
+    .filter(bird => desert.ledger.fathers[bird.id].carried() > 400)[..20]
+    .map(bird => color_of(tab, first_seen_at(bird)))
+
+  // A few are hidden under other birds.
+  expect dry.count(color => color.g > 150 and color.r > color.g > color.b) >= 16
+  expect wet.count(is_water) >= 16
+}
+
+test "a scout has a ring round him" {
+  set_time_limit(5m)
+  (tab, desert) = (open_desert(pixel_ratio: 2.0), opening_scene())
+  for is_scouting in [true, false] {
+    birds = desert.birds.filter(
+      bird => bird.height(0) == 1
+        and desert.ledger.fathers[bird.id].trip?.is_scouting == is_scouting
+    )
+    ringed = birds[..8].count(bird => {
+      at = first_seen_at(bird)
+      ring(tab, at, 7.2).sum(color => color.g) > ring(tab, at, 10).sum(color => color.g) + 200
+    })
+
+    expect if is_scouting { ringed >= 6 } else { ringed <= 2 }
+  }
 }

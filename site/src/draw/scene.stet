@@ -5,6 +5,7 @@ import shading { Camera2d, black }
 import ../sim/desert { Desert }
 import ./fans
 import ./ground
+import ./grouse
 import ./light { Light }
 import ./water
 
@@ -19,5 +20,6 @@ pub fn draw(canvas: HTMLCanvasElement, desert: Desert, between: F32, view: Camer
     pass.fill(pixel => ground.color_at(pixel.position_2d(), light))
     fans.draw(edit pass, traced, light)
     water.draw(edit pass, desert.pools, light)
+    grouse.draw(edit pass, desert, between, light)
   })
 }

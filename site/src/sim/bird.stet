@@ -93,6 +93,13 @@ fn Bird.get_ready(edit self, edit ledger: Ledger, pools: [Pool], edit rng: Rng) 
 
 fn Bird.progress(self) -> F32 { @route.progress(F32(@ticks)) }
 
+// How high he is, from 0 to 1, when the clock is `between` the last tick and this one.
+pub fn Bird.height(self, between: F32) -> F32 {
+  if @activity is :resting | :waiting | :soaking { return 0 }
+  flown = F32(@ticks - 1) + between
+  smoothstep(0, 7, min(flown, F32(@route.ticks() - 1) - flown))
+}
+
 fn Bird.fly_out(edit self) {
   @fly_to(@route.point(@progress()))
   if @ticks >= @route.ticks() { @begin(:waiting) }

@@ -43,7 +43,11 @@ pub fn Desert.new(seed: Int, land: Land, nest_count: Size = usual_nest_count) ->
 pub fn Desert.opening_scene(land: Land) -> Desert {
   var desert = Desert(1, land)
   for site in land.first_pool_sites() { _ = desert.rain_at(site) }
-  for _ in 0..day.ticks_per_day + 16 * day.ticks_per_second { desert.step() }
+
+  // The page waits for this, so it skips the first half of the first morning.
+  desert.tick = 30 * day.ticks_per_second
+  desert.wake_birds()
+  while desert.tick < day.ticks_per_day + 16 * day.ticks_per_second { desert.step() }
   desert
 }
 
@@ -84,15 +88,17 @@ fn Desert.unused_pool_id(self) -> PoolId? {
 pub fn Desert.step(edit self) {
   period = day.period_at(@tick)
   if Period.night.begins(@tick) { @pass_night() }
-  if Period.dawn.begins(@tick) {
-    for edit bird in @birds { bird.wake(edit @rng) }
-  }
+  if Period.dawn.begins(@tick) { @wake_birds() }
 
   for edit pool in @pools { pool.step(edit @ledger, period) }
   @give_out_places()
   for edit bird in @birds { bird.step(edit @ledger, edit @pools, period, edit @rng) }
   @tick += 1
   @record_flights()
+}
+
+fn Desert.wake_birds(edit self) {
+  for edit bird in @birds { bird.wake(edit @rng) }
 }
 
 fn Desert.record_flights(edit self) {
