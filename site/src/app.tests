@@ -49,6 +49,11 @@ fn ring(tab: BrowserTab, center: Vec2, radius: F32) -> List<TestColor> {
   List.filled_by(12, k => color_of(tab, center + direction(F32(k) * tau / 12) * radius))
 }
 
+// The sand has little green in it, so that tells how pale a ring is, from 0 to 255.
+fn paleness(tab: BrowserTab, center: Vec2, radius: F32) -> Int {
+  ring(tab, center, radius).sum(color => color.g) / 12
+}
+
 // A glint or a bird may hide any one place, so this looks at several.
 fn shows_pool(tab: BrowserTab, center: Vec2) -> Bool { ring(tab, center, 14).count(is_water) >= 8 }
 
@@ -158,9 +163,17 @@ test "a scout has a ring round him" {
     )
     ringed = birds[..8].count(bird => {
       at = first_seen_at(bird)
-      ring(tab, at, 7.2).sum(color => color.g) > ring(tab, at, 10).sum(color => color.g) + 200
+      paleness(tab, at, 7.2) > paleness(tab, at, 10) + 17
     })
 
     expect if is_scouting { ringed >= 6 } else { ringed <= 2 }
   }
+}
+
+test "chicks wait in the nests of fathers who are away" {
+  set_time_limit(5m)
+  tab = open_desert(pixel_ratio: 2.0)
+  away = opening_scene().birds.filter(bird => bird.activity is :soaking)
+  nests = away[..10].map(bird => bird.route.nest)
+  expect nests.count(nest => paleness(tab, nest, 1.2) > paleness(tab, nest, 6) + 25) >= 8
 }

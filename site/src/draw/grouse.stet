@@ -14,7 +14,7 @@ import ./shapes { circle, taper }
 const back_color = srgb(0xf2d7a4)
 const head_color = srgb(0xffd98a)
 const quill_color = srgb(0x2e1c16)
-const water_color = srgb(0x5cf0ff)
+pub const water_color = srgb(0x5cf0ff)
 
 // A bird's shape is measured in half-lengths, with x toward his beak. His quad reaches this far.
 const reach = 2.2

@@ -7,6 +7,7 @@ import ./fans
 import ./ground
 import ./grouse
 import ./light { Light }
+import ./nests
 import ./water
 
 // `between` is how far the clock has gone toward the next tick, from 0 to 1.
@@ -19,6 +20,7 @@ pub fn draw(canvas: HTMLCanvasElement, desert: Desert, between: F32, view: Camer
     pass.camera = view
     pass.fill(pixel => ground.color_at(pixel.position_2d(), light))
     fans.draw(edit pass, traced, light)
+    nests.draw(edit pass, desert, between, light)
     water.draw(edit pass, desert.pools, light)
     grouse.draw(edit pass, desert, between, light)
   })

@@ -2,7 +2,7 @@
 import random { Rng }
 import shading { Vec2, direction, mix, smoothstep }
 import ../rules/ledger { Ledger }
-import ../rules/memory { full_load }
+import ../rules/memory { Load, full_load }
 import ./day { Period, ticks_per_second }
 import ./pool { Pool }
 import ./route { Route, drying_rate }
@@ -17,6 +17,9 @@ const soaking_rate = 10
 
 const walking_speed = 1.3
 
+// A brood is thirsty after a delivery of fewer drops than this, which is 7.5 ml.
+const enough_to_drink = 150
+
 pub type Activity = resting | flying_out | waiting | soaking | flying_home
 
 // `id` is his place in the ledger, which has his water, his memory and the pool that he chose.
@@ -30,6 +33,7 @@ pub type Bird {
   pub readonly activity: Activity = :resting,
   pub readonly ticks: Int = 0,
   pub readonly stay_ticks: Int = 0,
+  pub readonly last_delivery: Load = full_load,
   rest_ticks: Int = 0,
 }
 
@@ -44,6 +48,8 @@ pub fn Bird.wake(edit self, edit rng: Rng) { @rest_ticks = rng.below(11 * ticks_
 pub fn Bird.take_place(edit self) { @begin(:soaking) }
 
 pub fn Bird.has_just_set_out(self) -> Bool { @activity is :flying_out and @ticks == 0 }
+
+pub fn Bird.has_thirsty_brood(self) -> Bool { @last_delivery < enough_to_drink }
 
 fn Bird.begin(edit self, activity: Activity) { (@activity, @ticks) = (activity, 0) }
 
@@ -110,7 +116,7 @@ fn Bird.fly_home(edit self, edit ledger: Ledger, edit rng: Rng) {
   ledger.dry_feathers(@id, drying_rate)
   if @ticks < @route.ticks() { return }
 
-  _ = ledger.arrive(@id)
+  @last_delivery = ledger.arrive(@id)
   @rest_ticks = 2 * ticks_per_second + rng.below(2 * ticks_per_second)
   @begin(:resting)
 }

@@ -55,3 +55,15 @@ test "he only sets out in the morning" {
   commute.step(:dawn)
   expect commute.bird.activity is :flying_out
 }
+
+test "a brood is thirsty after a trip that brought too little, until a better one" {
+  var commute = Commute(130)
+  commute.run_until(:waiting)
+  commute.run_until(:resting)
+  expect commute.bird.has_thirsty_brood()
+
+  commute.run_until(:waiting)
+  commute.bird.take_place()
+  commute.run_until(:resting)
+  expect not commute.bird.has_thirsty_brood()
+}

@@ -1,0 +1,97 @@
+// The nests. Each has a rim in the color of its father's favorite pool, and three chicks who run to
+// him when he lands. A thirsty brood calls, which shows as a dark ring that spreads from the nest.
+import gpu
+import graphics { RenderPass }
+import math { tau }
+import shading {
+  Quad, Rgb, Rgba, Vec2, abs, direction, fract, mix, sin, smoothstep, srgb, transparent,
+}
+import ../rules/father { Father }
+import ../rules/memory { full_load }
+import ../sim/bird { Bird }
+import ../sim/day { ticks_per_second }
+import ../sim/desert { Desert }
+import ../waterholes
+import ./grouse { water_color }
+import ./light { Light }
+import ./shapes { taper }
+
+const scrape_color = srgb(0x481a14)
+const chick_color = srgb(0xffe6a0)
+const call_color = srgb(0x140408)
+
+const reach = 11.0
+const scrape_radius = 2.7
+
+// `huddle` goes to 1 as the chicks gather round their father. `drink` is the share of a full load
+// that he brought, `seconds_home` ago.
+data Nest {
+  at: Vec2,
+  tint: Rgb,
+  phase: F32,
+  huddle: F32,
+  drink: F32,
+  seconds_home: F32,
+  is_thirsty: Bool,
+}
+
+pub fn draw(edit pass: RenderPass, desert: Desert, between: F32, light: Light) {
+  pass.draw_quads(
+    gpu.Buffer.of(desert.birds.map(bird => Nest.of(bird, desert.ledger.fathers[bird.id], between))),
+    :premultiplied,
+    nest => Quad.square(nest.at, reach),
+    (pixel, nest) => nest.color_at(pixel.position_2d() - nest.at, light),
+  )
+}
+
+fn Nest.of(bird: Bird, father: Father, between: F32) -> Nest {
+  seconds = (F32(bird.ticks) + between) / F32(ticks_per_second)
+  Nest {
+    at: bird.route.nest,
+    tint: father.memory.favorite().map(pool => waterholes.tints[pool]) else scrape_color,
+    phase: shading.random(bird.id),
+    huddle: match bird.activity {
+      :resting => smoothstep(0, 0.4, seconds)
+      :flying_out => smoothstep(0.6, 0, seconds)
+      else => 0
+    },
+    drink: if bird.activity is :resting { F32(bird.last_delivery) / F32(full_load) } else { 0 },
+    seconds_home: seconds,
+    is_thirsty: bird.has_thirsty_brood(),
+  }
+}
+
+fn Nest.color_at(self, point: Vec2, light: Light) -> Rgba {
+  distance = point.length()
+  rim = mix(0.4, 0.8, light.night) * light.cover(abs(distance - scrape_radius) - 0.12)
+  @rings(distance, light)
+    .mix(light.shade(scrape_color).opaque(), 0.7 * light.cover(distance - scrape_radius))
+    .mix(@tint.opaque(), rim)
+    .mix(light.shade(chick_color).opaque(), light.cover(@chicks(point, light.seconds)))
+}
+
+// A blue ring spreads as they drink, and goes farther the more there is.
+fn Nest.rings(self, distance: F32, light: Light) -> Rgba {
+  call = fract(light.seconds * 0.5 + @phase)
+  calling = if @is_thirsty { ring(distance, call, 1, light) } else { 0 }
+  drinking = ring(distance, min(@seconds_home / 0.8, 1), @drink, light) * @drink * 0.3
+  transparent.mix(call_color.opaque(), calling).mix(water_color.opaque(), drinking)
+}
+
+// How strong a ring is at this distance. It fades as its `age` goes to 1.
+fn ring(distance: F32, age: F32, size: F32, light: Light) -> F32 {
+  light.cover(abs(distance - scrape_radius - 7 * age * size) - 0.9 * (1 - age)) * (1 - age * age)
+}
+
+// How far the point is from the nearest chick.
+fn Nest.chicks(self, point: Vec2, seconds: F32) -> F32 {
+  var nearest: F32 = reach
+  for k in 0..3 {
+    turn = (F32(k) / 3 + @phase) * tau
+    side = direction(turn + 0.25 * sin(seconds * 3 + turn * 5))
+    tail = side * mix(1.35, 2.5, @huddle)
+    nearest = min(nearest, taper(point, tail, 0.58, tail - side * 0.7, 0.3))
+  }
+
+  nearest
+}
