@@ -1,6 +1,7 @@
 // A father's commute: he flies out, waits for a place, soaks, and races home as he dries.
+import math { pi }
 import random { Rng }
-import shading { Vec2, direction, mix, smoothstep }
+import shading { Vec2, direction, mix, sin, smoothstep }
 import ../rules/ledger { Ledger }
 import ../rules/memory { Load, full_load }
 import ./day { Period, ticks_per_second }
@@ -16,14 +17,16 @@ pub const patience_ticks = 72
 const soaking_rate = 10
 
 const walking_speed = 1.3
+const fleeing_ticks = 28
 
 // A brood is thirsty after a delivery of fewer drops than this, which is 7.5 ml.
 const enough_to_drink = 150
 
-pub type Activity = resting | flying_out | waiting | soaking | flying_home
+pub type Activity = resting | flying_out | waiting | soaking | fleeing | flying_home
 
 // `id` is his place in the ledger, which has his water, his memory and the pool that he chose.
 // `ticks` is how long he has been at his activity, and `stay_ticks` how long ago he landed.
+// `escape` reaches from where he took fright to the far end of the loop that he then flies.
 pub type Bird {
   pub readonly id: Size,
   pub readonly route: Route,
@@ -35,6 +38,7 @@ pub type Bird {
   pub readonly stay_ticks: Int = 0,
   pub readonly last_delivery: Load = full_load,
   rest_ticks: Int = 0,
+  escape: Vec2 = Vec2.zero(),
 }
 
 pub fn Bird.new(id: Size, nest: Vec2) -> Bird {
@@ -69,6 +73,7 @@ pub fn Bird.step(
       index = @destination(ledger, pools)
       @visit(edit ledger, edit pools[index])
     }
+    :fleeing => @flee(edit ledger)
     :flying_home => @fly_home(edit ledger, edit rng)
   }
 }
@@ -103,7 +108,8 @@ fn Bird.progress(self) -> F32 { @route.progress(F32(@ticks)) }
 pub fn Bird.height(self, between: F32) -> F32 {
   if @activity is :resting | :waiting | :soaking { return 0 }
   flown = F32(@ticks - 1) + between
-  smoothstep(0, 7, min(flown, F32(@route.ticks() - 1) - flown))
+  duration = if @activity is :fleeing { fleeing_ticks } else { @route.ticks() }
+  smoothstep(0, 7, min(flown, F32(duration - 1) - flown))
 }
 
 fn Bird.fly_out(edit self) {
@@ -150,4 +156,28 @@ fn Bird.walk(edit self, pool: Pool, inland: F32) -> Bool {
   @at += way.normalize_or_zero() * min(way.length(), walking_speed)
   @face(pool.at)
   way.length() <= walking_speed
+}
+
+// ## Under the falcon
+
+// If he's on a shore, he gives up his place and bursts away from the threat. One whose time is up
+// is about to leave anyway, so the falcon can't keep him from his chicks.
+pub fn Bird.startle(edit self, threat: Vec2, edit rng: Rng) {
+  if @activity is not :waiting | :soaking or @stay_ticks >= patience_ticks { return }
+
+  (swerve, alarm) = rng.float32_pair()
+  away = (@at - threat).normalize() else @facing
+  @escape = away.rotate(direction(swerve * 1.6 - 0.8)) * mix(25, 75, alarm)
+  @route.landing = @at
+  @begin(:fleeing)
+}
+
+// He flies a loop, which uses up his time and dries his feathers, and then has to queue again.
+fn Bird.flee(edit self, edit ledger: Ledger) {
+  turn = F32(@ticks) / F32(fleeing_ticks) * pi
+  sideways = @escape.perpendicular() * (if @id % 2 == 0 { 0.25 } else { -0.25 })
+  @fly_to(@route.landing + @escape * sin(turn) + sideways * sin(2 * turn))
+  ledger.dry_feathers(@id, drying_rate)
+  @stay_ticks += 1
+  if @ticks >= fleeing_ticks { @begin(:waiting) }
 }

@@ -67,3 +67,25 @@ test "a brood is thirsty after a trip that brought too little, until a better on
   commute.run_until(:resting)
   expect not commute.bird.has_thirsty_brood()
 }
+
+test "a fright takes him off the water, dries him, and sends him back to the queue" {
+  var commute = Commute(130)
+  commute.run_until(:waiting)
+  commute.bird.take_place()
+  while commute.ledger.in_feathers() < 200 { commute.step() }
+
+  commute.bird.startle(commute.bird.at, edit commute.rng)
+  commute.run_until(:waiting)
+  expect commute.ledger.in_feathers() == 200 - 2 * 28
+}
+
+test "he gets home even if he's frightened at every tick" {
+  var commute = Commute(130)
+  commute.run_until(:waiting)
+  for _ in 0..130 {
+    commute.bird.startle(Vec2.zero(), edit commute.rng)
+    commute.step(:afternoon)
+  }
+
+  expect commute.bird.activity is :resting
+}

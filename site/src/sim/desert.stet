@@ -4,7 +4,8 @@ import shading { Vec2 }
 import ../rules/ledger { Ledger }
 import ../rules/memory { PoolId, max_pools }
 import ./bird { Bird }
-import ./day { Period }
+import ./day { Period, ticks_per_day, ticks_per_second }
+import ./falcon { Falcon }
 import ./land { Land }
 import ./pool { Pool, full_radius }
 import ./route { Route }
@@ -17,6 +18,11 @@ const pool_spacing = 2.7 * full_radius
 // A shower comes on any night when the shores have places for fewer birds than this.
 const fewest_places = 380
 
+// The falcon stays this long where the viewer sends her. Left alone, she raids once each morning.
+const steered_ticks = 25 * ticks_per_second
+const raid_starts_at = 26 * ticks_per_second
+const raid_ticks = 4 * ticks_per_second
+
 // The fans are drawn from this many of the latest flights.
 pub const kept_flights = 4000
 
@@ -27,6 +33,7 @@ pub type Desert {
   pub readonly ledger: Ledger,
   pub readonly birds: List<Bird>,
   pub readonly pools: List<Pool> = [],
+  pub readonly falcon: Falcon = Falcon(),
   pub readonly flights: List<Flight> = [],
   pub readonly tick: Int = 0,
   rng: Rng,
@@ -45,9 +52,9 @@ pub fn Desert.opening_scene(land: Land) -> Desert {
   for site in land.first_pool_sites() { _ = desert.rain_at(site) }
 
   // The page waits for this, so it skips the first half of the first morning.
-  desert.tick = 30 * day.ticks_per_second
+  desert.tick = 30 * ticks_per_second
   desert.wake_birds()
-  while desert.tick < day.ticks_per_day + 16 * day.ticks_per_second { desert.step() }
+  while desert.tick < ticks_per_day + 16 * ticks_per_second { desert.step() }
   desert
 }
 
@@ -83,6 +90,26 @@ fn Desert.unused_pool_id(self) -> PoolId? {
   none
 }
 
+// ## The falcon
+
+pub fn Desert.steer_falcon(edit self, place: Vec2) {
+  @falcon.send(@land.confine(place), steered_ticks)
+}
+
+fn Desert.fly_falcon(edit self) {
+  is_raid_due = @tick % ticks_per_day == raid_starts_at and not @falcon.is_hunting()
+  if is_raid_due and @busiest_pool() is some(pool) { @falcon.send(pool.at, raid_ticks) }
+
+  @falcon.step()
+  for edit bird in @birds {
+    if @falcon.scares(bird.at) { bird.startle(@falcon.at, edit @rng) }
+  }
+}
+
+fn Desert.busiest_pool(self) -> Pool? {
+  @pools.max_by(pool => @ledger.fathers.count(father => father.is_visiting(pool.id)))
+}
+
 // ## Time
 
 pub fn Desert.step(edit self) {
@@ -91,6 +118,7 @@ pub fn Desert.step(edit self) {
   if Period.dawn.begins(@tick) { @wake_birds() }
 
   for edit pool in @pools { pool.step(edit @ledger, period) }
+  @fly_falcon()
   @give_out_places()
   for edit bird in @birds { bird.step(edit @ledger, edit @pools, period, edit @rng) }
   @tick += 1

@@ -3,6 +3,7 @@ import ./day { ticks_per_day }
 
 const west = vec2(-300, 0)
 const east = vec2(300, 0)
+const far_away = vec2(0, 400)
 
 fn desert_with(sites: [Vec2], nest_count: Size = 200) -> Desert {
   var desert = Desert(1, Land(1.6), nest_count)
@@ -14,6 +15,14 @@ fn Desert.run(edit self, ticks: Int) {
   for _ in 0..ticks { @step() }
 }
 
+// The falcon's own raids would muddle what a test measures, so this keeps her in one place.
+fn Desert.run_with_falcon(edit self, place: Vec2, ticks: Int) {
+  for _ in 0..ticks {
+    @steer_falcon(place)
+    @step()
+  }
+}
+
 // Of the fathers whose nests are in a region, the percentage who favor this pool.
 fn Desert.following(self, pool: PoolId, is_in_region: fn(Vec2) -> Bool) -> Int {
   locals = @birds.filter(bird => is_in_region(bird.route.nest))
@@ -22,16 +31,16 @@ fn Desert.following(self, pool: PoolId, is_in_region: fn(Vec2) -> Bool) -> Int {
 
 test "without crowds, the desert is divided by which pool is nearer" {
   var desert = desert_with([west, east])
-  desert.run(ticks_per_day)
+  desert.run_with_falcon(far_away, ticks_per_day)
   expect desert.following(0, nest => nest.x < -40) == 100
   expect desert.following(1, nest => nest.x > 40) == 100
 }
 
 test "a new pool wins over the nests around it within a morning" {
   var desert = desert_with([west])
-  desert.run(500)
+  desert.run_with_falcon(far_away, 500)
   expect desert.rain_at(east) == 1
-  desert.run(850)
+  desert.run_with_falcon(far_away, 850)
 
   // The farthest fathers only have time for one more trip, and four in five spend it there.
   expect desert.following(1, nest => nest.x > 100) > 80
@@ -41,8 +50,8 @@ test "a new pool wins over the nests around it within a morning" {
 test "a crowd drives fathers past the nearest pool" {
   sites = [Vec2.zero(), vec2(690, 0)]
   var quiet = desert_with(sites), crowded = desert_with(sites, 1600)
-  quiet.run(1300)
-  crowded.run(1300)
+  quiet.run_with_falcon(far_away, 1300)
+  crowded.run_with_falcon(far_away, 1300)
   expect quiet.following(1, nest => 0 < nest.x < 300) == 0
   expect crowded.following(1, nest => 0 < nest.x < 300) > 33
 }
@@ -93,4 +102,21 @@ test "only the latest flights are kept" {
   var desert = desert_with([west, east], 1600)
   desert.run(1000)
   expect desert.flights.size == kept_flights and desert.flights.last()?.started == 1000
+}
+
+test "the falcon drives fathers to a distant pool, and they come back after she has gone" {
+  var desert = desert_with([west, east])
+  desert.run(400)
+  desert.run_with_falcon(west, 900)
+  expect desert.following(1, nest => -200 < nest.x < 0) > 66
+
+  desert.run_with_falcon(far_away, ticks_per_day)
+  expect desert.following(0, nest => nest.x < -100) > 66
+}
+
+test "left alone, the falcon raids the busiest pool" {
+  var desert = desert_with([vec2(650, 400), west])
+  desert.run(raid_starts_at + 60)
+  expect (desert.falcon.at - west).length() < 50
+  expect desert.birds.any(bird => bird.activity is :fleeing)
 }
