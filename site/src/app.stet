@@ -2,11 +2,12 @@
 import browser
 import gpu
 import extra/gestures
+import widgets/toasts
+import ./ui/tools
 import ./world
 
 var screen: HTMLCanvasElement? = none
 var has_gpu: Bool? = none
-var pointers = gestures.Pointers.new()
 
 // A browser may take its GPU away, as after a long sleep. The desert is all on the CPU, so it goes
 // on from where it was.
@@ -40,14 +41,20 @@ view Page() {
       role="img"
       aria-label="A red desert from above, where sandgrouse fly between their nests and a few pools."
       on.mount={@screen = element}
-      on.pointerdown={@pointers.press(event)}
-      on.pointermove={if @pointers.move(event) is some(motion) { world.move_camera(motion) }}
-      on.pointerup={@pointers.lift(event)}
-      on.pointercancel={@pointers.cancel(event)}
+      on.pointerdown={tools.press(event)}
+      on.pointermove={tools.move(event)}
+      on.pointerup={tools.lift(event)}
+      on.pointercancel={tools.cancel(event)}
       on.wheel.prevent={world.move_camera(gestures.wheel(event, always_zooms: true))}
     ></canvas>
     if @has_gpu == false {
       <p class="no-gpu" role="alert">"This page needs a browser that has WebGPU."</p>
+    } else {
+      <footer class="controls">
+        <tools.Hint/>
+        <div class="toolbar glass"><tools.Buttons/></div>
+      </footer>
     }
+    <toasts.ToastList/>
   </main>
 }

@@ -44,6 +44,17 @@ fn color_of(tab: BrowserTab, place: Vec2) -> TestColor {
   tab.color_at(css("canvas"), x, y)
 }
 
+fn point_at(tab: BrowserTab, place: Vec2) {
+  (x, y) = pixel_of(place)
+  tab.point_at(css("canvas"), x, y)
+}
+
+fn tap(tab: BrowserTab, place: Vec2) {
+  point_at(tab, place)
+  tab.pointer_down()
+  tab.pointer_up()
+}
+
 // The colors of twelve places in a ring.
 fn ring(tab: BrowserTab, center: Vec2, radius: F32) -> List<TestColor> {
   List.filled_by(12, k => color_of(tab, center + direction(F32(k) * tau / 12) * radius))
@@ -176,4 +187,45 @@ test "chicks wait in the nests of fathers who are away" {
   away = opening_scene().birds.filter(bird => bird.activity is :soaking)
   nests = away[..10].map(bird => bird.route.nest)
   expect nests.count(nest => paleness(tab, nest, 1.2) > paleness(tab, nest, 6) + 25) >= 8
+}
+
+test "a tap opens a pool" {
+  set_time_limit(5m)
+  (tab, site) = (open_desert(), vec2(-120, -250))
+  expect not shows_pool(tab, site)
+  tap(tab, site)
+  let_pass(tab, 5s)
+  expect shows_pool(tab, site)
+}
+
+test "the viewer is told when there's no room for another pool" {
+  set_time_limit(5m)
+  tab = open_desert()
+  for k in 0..6 { tap(tab, vec2(F32(k) * 130 - 300, 280)) }
+  expect tab.count(css(".toast")) == 0
+  tap(tab, vec2(-120, -250))
+  expect tab.has_text(css(".toast"), "There's no room for another pool.")
+}
+
+fn is_slate(color: TestColor) -> Bool { color.r < 90 and color.r < color.b < 125 }
+
+// She circles about 34 from her goal, and may be anywhere on that circle.
+fn shows_falcon_circling(tab: BrowserTab, goal: Vec2) -> Bool {
+  List.filled_by(36, k => color_of(tab, goal + direction(F32(k) * tau / 36) * 34)).any(is_slate)
+}
+
+test "the falcon leaves her perch for a tap, and follows a drag" {
+  set_time_limit(5m)
+  (tab, first, second) = (open_desert(), vec2(-150, 250), vec2(500, 280))
+  expect is_slate(color_of(tab, Vec2.zero()))
+  tab.click("Falcon")
+  expect tab.is_visible("Tap or drag to steer the falcon over a shore.")
+  tap(tab, first)
+  let_pass(tab, 4s)
+  expect shows_falcon_circling(tab, first) and not is_slate(color_of(tab, Vec2.zero()))
+
+  tab.pointer_down()
+  point_at(tab, second)
+  let_pass(tab, 5s)
+  expect shows_falcon_circling(tab, second) and not shows_falcon_circling(tab, first)
 }

@@ -25,6 +25,11 @@ fn window_size() -> Vec2 {
   vec2(F32(max(width, 1)), F32(max(height, 1)))
 }
 
+// Returns false if there's no room for another pool.
+pub fn rain_at(place: Vec2) -> Bool { @desert.rain_at(place) is not none }
+
+pub fn steer_falcon(place: Vec2) { @desert.steer_falcon(place) }
+
 pub fn move_camera(motion: Motion) {
   to = vec2(F32(motion.x), F32(motion.y))
   @camera.drag(to - vec2(F32(motion.dx), F32(motion.dy)), to, F32(motion.scale))

@@ -54,7 +54,7 @@ pub fn draw(edit pass: RenderPass, desert: Desert, between: F32, light: Light) {
     bird => bird.quad(light.shadow * (0.7 + 6 * bird.height)),
     (pixel, bird) => {
       darkness = bird.cover(bird.outline(point_at(pixel.uv)), light) * (1 - 0.3 * bird.height)
-      white.mix(light.shadow_tint(), darkness).opaque()
+      light.shadow_tint(darkness)
     },
   )
   pass.draw_quads(

@@ -1,6 +1,6 @@
 // The sun and the moon, which color everything else.
 import math { pi }
-import shading { Rgb, Vec2, direction, gray, mix, rgb, saturate, sin, smoothstep }
+import shading { Rgb, Rgba, Vec2, direction, gray, mix, rgb, saturate, sin, smoothstep }
 import ../sim/day { ticks_per_day, ticks_per_second }
 
 // `shadow` is where the top of something 1 high casts its shadow, and `night` runs from 0 to 1.
@@ -43,8 +43,10 @@ pub fn Light.shade(self, color: Rgb, sun: F32 = 1) -> Rgb {
   color.mix(gray((color.r + color.g + color.b) / 3), @night * 0.75) * (@ambient + @direct * sun)
 }
 
-// What a full shadow multiplies level ground by.
-pub fn Light.shadow_tint(self) -> Rgb { (@ambient + @direct * 0.25) / (@ambient + @direct) }
+// What a shadow multiplies level ground by. `darkness` runs from 0 to 1.
+pub fn Light.shadow_tint(self, darkness: F32) -> Rgba {
+  ((@ambient + @direct * (1 - 0.8 * darkness)) / (@ambient + @direct)).opaque()
+}
 
 // How much of a pixel a shape covers, when the pixel is `distance` outside its edge.
 pub fn Light.cover(self, distance: F32) -> F32 { saturate(0.5 - distance / @pixel) }

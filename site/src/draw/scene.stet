@@ -8,6 +8,7 @@ import ./ground
 import ./grouse
 import ./light { Light }
 import ./nests
+import ./raptor
 import ./water
 
 // `between` is how far the clock has gone toward the next tick, from 0 to 1.
@@ -23,5 +24,6 @@ pub fn draw(canvas: HTMLCanvasElement, desert: Desert, between: F32, view: Camer
     nests.draw(edit pass, desert, between, light)
     water.draw(edit pass, desert.pools, light)
     grouse.draw(edit pass, desert, between, light)
+    raptor.draw(edit pass, desert.falcon, between, light)
   })
 }

@@ -1,0 +1,69 @@
+// What a touch does to the desert, and the buttons that choose that.
+import icons { Icon }
+import shading { Vec2, vec2 }
+import extra/gestures
+import widgets/toasts
+import ../world
+
+pub table Tool | label: Str | hint: Str {
+  pool         | "Pool"     | "Tap the sand to open a pool, or tap a pool to refill it."
+  falcon       | "Falcon"   | "Tap or drag to steer the falcon over a shore."
+}
+
+var tool = Tool.pool
+var pointers = gestures.Pointers.new()
+
+pub fn choose(chosen: Tool) { @tool = chosen }
+
+fn place_under(event: PointerEvent) -> Vec2 {
+  world.camera.place_under(vec2(F32(event.x), F32(event.y)))
+}
+
+pub fn press(event: PointerEvent) { @pointers.press(event) }
+
+// One finger steers the falcon while she's chosen. Otherwise a drag moves the camera.
+pub fn move(event: PointerEvent) {
+  motion = @pointers.move(event) else return
+  if @tool is :falcon and motion.pointer_count == 1 {
+    world.steer_falcon(place_under(event))
+  } else {
+    world.move_camera(motion)
+  }
+}
+
+pub fn lift(event: PointerEvent) {
+  if @pointers.lift(event) { use_at(place_under(event)) }
+}
+
+pub fn cancel(event: PointerEvent) { @pointers.cancel(event) }
+
+fn use_at(place: Vec2) {
+  match @tool {
+    :pool => open_pool(place)
+    :falcon => world.steer_falcon(place)
+  }
+}
+
+pub fn open_pool(place: Vec2) {
+  if not world.rain_at(place) {
+    toasts.show("There's no room for another pool. Refill one, or wait for one to dry up.")
+  }
+}
+
+pub view Hint() {
+  <p class="hint">{@tool.hint}</p>
+}
+
+pub view Buttons() {
+  <div class="segmented" role="group" aria-label="What a touch does">
+    for choice in Tool.all {
+      <button aria-pressed={@tool == choice} on.click={choose(choice)}>
+        match choice {
+          :pool => <Icon name={icons.droplet}/>
+          :falcon => <Icon name={icons.bird}/>
+        }
+        {choice.label}
+      </button>
+    }
+  </div>
+}
