@@ -181,12 +181,18 @@ test "a scout has a ring round him" {
   }
 }
 
+fn is_down(color: TestColor) -> Bool { color.g > 110 and color.b < color.g - 20 }
+
 test "chicks wait in the nests of fathers who are away" {
   set_time_limit(5m)
   tab = open_desert(pixel_ratio: 2.0)
-  away = opening_scene().birds.filter(bird => bird.activity is :soaking)
+
+  // These are under the blue fan, where nothing else is yellow.
+  away =
+    opening_scene().birds.filter(bird => bird.activity is :soaking and bird.route.nest.x < -450)
   nests = away[..10].map(bird => bird.route.nest)
-  expect nests.count(nest => paleness(tab, nest, 1.2) > paleness(tab, nest, 6) + 25) >= 8
+  expect nests.count(nest => (ring(tab, nest, 1.1) + ring(tab, nest, 1.9)).any(is_down)) >= 8
+  expect nests.count(nest => ring(tab, nest, 5).any(is_down)) <= 3
 }
 
 test "a tap opens a pool" {

@@ -61,7 +61,7 @@ fn threads_of(desert: Desert, between: F32) -> List<Thread> {
       route: flight.route,
       flown: flight.route.progress(F32(desert.tick - flight.started - 1) + between),
       tint: waterholes.tints[flight.pool],
-      strength: smoothstep(0, 0.8, freshness) * 0.15,
+      strength: smoothstep(0, 0.8, freshness) * 0.17,
       is_dashed: flight.is_scouting,
     }
   })

@@ -106,6 +106,6 @@ fn Grouse.color_at(self, point: Vec2, light: Light) -> Rgba {
   feathers =
     light.shade(@plumage(point) * mix(0.45, 1, smoothstep(0, -0.12, edge))).mix(water_color, soaked)
   glow = water_color.opaque() * (0.4 * @wetness * exp(-2.2 * from_breast * from_breast))
-  ring = if @is_scout { 0.5 * @cover(abs(from_breast - 1.85) - 0.02, light) } else { 0 }
+  ring = if @is_scout { 0.36 * @cover(abs(from_breast - 1.85) - 0.02, light) } else { 0 }
   (glow + white.opaque() * ring).mix(feathers.opaque(), @cover(edge, light))
 }

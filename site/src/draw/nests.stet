@@ -1,5 +1,5 @@
-// The nests. Each has a rim in the color of its father's favorite pool, and three chicks who run to
-// him when he lands. A thirsty brood calls, which shows as a dark ring that spreads from the nest.
+// The nests. Each has three chicks, who run to their father when he lands. A thirsty brood calls,
+// which shows as a dark ring. At night, a nest glows in the color of its father's favorite pool.
 import gpu
 import graphics { RenderPass }
 import math { tau }
@@ -14,10 +14,10 @@ import ../sim/desert { Desert }
 import ../waterholes
 import ./grouse { water_color }
 import ./light { Light }
-import ./shapes { taper }
+import ./shapes { circle }
 
 const scrape_color = srgb(0x481a14)
-const chick_color = srgb(0xffe6a0)
+const chick_color = srgb(0xdca860)
 const call_color = srgb(0x140408)
 
 const reach = 11.0
@@ -61,12 +61,12 @@ fn Nest.of(bird: Bird, father: Father, between: F32) -> Nest {
   }
 }
 
+// A nest is hard to see by day, as a real one is, so that the fans and the fathers stand out.
 fn Nest.color_at(self, point: Vec2, light: Light) -> Rgba {
   distance = point.length()
-  rim = mix(0.4, 0.8, light.night) * light.cover(abs(distance - scrape_radius) - 0.12)
   @rings(distance, light)
-    .mix(light.shade(scrape_color).opaque(), 0.7 * light.cover(distance - scrape_radius))
-    .mix(@tint.opaque(), rim)
+    .mix(light.shade(scrape_color).opaque(), 0.6 * smoothstep(scrape_radius + 1, 1.5, distance))
+    .mix(@tint.opaque(), 0.7 * light.night * smoothstep(5, 0, distance).powi(2))
     .mix(light.shade(chick_color).opaque(), light.cover(@chicks(point, light.seconds)))
 }
 
@@ -87,10 +87,11 @@ fn ring(distance: F32, age: F32, size: F32, light: Light) -> F32 {
 fn Nest.chicks(self, point: Vec2, seconds: F32) -> F32 {
   var nearest: F32 = reach
   for k in 0..3 {
-    turn = (F32(k) / 3 + @phase) * tau
-    side = direction(turn + 0.25 * sin(seconds * 3 + turn * 5))
-    tail = side * mix(1.35, 2.5, @huddle)
-    nearest = min(nearest, taper(point, tail, 0.58, tail - side * 0.7, 0.3))
+    turn = @phase * tau + F32(k) * (0.9 + fract(@phase * 17) * 0.7)
+    side = direction(turn + 0.25 * sin(seconds * 1.3 + turn * 5))
+    body = side * mix(1.5 + 0.7 * sin(turn * 9), 2.5, @huddle)
+    head = body + direction(turn * 7 + sin(seconds * 2 + turn)).mix(side * -1, @huddle) * 0.6
+    nearest = min(nearest, min(circle(point, body, 0.52), circle(point, head, 0.3)))
   }
 
   nearest

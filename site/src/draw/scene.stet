@@ -20,8 +20,8 @@ pub fn draw(canvas: HTMLCanvasElement, desert: Desert, between: F32, view: Camer
   frame.render_to_screen(black, (edit pass) => {
     pass.camera = view
     pass.fill(pixel => ground.color_at(pixel.position_2d(), light))
-    fans.draw(edit pass, traced, light)
     nests.draw(edit pass, desert, between, light)
+    fans.draw(edit pass, traced, light)
     water.draw(edit pass, desert.pools, light)
     grouse.draw(edit pass, desert, between, light)
     raptor.draw(edit pass, desert.falcon, between, light)

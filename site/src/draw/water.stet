@@ -2,7 +2,7 @@
 import gpu
 import graphics { RenderPass }
 import shading { Quad, Rgb, Rgba, Vec2, abs, noise, sin, smoothstep, srgb, vec2, white }
-import ../sim/pool { Pool, burial_ticks, full_radius, outline }
+import ../sim/pool { Pool, burial_ticks, outline, pan_radius }
 import ./light { Light }
 
 const clay_color = srgb(0xb98460)
@@ -11,8 +11,6 @@ const mud_color = srgb(0x4a2a20)
 const grass_color = srgb(0x5f7433)
 const shallow_color = srgb(0x55b5a2)
 const deep_color = srgb(0x0b5670)
-
-const pan_radius = full_radius + 7
 
 // `presence` fades from 1 to 0 as sand covers the pan.
 data Pan { at: Vec2, seed: F32, radius: F32, presence: F32 }

@@ -86,6 +86,11 @@ fn Bird.destination(self, ledger: Ledger, pools: [Pool]) -> Size {
 
 // ## At the nest
 
+pub fn Bird.move_nest(edit self, site: Vec2) {
+  @route.nest = site
+  if @activity is :resting { @at = site }
+}
+
 fn Bird.get_ready(edit self, edit ledger: Ledger, pools: [Pool], edit rng: Rng) {
   @rest_ticks -= 1
   if @rest_ticks > 0 { return }

@@ -1,6 +1,7 @@
 // The whole simulation, a tick at a time. It knows nothing of the screen.
+import math { tau }
 import random { Rng }
-import shading { Vec2 }
+import shading { Vec2, direction }
 import ../rules/ledger { Ledger }
 import ../rules/memory { PoolId, max_pools }
 import ./bird { Bird }
@@ -74,7 +75,17 @@ pub fn Desert.rain_at(edit self, place: Vec2) -> PoolId? {
 
   id = try @unused_pool_id()
   @pools.push(Pool(id, site, F32(@rng.float()) * 100))
+  @move_flooded_nests()
   id
+}
+
+// Sandgrouse chicks can walk from the day they hatch, so a brood wanders off to dry ground.
+fn Desert.move_flooded_nests(edit self) {
+  for edit bird in @birds {
+    while @pools.any(pool => pool.pan_covers(bird.route.nest)) {
+      bird.move_nest(bird.route.nest + direction(F32(@rng.float()) * tau) * 40)
+    }
+  }
 }
 
 pub fn Desert.pool_near(self, place: Vec2) -> PoolId? {

@@ -105,7 +105,8 @@ test "only the latest flights are kept" {
 }
 
 test "the falcon drives fathers to a distant pool, and they come back after she has gone" {
-  var desert = desert_with([west, east])
+  // Without a third pool, the night's shower would open one that might draw them off.
+  var desert = desert_with([west, east, vec2(650, -400)])
   desert.run(400)
   desert.run_with_falcon(west, 900)
   expect desert.following(1, nest => -200 < nest.x < 0) > 66
@@ -119,4 +120,13 @@ test "left alone, the falcon raids the busiest pool" {
   desert.run(raid_starts_at + 60)
   expect (desert.falcon.at - west).length() < 50
   expect desert.birds.any(bird => bird.activity is :fleeing)
+}
+
+test "no nest is left under a new pool" {
+  var desert = desert_with([], 1600)
+  expect desert.birds.any(bird => (bird.route.nest - east).length() < 44)
+  _ = desert.rain_at(east)
+  expect desert.birds.all(
+    bird => (bird.route.nest - east).length() > 44 and bird.at == bird.route.nest
+  )
 }

@@ -6,6 +6,7 @@ import ./day { Period, ticks_per_second }
 
 pub const full_drops = 5_000_000
 pub const full_radius = 44.0
+pub const pan_radius = full_radius + 7
 pub const shower_ticks = 3 * ticks_per_second
 
 // Sand covers a pan that has been dry for this long.
@@ -62,6 +63,10 @@ pub fn Pool.bearing_of(self, place: Vec2) -> F32 { (place.y - @at.y).atan2(place
 // The place on this bearing that's `inland` from the water's edge.
 pub fn Pool.shore(self, bearing: F32, inland: F32) -> Vec2 {
   @at + direction(bearing) * (@radius * outline(@seed, bearing) + inland)
+}
+
+pub fn Pool.pan_covers(self, place: Vec2) -> Bool {
+  (place - @at).length() < (pan_radius + 8) * outline(@seed, @bearing_of(place))
 }
 
 // How far the shore is on this bearing, in radii. The birds and the shaders both use this, so a
