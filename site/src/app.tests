@@ -195,12 +195,15 @@ test "chicks wait in the nests of fathers who are away" {
   expect nests.count(nest => ring(tab, nest, 5).any(is_down)) <= 3
 }
 
-test "a tap opens a pool" {
+test "a tap brings a shower, which leaves a pool" {
   set_time_limit(5m)
   (tab, site) = (open_desert(), vec2(-120, -250))
   expect not shows_pool(tab, site)
+  sunlit = ring(tab, site, 68).sum(color => color.r)
   tap(tab, site)
-  let_pass(tab, 5s)
+  let_pass(tab, 1s)
+  expect ring(tab, site, 68).sum(color => color.r) < sunlit - 100
+  let_pass(tab, 4s)
   expect shows_pool(tab, site)
 }
 
@@ -234,4 +237,11 @@ test "the falcon leaves her perch for a tap, and follows a drag" {
   point_at(tab, second)
   let_pass(tab, 5s)
   expect shows_falcon_circling(tab, second) and not shows_falcon_circling(tab, first)
+}
+
+test "the falcon's tree is green" {
+  set_time_limit(5m)
+  expect ring(open_desert(), vec2(-13, 4), 3)
+      .count(color => color.g > color.b + 10 and color.r < color.g + 15)
+    >= 8
 }

@@ -29,7 +29,7 @@ pub fn Light.new(tick: Int, between: F32, pixel: F32) -> Light {
   Light {
     direct: rgb(0.85, 0.5, 0.3).mix(rgb(0.82, 0.8, 0.66), high).mix(rgb(0.09, 0.13, 0.33), night),
     ambient: rgb(0.2, 0.2, 0.46).mix(rgb(0.3, 0.29, 0.42), high).mix(rgb(0.04, 0.05, 0.2), night),
-    sky: rgb(0.9, 0.42, 0.36).mix(rgb(0.3, 0.62, 0.85), high).mix(rgb(0.03, 0.08, 0.25), night),
+    sky: rgb(0.9, 0.42, 0.36).mix(rgb(0.3, 0.62, 0.85), high).mix(rgb(0.1, 0.35, 0.9), night),
     shadow: direction(mix(0.3, pi - 0.3, arc)) * -length,
     night,
     seconds: ticks_today / F32(ticks_per_second),

@@ -1,14 +1,16 @@
 // Draws the desert, from the ground up.
 import browser
 import graphics { Frame }
-import shading { Camera2d, black }
+import shading { Camera2d, Vec2, black }
 import ../sim/desert { Desert }
 import ./fans
 import ./ground
 import ./grouse
 import ./light { Light }
 import ./nests
+import ./rain
 import ./raptor
+import ./scrub
 import ./water
 
 // `between` is how far the clock has gone toward the next tick, from 0 to 1.
@@ -19,11 +21,16 @@ pub fn draw(canvas: HTMLCanvasElement, desert: Desert, between: F32, view: Camer
 
   frame.render_to_screen(black, (edit pass) => {
     pass.camera = view
-    pass.fill(pixel => ground.color_at(pixel.position_2d(), light))
+    pass.fill(pixel => ground.color_at(pixel.position_2d(), light) * vignette(pixel.uv))
     nests.draw(edit pass, desert, between, light)
     fans.draw(edit pass, traced, light)
     water.draw(edit pass, desert.pools, light)
+    scrub.draw(edit pass, desert.pools, light)
+    rain.draw(edit pass, desert.pools, light)
     grouse.draw(edit pass, desert, between, light)
     raptor.draw(edit pass, desert.falcon, between, light)
   })
 }
+
+// Darkens the ground toward the window's corners.
+fn vignette(uv: Vec2) -> F32 { 1 - 0.7 * (uv - 0.5).length_squared() }

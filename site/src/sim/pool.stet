@@ -21,6 +21,7 @@ pub type Pool {
   pub readonly at: Vec2,
   pub readonly seed: F32,
   pub readonly radius: F32 = 0,
+  pub readonly widest_radius: F32 = 0,
   pub readonly usual_load: F32 = F32(full_load),
   pub readonly rain_ticks: Int = shower_ticks,
   pub readonly dry_ticks: Int = 0,
@@ -51,6 +52,7 @@ pub fn Pool.step(edit self, edit ledger: Ledger, period: Period) {
   }
 
   @radius = full_radius * sqrt(F32(ledger.pools[@id]) / F32(full_drops))
+  @widest_radius = max(@widest_radius, @radius)
   @dry_ticks = if @is_dry() { @dry_ticks + 1 } else { 0 }
 
   // A bad name wears off, or a pool that everyone had left would never be tried again.
