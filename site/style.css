@@ -9,7 +9,22 @@ canvas { position: fixed; inset: 0; width: 100%; height: 100%; touch-action: non
 .glass { background: rgb(30 10 8 / 0.78); border: 1px solid rgb(255 230 200 / 0.14); border-radius: 12px; color: #fbeedd; }
 
 .controls { position: fixed; inset: auto 0 0.75rem; display: grid; justify-items: center; gap: 0.4rem; pointer-events: none; }
-.hint { margin: 0 0.5rem; color: #fff4e4; text-align: center; text-shadow: 0 1px 3px #200, 0 0 10px #200; }
+.hint { margin: 0 0.5rem; padding: 0.15rem 0.7rem; border: 0; font-size: 0.8rem; text-align: center; }
 .toolbar { display: flex; align-items: center; gap: 0.25rem; padding: 0.3rem; pointer-events: auto; }
 .toolbar .segmented { background: none; }
 .toolbar [aria-pressed=true] { background: #f6dcb0; color: #38120c; }
+
+.heading { position: fixed; inset: 0 0 auto; display: flex; flex-wrap: wrap; justify-content: space-between; align-items: start; gap: 0.4rem 1rem; padding: 0.75rem 1rem 1.5rem; background: linear-gradient(rgb(30 10 8 / 0.7), rgb(30 10 8 / 0.4) 55%, transparent); font-variant-numeric: tabular-nums; pointer-events: none; }
+.heading h1 { margin: 0; font: italic 1.6rem/1.2 Georgia, "Times New Roman", serif; color: #fff4e4; }
+.heading p { margin: 0; color: #f6dcc0; font-size: 0.85rem; }
+.heading hgroup { text-shadow: 0 1px 3px #200, 0 0 12px #200; }
+
+.tally { display: flex; gap: 0.6rem; margin: 0; padding: 0.4rem 0.8rem; }
+.tally div { min-width: 4.4rem; }
+.tally dt { color: #d8b8a0; font-size: 0.72rem; }
+.tally dd { margin: 0; font-size: 1rem; white-space: nowrap; }
+.wet { color: #7cf0ff; }
+
+.pool-labels { position: fixed; inset: 0; margin: 0; padding: 0; overflow: hidden; list-style: none; pointer-events: none; }
+.pool-labels li { position: absolute; display: grid; translate: -50%; margin: 0; padding: 0.15rem 0.5rem; border: 0; border-radius: 8px; background: rgb(30 10 8 / 0.6); font-size: 0.75rem; line-height: 1.2; text-align: center; white-space: nowrap; }
+.pool-labels small { color: #f0d8c0; font-size: 0.68rem; font-variant-numeric: tabular-nums; }

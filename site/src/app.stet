@@ -3,6 +3,7 @@ import browser
 import gpu
 import extra/gestures
 import widgets/toasts
+import ./ui/figures
 import ./ui/tools
 import ./world
 
@@ -50,6 +51,8 @@ view Page() {
     if @has_gpu == false {
       <p class="no-gpu" role="alert">"This page needs a browser that has WebGPU."</p>
     } else {
+      <figures.PoolLabels/>
+      <figures.Heading/>
       <footer class="controls">
         <tools.Hint/>
         <div class="toolbar glass"><tools.Buttons/></div>

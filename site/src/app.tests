@@ -1,76 +1,14 @@
 import math { tau }
 import shading { Vec2, direction, vec2 }
-import test_tabs { BrowserTab, TestColor, css, open_blank_tab, open_tab, role, wait }
+import test_tabs { BrowserTab, TestColor, css, open_tab, role }
 import ./sim/bird { Bird }
 import ./sim/desert { Desert }
-import ./sim/land { Land }
+import ./viewer {
+  color_of, is_sand, is_water, let_pass, open_desert, opening_scene, paleness, pixel_of, point_at,
+  ring, shows_pool, tap,
+}
 
 with test_tabs
-
-// The desert is 1386 by 866, so in this window one of its units is 0.693 pixels.
-const window = vec2(960, 600)
-const pixels_per_unit = 0.6928
-
-// A tab that has drawn its first frame, before the desert has moved on from its opening scene.
-// A bird is only a few pixels long, so a test that looks at one asks for a sharper screen.
-fn open_desert(pixel_ratio: F64 = 1.0) -> BrowserTab {
-  tab = open_blank_tab()
-  tab.add_gpu()
-  tab.resize(960, 600, pixel_ratio)
-  tab.visit("/")
-  wait(20ms)
-  tab.set_frame_rate(4)
-  tab
-}
-
-// The page always opens on this desert, so a test can find out from it where things should be.
-fn opening_scene() -> Desert { Desert.opening_scene(Land(1.6)) }
-
-// Drawing is slow in a test, so only the last frame is drawn.
-fn let_pass(tab: BrowserTab, time: Duration) {
-  tab.set_gpu_drawing(false)
-  wait(time - 250ms)
-  tab.set_gpu_drawing(true)
-  wait(250ms)
-}
-
-fn pixel_of(place: Vec2) -> (F64, F64) {
-  pixel = window / 2 + place * pixels_per_unit
-  (F64(pixel.x), F64(pixel.y))
-}
-
-fn color_of(tab: BrowserTab, place: Vec2) -> TestColor {
-  (x, y) = pixel_of(place)
-  tab.color_at(css("canvas"), x, y)
-}
-
-fn point_at(tab: BrowserTab, place: Vec2) {
-  (x, y) = pixel_of(place)
-  tab.point_at(css("canvas"), x, y)
-}
-
-fn tap(tab: BrowserTab, place: Vec2) {
-  point_at(tab, place)
-  tab.pointer_down()
-  tab.pointer_up()
-}
-
-// The colors of twelve places in a ring.
-fn ring(tab: BrowserTab, center: Vec2, radius: F32) -> List<TestColor> {
-  List.filled_by(12, k => color_of(tab, center + direction(F32(k) * tau / 12) * radius))
-}
-
-// The sand has little green in it, so that tells how pale a ring is, from 0 to 255.
-fn paleness(tab: BrowserTab, center: Vec2, radius: F32) -> Int {
-  ring(tab, center, radius).sum(color => color.g) / 12
-}
-
-// A glint or a bird may hide any one place, so this looks at several.
-fn shows_pool(tab: BrowserTab, center: Vec2) -> Bool { ring(tab, center, 14).count(is_water) >= 8 }
-
-fn is_water(color: TestColor) -> Bool { color.b > color.r + 30 and color.g > color.r + 20 }
-
-fn is_sand(color: TestColor) -> Bool { color.r > color.g + 40 and color.r > color.b + 40 }
 
 test "the page opens on three pools in red sand" {
   set_time_limit(5m)

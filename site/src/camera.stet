@@ -21,6 +21,8 @@ pub fn Camera.view(self) -> Camera2d {
 
 pub fn Camera.place_under(self, point: Vec2) -> Vec2 { @center + (point - @window / 2) * @pixel() }
 
+pub fn Camera.point_over(self, place: Vec2) -> Vec2 { @window / 2 + (place - @center) / @pixel() }
+
 // Magnifies the desert by `scale`, and brings what was under the point `from` to the point `to`.
 pub fn Camera.drag(edit self, from: Vec2, to: Vec2, scale: F32) {
   held = @place_under(from)

@@ -4,6 +4,7 @@ import graphics
 import shading { Vec2, vec2 }
 import extra/gestures { Motion }
 import ./camera { Camera }
+import ./census { Census }
 import ./draw/scene
 import ./sim/day { ticks_per_second }
 import ./sim/desert { Desert }
@@ -12,10 +13,14 @@ import ./sim/land { Land }
 // A hidden tab gets no frames, and the desert doesn't make up for a gap that's longer than this.
 const longest_frame_seconds = 0.25
 
+// Figures that changed at every tick would be hard to read.
+const ticks_per_census = 5
+
 const most_pixels = 3_000_000
 
 pub var desert = Desert.opening_scene(Land(window_size().x / window_size().y))
 pub var camera = Camera(@desert.land, window_size())
+pub var figures = Census.of(@desert)
 
 // How far the clock has gone toward the next tick, from 0 to 1.
 var between = 0.0
@@ -40,6 +45,7 @@ pub fn advance(seconds: F64) {
   @between += min(seconds, longest_frame_seconds) * F64(ticks_per_second)
   while @between >= 1.0 {
     @desert.step()
+    if @desert.tick % ticks_per_census == 0 { @figures = Census.of(@desert) }
     @between -= 1.0
   }
 }

@@ -51,7 +51,7 @@ pub fn open_pool(place: Vec2) {
 }
 
 pub view Hint() {
-  <p class="hint">{@tool.hint}</p>
+  <p class="hint glass">{@tool.hint}</p>
 }
 
 pub view Buttons() {

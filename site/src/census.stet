@@ -1,0 +1,60 @@
+// The figures that the page shows about the whole desert.
+import shading { Vec2 }
+import ./rules/memory { PoolId }
+import ./sim/day { Period }
+import ./sim/desert { Desert }
+import ./sim/pool { Pool }
+
+const drops_per_milliliter = 20.0
+
+// `share` is the percentage of fathers whose favorite it is.
+pub data PoolCount { key id: PoolId, at: Vec2, share: Int, waiting: Int, is_dry: Bool }
+
+// The water is counted in drops, and `thirsty` is a percentage of the broods.
+pub data Census {
+  day: Int,
+  period: Period,
+  in_pools: Int,
+  in_feathers: Int,
+  drunk: Int,
+  evaporated: Int,
+  thirsty: Int,
+  pools: List<PoolCount>,
+}
+
+pub fn Census.of(desert: Desert) -> Census {
+  Census {
+    day: day.number_at(desert.tick),
+    period: day.period_at(desert.tick),
+    in_pools: desert.ledger.in_pools(),
+    in_feathers: desert.ledger.in_feathers(),
+    drunk: desert.ledger.drunk,
+    evaporated: desert.ledger.evaporated,
+    thirsty: percent(desert.birds.count(bird => bird.has_thirsty_brood()), desert.birds.size),
+    pools: desert.pools.map(pool => count_pool(pool, desert)),
+  }
+}
+
+fn count_pool(pool: Pool, desert: Desert) -> PoolCount {
+  fathers = desert.ledger.fathers
+  PoolCount {
+    id: pool.id,
+    at: pool.at,
+    share: percent(fathers.count(father => father.memory.favorite() == pool.id), fathers.size),
+    waiting: desert.birds.count(
+      bird => bird.activity is :waiting and fathers[bird.id].is_visiting(pool.id)
+    ),
+    is_dry: pool.is_dry(),
+  }
+}
+
+fn percent(part: Int, whole: Int) -> Int { (100 * part + whole / 2) / max(whole, 1) }
+
+pub fn PoolCount.summary(self) -> Text {
+  if @is_dry { return "Dry" }
+  if @waiting == 0 { "{@share}% of nests" } else { "{@share}% of nests, {@waiting} waiting" }
+}
+
+pub fn liters(drops: Int) -> Text {
+  "{(F64(drops) / drops_per_milliliter / 1000.0).to_fixed(1)} L"
+}
