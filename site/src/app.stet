@@ -3,6 +3,7 @@ import browser
 import gpu
 import extra/gestures
 import widgets/toasts
+import ./ui/father_card { FatherCard }
 import ./ui/figures
 import ./ui/tools
 import ./world
@@ -53,6 +54,9 @@ view Page() {
     } else {
       <figures.PoolLabels/>
       <figures.Heading/>
+      if world.followed_story is some(story) {
+        <FatherCard story={story} on.close={world.stop_following()}/>
+      }
       <footer class="controls">
         <tools.Hint/>
         <div class="toolbar glass"><tools.Buttons/></div>

@@ -30,6 +30,11 @@ pub fn Camera.drag(edit self, from: Vec2, to: Vec2, scale: F32) {
   @look_at(@center + held - @place_under(to))
 }
 
+// Goes this share of the way to a place.
+pub fn Camera.drift_toward(edit self, place: Vec2, share: F32) {
+  @look_at(@center.mix(place, share))
+}
+
 // The camera stops short of a place if it would otherwise leave the desert.
 fn Camera.look_at(edit self, place: Vec2) {
   reach = @land.size * (0.5 - 0.5 / @zoom)

@@ -58,3 +58,5 @@ pub fn PoolCount.summary(self) -> Text {
 pub fn liters(drops: Int) -> Text {
   "{(F64(drops) / drops_per_milliliter / 1000.0).to_fixed(1)} L"
 }
+
+pub fn milliliters(drops: Int) -> Text { "{(F64(drops) / drops_per_milliliter).to_fixed(1)} ml" }

@@ -9,6 +9,7 @@ import ./draw/scene
 import ./sim/day { ticks_per_second }
 import ./sim/desert { Desert }
 import ./sim/land { Land }
+import ./story { Story }
 
 // A hidden tab gets no frames, and the desert doesn't make up for a gap that's longer than this.
 const longest_frame_seconds = 0.25
@@ -21,6 +22,12 @@ const most_pixels = 3_000_000
 pub var desert = Desert.opening_scene(Land(window_size().x / window_size().y))
 pub var camera = Camera(@desert.land, window_size())
 pub var figures = Census.of(@desert)
+
+var followed: Size? = none
+pub live followed_story = @followed.map(id => Story.of(@desert, id))
+
+// The camera keeps up with the father who's followed, until the viewer drags it away.
+var is_tracking = false
 
 // How far the clock has gone toward the next tick, from 0 to 1.
 var between = 0.0
@@ -35,7 +42,15 @@ pub fn rain_at(place: Vec2) -> Bool { @desert.rain_at(place) is not none }
 
 pub fn steer_falcon(place: Vec2) { @desert.steer_falcon(place) }
 
+pub fn follow_nearest(place: Vec2) {
+  @followed = @desert.birds.min_by(bird => (bird.at - place).length_squared().to_int_clamped())?.id
+  @is_tracking = true
+}
+
+pub fn stop_following() { @followed = none }
+
 pub fn move_camera(motion: Motion) {
+  if motion.pointer_count == 1 { @is_tracking = false }
   to = vec2(F32(motion.x), F32(motion.y))
   @camera.drag(to - vec2(F32(motion.dx), F32(motion.dy)), to, F32(motion.scale))
 }
@@ -48,9 +63,13 @@ pub fn advance(seconds: F64) {
     if @desert.tick % ticks_per_census == 0 { @figures = Census.of(@desert) }
     @between -= 1.0
   }
+
+  if @is_tracking and @followed is some(id) {
+    @camera.drift_toward(@desert.birds[id].position(F32(@between)), F32(min(seconds * 4.0, 1.0)))
+  }
 }
 
 pub fn draw(canvas: HTMLCanvasElement) {
   graphics.resize_to_display(canvas, most_pixels)
-  scene.draw(canvas, @desert, F32(@between), @camera.view())
+  scene.draw(canvas, @desert, F32(@between), @camera.view(), @followed)
 }

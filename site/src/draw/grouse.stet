@@ -37,7 +37,7 @@ fn Grouse.of(bird: Bird, father: Father, between: F32, light: Light) -> Grouse {
   // A soaking father rocks from side to side, to work the water into his feathers.
   rocking = if bird.activity is :soaking { 0.2 * sin(light.seconds * 9 + F32(bird.id)) } else { 0 }
   Grouse {
-    at: bird.was_at.mix(bird.at, between),
+    at: bird.position(between),
     facing: bird.facing + bird.facing.perpendicular() * rocking,
     height: bird.height(between),
     wingbeat: sin(light.seconds * 30 + F32(bird.id)),

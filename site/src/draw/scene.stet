@@ -11,10 +11,17 @@ import ./nests
 import ./rain
 import ./raptor
 import ./scrub
+import ./spotlight
 import ./water
 
 // `between` is how far the clock has gone toward the next tick, from 0 to 1.
-pub fn draw(canvas: HTMLCanvasElement, desert: Desert, between: F32, view: Camera2d) {
+pub fn draw(
+  canvas: HTMLCanvasElement,
+  desert: Desert,
+  between: F32,
+  view: Camera2d,
+  followed: Size?,
+) {
   var frame = Frame.new(canvas)
   light = Light(desert.tick, between, view.size.y / F32(frame.height))
   traced = fans.trace(edit frame, desert, between, view, light)
@@ -27,6 +34,7 @@ pub fn draw(canvas: HTMLCanvasElement, desert: Desert, between: F32, view: Camer
     water.draw(edit pass, desert.pools, light)
     scrub.draw(edit pass, desert.pools, light)
     rain.draw(edit pass, desert.pools, light)
+    if followed is some(id) { spotlight.draw(edit pass, desert.birds[id], between, light) }
     grouse.draw(edit pass, desert, between, light)
     raptor.draw(edit pass, desert.falcon, between, light)
   })

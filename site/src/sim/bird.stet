@@ -109,7 +109,10 @@ fn Bird.get_ready(edit self, edit ledger: Ledger, pools: [Pool], edit rng: Rng) 
 
 fn Bird.progress(self) -> F32 { @route.progress(F32(@ticks)) }
 
-// How high he is, from 0 to 1, when the clock is `between` the last tick and this one.
+// Where he is when the clock is `between` the last tick and this one.
+pub fn Bird.position(self, between: F32) -> Vec2 { @was_at.mix(@at, between) }
+
+// How high he is then, from 0 to 1.
 pub fn Bird.height(self, between: F32) -> F32 {
   if @activity is :resting | :waiting | :soaking { return 0 }
   flown = F32(@ticks - 1) + between

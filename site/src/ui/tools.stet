@@ -8,6 +8,7 @@ import ../world
 pub table Tool | label: Str | hint: Str {
   pool         | "Pool"     | "Tap the sand to open a pool, or tap a pool to refill it."
   falcon       | "Falcon"   | "Tap or drag to steer the falcon over a shore."
+  follow       | "Follow"   | "Tap a father to see what he remembers. Scroll or pinch to zoom."
 }
 
 var tool = Tool.pool
@@ -41,6 +42,7 @@ fn use_at(place: Vec2) {
   match @tool {
     :pool => open_pool(place)
     :falcon => world.steer_falcon(place)
+    :follow => world.follow_nearest(place)
   }
 }
 
@@ -61,6 +63,7 @@ pub view Buttons() {
         match choice {
           :pool => <Icon name={icons.droplet}/>
           :falcon => <Icon name={icons.bird}/>
+          :follow => <Icon name={icons.binoculars}/>
         }
         {choice.label}
       </button>

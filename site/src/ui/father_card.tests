@@ -1,0 +1,46 @@
+import test_tabs { css }
+import ../census { milliliters }
+import ../viewer { let_pass, open_desert, opening_scene, paleness, tap }
+
+with test_tabs
+
+test "a tap picks out a father, and shows his water and his memories" {
+  set_time_limit(5m)
+  (tab, desert) = (open_desert(pixel_ratio: 2.0), opening_scene())
+  bird = desert.birds.first_where(bird => {
+    father = desert.ledger.fathers[bird.id]
+    bird.activity is :flying_home
+      and bird.at.x < -480
+      and father.is_visiting(1)
+      and father.memory.favorite() == 1
+  }) else panic("nobody is flying home to the west")
+
+  father = desert.ledger.fathers[bird.id]
+
+  tab.click("Follow")
+  tap(tab, bird.at)
+  expect tab.texts(css(".father hgroup"))
+    == ["Racing home from Sky Mirror He remembers no better pool."]
+  expect tab.texts(css(".father .load"))
+    == ["Carrying {milliliters(father.carried())} of {milliliters(father.soaked())} soaked up"]
+  expect tab.texts(css(".father li"))[0]
+    == "Sky Mirror {milliliters(father.memory.delivery(1) else 0)}"
+
+  tab.click("Stop following")
+  expect tab.count(css(".father")) == 0
+}
+
+test "the father who's followed has a bright circle round him" {
+  set_time_limit(5m)
+  tab = open_desert(pixel_ratio: 2.0)
+
+  // He has only just come home, so he'll stay put for a while.
+  bird = opening_scene().birds
+      .first_where(bird => bird.activity is :resting and bird.ticks < 10 and bird.at.y.abs() < 200)
+    else panic("nobody has just come home")
+  expect paleness(tab, bird.at, 11.5) < 160
+  tab.click("Follow")
+  tap(tab, bird.at)
+  let_pass(tab, 250ms)
+  expect paleness(tab, bird.at, 11.5) > 200
+}
