@@ -3,6 +3,8 @@ import browser
 import gpu
 import extra/gestures
 import widgets/toasts
+import widgets/tooltips
+import ./ui/commands
 import ./ui/father_card { FatherCard }
 import ./ui/figures
 import ./ui/tools
@@ -38,7 +40,7 @@ task play {
 }
 
 view Page() {
-  <main class="dark">
+  <main class="dark" on.keydown={commands.press(event)}>
     <canvas
       role="img"
       aria-label="A red desert from above, where sandgrouse fly between their nests and a few pools."
@@ -59,9 +61,13 @@ view Page() {
       }
       <footer class="controls">
         <tools.Hint/>
-        <div class="toolbar glass"><tools.Buttons/></div>
+        <div class="toolbar glass">
+          <tools.Buttons/>
+          <commands.PaceButtons/>
+        </div>
       </footer>
     }
     <toasts.ToastList/>
+    <tooltips.Tooltips/>
   </main>
 }

@@ -68,7 +68,6 @@ test "a pinch zooms in on the place between the fingers, and the wheel zooms out
   set_time_limit(5m)
   (tab, pool, canvas) = (open_desert(), opening_scene().pools[0], css("canvas"))
   (x, y) = pixel_of(pool.at)
-  tab.set_gpu_drawing(false)
   tab.finger_down(canvas, x - 20.0, y, finger: 1)
   tab.finger_down(canvas, x + 20.0, y, finger: 2)
   tab.finger_move(canvas, x - 120.0, y, finger: 1)
@@ -77,14 +76,13 @@ test "a pinch zooms in on the place between the fingers, and the wheel zooms out
   let_pass(tab, 250ms)
   expect ring(tab, pool.at, 100).count(is_water) >= 8
 
-  tab.set_gpu_drawing(false)
   for _ in 0..10 { tab.scroll_by(canvas, 0.0, 200.0) }
   let_pass(tab, 250ms)
   expect ring(tab, pool.at, 100).count(is_water) == 0 and shows_pool(tab, pool.at)
 }
 
 // The first frame is drawn a third of the way through a tick.
-fn first_seen_at(bird: Bird) -> Vec2 { bird.was_at.mix(bird.at, 0.33) }
+fn first_seen_at(bird: Bird) -> Vec2 { bird.position(0.33) }
 
 test "fathers fly out buff, and come home with blue breasts" {
   set_time_limit(5m)

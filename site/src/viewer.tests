@@ -18,6 +18,7 @@ pub fn open_desert(pixel_ratio: F64 = 1.0) -> BrowserTab {
   tab.visit("/")
   wait(20ms)
   tab.set_frame_rate(4)
+  tab.set_gpu_drawing(false)
   tab
 }
 
@@ -26,10 +27,10 @@ pub fn opening_scene() -> Desert { Desert.opening_scene(Land(1.6)) }
 
 // Drawing is slow in a test, so only the last frame is drawn.
 pub fn let_pass(tab: BrowserTab, time: Duration) {
-  tab.set_gpu_drawing(false)
   wait(time - 250ms)
   tab.set_gpu_drawing(true)
   wait(250ms)
+  tab.set_gpu_drawing(false)
 }
 
 pub fn pixel_of(place: Vec2) -> (F64, F64) {

@@ -19,6 +19,13 @@ const ticks_per_census = 5
 
 const most_pixels = 3_000_000
 
+pub table Pace | rate: F64 {
+  paused       | 0.0
+  steady       | 1.0
+  hurried      | 4.0
+}
+
+pub var pace = Pace.steady
 pub var desert = Desert.opening_scene(Land(window_size().x / window_size().y))
 pub var camera = Camera(@desert.land, window_size())
 pub var figures = Census.of(@desert)
@@ -36,6 +43,8 @@ fn window_size() -> Vec2 {
   (width, height) = Window.size()
   vec2(F32(max(width, 1)), F32(max(height, 1)))
 }
+
+// ## What the viewer can do
 
 // Returns false if there's no room for another pool.
 pub fn rain_at(place: Vec2) -> Bool { @desert.rain_at(place) is not none }
@@ -55,9 +64,17 @@ pub fn move_camera(motion: Motion) {
   @camera.drag(to - vec2(F32(motion.dx), F32(motion.dy)), to, F32(motion.scale))
 }
 
+pub fn zoom(scale: F32) { @camera.drag(window_size() / 2, window_size() / 2, scale) }
+
+pub fn toggle_pace(chosen: Pace) {
+  @pace = if @pace == chosen { :steady } else { chosen }
+}
+
+// ## Each frame
+
 pub fn advance(seconds: F64) {
   @camera.resize(window_size())
-  @between += min(seconds, longest_frame_seconds) * F64(ticks_per_second)
+  @between += min(seconds, longest_frame_seconds) * @pace.rate * F64(ticks_per_second)
   while @between >= 1.0 {
     @desert.step()
     if @desert.tick % ticks_per_census == 0 { @figures = Census.of(@desert) }

@@ -28,6 +28,10 @@ pub fn Falcon.send(edit self, goal: Vec2, ticks: Int) { (@goal, @hunting_ticks) 
 
 pub fn Falcon.is_hunting(self) -> Bool { @hunting_ticks > 0 }
 
+pub fn Falcon.destination(self) -> Vec2 {
+  if @is_hunting() { @goal } else { perch }
+}
+
 pub fn Falcon.scares(self, place: Vec2) -> Bool {
   @height > 0.5 and (place - @at).length() < scare_radius
 }
