@@ -39,5 +39,7 @@ canvas { position: fixed; inset: 0; width: 100%; height: 100%; touch-action: non
 .father li span { text-align: right; }
 .father progress { width: 100%; min-width: 0; }
 
+.guide { width: 50rem; max-width: calc(100vw - 2rem); }
+
 /* In a narrow window, the card would cover the buttons. */
 @media (max-width: 70rem) { .father { bottom: 6.2rem; } }

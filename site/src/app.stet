@@ -7,6 +7,7 @@ import widgets/tooltips
 import ./ui/commands
 import ./ui/father_card { FatherCard }
 import ./ui/figures
+import ./ui/guide { GuideButton }
 import ./ui/tools
 import ./world
 
@@ -64,6 +65,7 @@ view Page() {
         <div class="toolbar glass">
           <tools.Buttons/>
           <commands.PaceButtons/>
+          <GuideButton/>
         </div>
       </footer>
     }
