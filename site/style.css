@@ -29,7 +29,7 @@ canvas { position: fixed; inset: 0; width: 100%; height: 100%; touch-action: non
 .pool-labels li { position: absolute; display: grid; translate: -50%; margin: 0; padding: 0.15rem 0.5rem; border: 0; border-radius: 8px; background: rgb(30 10 8 / 0.6); font-size: 0.75rem; line-height: 1.2; text-align: center; white-space: nowrap; }
 .pool-labels small { color: #f0d8c0; font-size: 0.68rem; font-variant-numeric: tabular-nums; }
 
-.father { position: fixed; left: 1rem; bottom: 0.75rem; width: 18.5rem; padding: 0.6rem 0.8rem; font-size: 0.82rem; font-variant-numeric: tabular-nums; }
+.father { position: fixed; left: 1rem; bottom: 0.75rem; width: 18.5rem; background: rgb(30 10 8 / 0.94); padding: 0.6rem 0.8rem; font-size: 0.82rem; font-variant-numeric: tabular-nums; }
 .father header { display: flex; justify-content: space-between; align-items: start; }
 .father h2 { margin: 0; font-size: 0.92rem; }
 .father h3 { margin: 0.5rem 0 0.15rem; color: #d8b8a0; font-size: 0.72rem; font-weight: normal; }
@@ -39,7 +39,16 @@ canvas { position: fixed; inset: 0; width: 100%; height: 100%; touch-action: non
 .father li span { text-align: right; }
 .father progress { width: 100%; min-width: 0; }
 
-.guide { width: 50rem; max-width: calc(100vw - 2rem); }
+.guide { width: 46rem; background: #2a100c; max-width: calc(100vw - 2rem); }
 
 /* In a narrow window, the card would cover the buttons. */
 @media (max-width: 70rem) { .father { bottom: 6.2rem; } }
+
+@media (max-width: 30rem) {
+  .heading h1 { font-size: 1.3rem; }
+  .tally { flex: 1; justify-content: space-between; gap: 0; padding-block: 0.2rem; }
+  .tally div { min-width: 0; }
+  .tally dd { font-size: 0.85rem; }
+  .toolbar { gap: 0; }
+  .toolbar .segmented svg { display: none; }
+}

@@ -181,3 +181,16 @@ test "the falcon's tree is green" {
       .count(color => color.g > color.b + 10 and color.r < color.g + 15)
     >= 8
 }
+
+test "on a phone, everything fits and nothing overlaps" {
+  set_time_limit(5m)
+  tab = open_desert()
+  tab.resize(360, 700)
+  tab.press("f")
+  boxes = tab.bounding_boxes(css(".heading hgroup, .tally, .father, .hint, .toolbar"))
+  expect boxes.size == 5
+  for index, box in boxes {
+    expect box.x >= 0.0 and box.x + box.width <= 360.0
+    expect not boxes[..index].any(other => other.overlaps(box))
+  }
+}

@@ -48,7 +48,7 @@ pub fn draw(edit pass: RenderPass, traced: Texture, light: Light) {
   pass.fill_with_alpha(:alpha, pixel => {
     sum = pixel.sample(traced, pixel.uv)
     tint = (sum.rgb() / max(sum.a, 0.0001)).mix(white, 0.3 * smoothstep(0.1, 1.4, sum.a))
-    (tint * mix(0.95, 0.7, light.night)).with_alpha(0.9 * (1 - exp(-sum.a)))
+    tint.with_alpha(0.88 * (1 - exp(-sum.a * mix(1, 1.25, light.night))))
   })
 }
 

@@ -24,8 +24,8 @@ pub fn Light.new(tick: Int, between: F32, pixel: F32) -> Light {
   night = max(smoothstep(0.81, 0.89, phase), smoothstep(0.055, 0, phase))
 
   // The sun lingers in the east for the long morning. The moon takes the shadows back again.
-  arc = mix(phase * 0.66, 1, smoothstep(0.6, 0.84, phase)) * smoothstep(1, 0.87, phase)
-  length = mix(2.4, 0.7, saturate(sin(arc * pi)))
+  arc = mix(phase * 0.48, 1, smoothstep(0.62, 0.84, phase)) * smoothstep(1, 0.87, phase)
+  length = mix(2.4, 0.9, saturate(sin(arc * pi)))
   Light {
     direct: rgb(0.85, 0.5, 0.3).mix(rgb(0.82, 0.8, 0.66), high).mix(rgb(0.09, 0.13, 0.33), night),
     ambient: rgb(0.2, 0.2, 0.46).mix(rgb(0.3, 0.29, 0.42), high).mix(rgb(0.04, 0.05, 0.2), night),

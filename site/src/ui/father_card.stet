@@ -14,7 +14,11 @@ pub view FatherCard(story: Story, on.close) {
       </button>
     </header>
     <p class="load wet">
-      "Carrying {milliliters(story.carried)} of {milliliters(story.soaked)} soaked up"
+      if story.soaked == 0 {
+        "His feathers are dry"
+      } else {
+        "Carrying {milliliters(story.carried)} of {milliliters(story.soaked)} soaked up"
+      }
     </p>
     <h3>"What reached the nest last time"</h3>
     if story.memories.is_empty() { <p>"He doesn't remember any pool."</p> }

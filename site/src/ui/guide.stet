@@ -25,7 +25,7 @@ view Guide(on.close) {
       <button class="end" on.click={on.close()}>"Close"</button>
     </header>
     <div class="columns">
-      <div class="stack wide">
+      <div class="stack">
         <p>
           "A male sandgrouse soaks his breast feathers at a pool, and flies the water home to his "
           "chicks. He remembers how much arrived, and next time picks the pool that did best."

@@ -8,7 +8,7 @@ import ../world
 pub table Tool | label: Str | hint: Str {
   pool         | "Pool"     | "Tap the sand to open a pool, or tap a pool to refill it."
   falcon       | "Falcon"   | "Tap or drag to steer the falcon over a shore."
-  follow       | "Follow"   | "Tap a father to see what he remembers. Scroll or pinch to zoom."
+  follow       | "Follow"   | "Tap a father to follow him. Scroll or pinch to zoom."
 }
 
 var tool = Tool.pool
