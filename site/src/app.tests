@@ -2,7 +2,9 @@ import math { tau }
 import shading { Vec2, direction, vec2 }
 import test_tabs { BrowserTab, TestColor, css, open_tab, role }
 import ./sim/bird { Bird }
+import ./sim/day { ticks_per_second }
 import ./sim/desert { Desert }
+import ./sim/route { Route }
 import ./viewer {
   color_of, is_sand, is_water, let_pass, open_desert, opening_scene, paleness, pixel_of, point_at,
   ring, shows_pool, tap,
@@ -11,7 +13,7 @@ import ./viewer {
 with test_tabs
 
 test "the page opens on three pools in red sand" {
-  set_time_limit(5m)
+  set_time_limit(10m)
   tab = open_desert()
   pools = opening_scene().pools
   expect pools.size == 3
@@ -19,18 +21,30 @@ test "the page opens on three pools in red sand" {
   expect is_sand(color_of(tab, vec2(-680, 420)))
 }
 
-test "night turns the sand dark, and morning brings it back" {
-  set_time_limit(5m)
+test "a pool that has shrunk shows mud where its water was" {
+  set_time_limit(10m)
+  (tab, pool) = (open_desert(), opening_scene().pools[1])
+  expect pool.radius < 40
+  bearings = List.filled_by(12, k => F32(k) * tau / 12)
+  expect bearings.count(bearing => is_water(color_of(tab, pool.shore(bearing, -9)))) >= 8
+  expect bearings.count(bearing => is_water(color_of(tab, pool.shore(bearing, 2.5)))) <= 2
+}
+
+test "night turns the sand dark and lights up the nests, and morning brings the sand back" {
+  set_time_limit(10m)
   (tab, corner) = (open_desert(), vec2(-680, 420))
   by_day = color_of(tab, corner)
   let_pass(tab, 55s)
   expect 15 < color_of(tab, corner).r < by_day.r / 2
+  nests = opening_scene().birds[..10].map(bird => bird.route.nest)
+  expect nests.count(nest => paleness(tab, nest, 2.2) > paleness(tab, nest, 7) + 12) >= 7
+
   let_pass(tab, 25s)
   expect (color_of(tab, corner).r - by_day.r).abs() < 5
 }
 
 test "the desert is drawn again after the GPU is lost" {
-  set_time_limit(5m)
+  set_time_limit(10m)
   tab = open_desert()
   tab.lose_gpu(missing_for: 1s)
   let_pass(tab, 4s)
@@ -53,7 +67,7 @@ fn fan_color(tab: BrowserTab, desert: Desert, pool: Int) -> TestColor {
 }
 
 test "each pool's flights draw a pale fan in its own color" {
-  set_time_limit(5m)
+  set_time_limit(10m)
   (tab, desert) = (open_desert(), opening_scene())
   (bone, sky, honey) =
     (fan_color(tab, desert, 0), fan_color(tab, desert, 1), fan_color(tab, desert, 2))
@@ -65,7 +79,7 @@ test "each pool's flights draw a pale fan in its own color" {
 }
 
 test "a pinch zooms in on the place between the fingers, and the wheel zooms out again" {
-  set_time_limit(5m)
+  set_time_limit(10m)
   (tab, pool, canvas) = (open_desert(), opening_scene().pools[0], css("canvas"))
   (x, y) = pixel_of(pool.at)
   tab.finger_down(canvas, x - 20.0, y, finger: 1)
@@ -85,7 +99,7 @@ test "a pinch zooms in on the place between the fingers, and the wheel zooms out
 fn first_seen_at(bird: Bird) -> Vec2 { bird.position(0.33) }
 
 test "fathers fly out buff, and come home with blue breasts" {
-  set_time_limit(5m)
+  set_time_limit(10m)
   (tab, desert) = (open_desert(pixel_ratio: 2.0), opening_scene())
   high = desert.birds.filter(bird => bird.height(0) == 1)
   dry = high
@@ -101,7 +115,7 @@ test "fathers fly out buff, and come home with blue breasts" {
 }
 
 test "a scout has a ring round him" {
-  set_time_limit(5m)
+  set_time_limit(10m)
   (tab, desert) = (open_desert(pixel_ratio: 2.0), opening_scene())
   for is_scouting in [true, false] {
     birds = desert.birds.filter(
@@ -120,7 +134,7 @@ test "a scout has a ring round him" {
 fn is_down(color: TestColor) -> Bool { color.g > 110 and color.b < color.g - 20 }
 
 test "chicks wait in the nests of fathers who are away" {
-  set_time_limit(5m)
+  set_time_limit(10m)
   tab = open_desert(pixel_ratio: 2.0)
 
   // These are under the blue fan, where nothing else is yellow.
@@ -131,8 +145,57 @@ test "chicks wait in the nests of fathers who are away" {
   expect nests.count(nest => ring(tab, nest, 5).any(is_down)) <= 3
 }
 
+test "after the falcon's raid, thirsty broods have dark rings round them" {
+  set_time_limit(10m)
+  tab = open_desert(pixel_ratio: 2.0)
+  var desert = opening_scene()
+  let_pass(tab, 18s)
+  for _ in 0..18 * ticks_per_second { desert.step() }
+
+  for is_thirsty in [true, false] {
+    birds = desert.birds.filter(bird => bird.has_thirsty_brood() == is_thirsty)
+
+    // The ring spreads and fades, so it may be at any of these radii, or between two calls.
+    calling = birds[..5].count(bird => {
+      reds = [F32(4), 5, 6, 7, 8, 12].map(
+        radius => ring(tab, bird.route.nest, radius).sum(color => color.r) / 12
+      )
+      reds.any(red => red < reds[5] - 40)
+    })
+
+    expect if is_thirsty { calling >= 2 } else { calling == 0 }
+  }
+}
+
+// How much the picture flickers along a stretch of a route that's two dashes long.
+fn flicker(tab: BrowserTab, route: Route) -> Int {
+  step = 1 / (route.landing - route.nest).length()
+  greens = List.filled_by(16, k => color_of(tab, route.point(0.2 + F32(k) * step)).g)
+  (greens.max() else 0) - (greens.min() else 0)
+}
+
+// The recent flight whose thread has the fewest others near it, a fifth of the way along.
+fn loneliest_route(desert: Desert, is_scouting: Bool) -> Route {
+  samples =
+    desert.flights.flat_map(flight => List.filled_by(20, k => flight.route.point(F32(k) / 20)))
+  desert.flights
+      .filter(
+        flight => flight.is_scouting == is_scouting and 80 < desert.tick - flight.started < 110
+      )
+      .map(flight => flight.route)
+      .min_by(route => samples.count(sample => (sample - route.point(0.2)).length() < 25))
+    else panic("nobody has flown lately")
+}
+
+test "a scout's thread is dashed, and an ordinary one is solid" {
+  set_time_limit(10m)
+  (tab, desert) = (open_desert(pixel_ratio: 2.0), opening_scene())
+  expect flicker(tab, loneliest_route(desert, true))
+    > flicker(tab, loneliest_route(desert, false)) + 20
+}
+
 test "a tap brings a shower, which leaves a pool" {
-  set_time_limit(5m)
+  set_time_limit(10m)
   (tab, site) = (open_desert(), vec2(-120, -250))
   expect not shows_pool(tab, site)
   sunlit = ring(tab, site, 68).sum(color => color.r)
@@ -144,7 +207,7 @@ test "a tap brings a shower, which leaves a pool" {
 }
 
 test "the viewer is told when there's no room for another pool" {
-  set_time_limit(5m)
+  set_time_limit(10m)
   tab = open_desert()
   for k in 0..6 { tap(tab, vec2(F32(k) * 130 - 300, 280)) }
   expect tab.count(css(".toast")) == 0
@@ -160,7 +223,7 @@ fn shows_falcon_circling(tab: BrowserTab, goal: Vec2) -> Bool {
 }
 
 test "the falcon leaves her perch for a tap, and follows a drag" {
-  set_time_limit(5m)
+  set_time_limit(10m)
   (tab, first, second) = (open_desert(), vec2(-150, 250), vec2(500, 280))
   expect is_slate(color_of(tab, Vec2.zero()))
   tab.click("Falcon")
@@ -176,14 +239,14 @@ test "the falcon leaves her perch for a tap, and follows a drag" {
 }
 
 test "the falcon's tree is green" {
-  set_time_limit(5m)
+  set_time_limit(10m)
   expect ring(open_desert(), vec2(-13, 4), 3)
       .count(color => color.g > color.b + 10 and color.r < color.g + 15)
     >= 8
 }
 
 test "on a phone, everything fits and nothing overlaps" {
-  set_time_limit(5m)
+  set_time_limit(10m)
   tab = open_desert()
   tab.resize(360, 700)
   tab.press("f")

@@ -65,7 +65,7 @@ fn Nest.of(bird: Bird, father: Father, between: F32) -> Nest {
 fn Nest.color_at(self, point: Vec2, light: Light) -> Rgba {
   distance = point.length()
   @rings(distance, light)
-    .mix(light.shade(scrape_color).opaque(), 0.6 * smoothstep(scrape_radius + 1, 1.5, distance))
+    .mix(light.shade(scrape_color).opaque(), 0.45 * smoothstep(scrape_radius + 1, 1.5, distance))
     .mix(@tint.opaque(), 0.7 * light.night * smoothstep(5, 0, distance).powi(2))
     .mix(light.shade(chick_color).opaque(), light.cover(@chicks(point, light.seconds)))
 }
@@ -80,7 +80,8 @@ fn Nest.rings(self, distance: F32, light: Light) -> Rgba {
 
 // How strong a ring is at this distance. It fades as its `age` goes to 1.
 fn ring(distance: F32, age: F32, size: F32, light: Light) -> F32 {
-  light.cover(abs(distance - scrape_radius - 7 * age * size) - 0.9 * (1 - age)) * (1 - age * age)
+  light.cover(abs(distance - scrape_radius - 7 * age * size) - mix(1, 0.6, age))
+    * smoothstep(1, 0.6, age)
 }
 
 // How far the point is from the nearest chick.

@@ -29,8 +29,8 @@ pub fn draw(
   frame.render_to_screen(black, (edit pass) => {
     pass.camera = view
     pass.fill(pixel => ground.color_at(pixel.position_2d(), light) * vignette(pixel.uv))
-    nests.draw(edit pass, desert, between, light)
     fans.draw(edit pass, traced, light)
+    nests.draw(edit pass, desert, between, light)
     water.draw(edit pass, desert.pools, light)
     scrub.draw(edit pass, desert.pools, light)
     rain.draw(edit pass, desert.pools, light)

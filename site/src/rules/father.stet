@@ -45,6 +45,7 @@ pub fn Father.set_out(edit self, scout: PoolId?) {
 pub fn Father.soak(edit self, offered: Load) -> Load {
   claim result == if @trip is none { 0 } else { min(offered, full_load - old @carried()) }
   claim @carried() == old @carried() + result and @soaked() == old @soaked() + result
+  claim @trip?.pool == (old @trip)?.pool and @trip?.is_scouting == (old @trip)?.is_scouting
   claim @memory == old @memory
 
   trip = @trip else return 0
@@ -57,6 +58,7 @@ pub fn Father.soak(edit self, offered: Load) -> Load {
 pub fn Father.dry(edit self, most: Load) -> Load {
   claim result == min(most, old @carried())
   claim @carried() == old @carried() - result and @soaked() == old @soaked()
+  claim @trip?.pool == (old @trip)?.pool and @trip?.is_scouting == (old @trip)?.is_scouting
   claim @memory == old @memory
 
   trip = @trip else return 0

@@ -130,3 +130,67 @@ test "no nest is left under a new pool" {
     bird => (bird.route.nest - east).length() > 44 and bird.at == bird.route.nest
   )
 }
+
+// ## Whatever the viewer does
+
+type Meddling = rain(x: i8, y: i8) | steer(x: i8, y: i8) | wait(ticks: u8)
+
+// The proofs are about the ledger. This takes one step, and checks that the birds act it out.
+fn Desert.step_and_check(edit self) {
+  before = copy @ledger
+  @step()
+  var delivered = 0
+  for bird in @birds {
+    (was, now) = (before.fathers[bird.id], @ledger.fathers[bird.id])
+    expect (now.trip is none) == (bird.activity is :resting) and bird.at.is_finite()
+    if now.trip is some(trip) {
+      pool = @pools.first_where(pool => pool.id == trip.pool) else panic("his pool has gone")
+      expect (bird.route.landing - pool.at).length() < 76
+      if now.carried() > was.carried() {
+        expect (bird.at - pool.shore(pool.bearing_of(bird.at), 0)).length() < 7
+      }
+    } else if was.trip is not none {
+      expect (bird.at - bird.route.nest).length() < 0.01 and bird.last_delivery <= was.soaked()
+      delivered += bird.last_delivery
+    }
+  }
+
+  expect @ledger.drunk == before.drunk + delivered
+}
+
+test "fathers soak at the shore that they chose, and only deliver at their nests" (
+  meddling: List<Meddling>,
+) {
+  set_time_limit(120s)
+  var desert = desert_with([west], 12)
+  desert.run(200)
+  for act in meddling {
+    match act {
+      :rain(x, y) => _ = desert.rain_at(vec2(F32(x), F32(y)) * 6)
+      :steer(x, y) => desert.steer_falcon(vec2(F32(x), F32(y)) * 6)
+      :wait(ticks) => for _ in 0..ticks { desert.step_and_check() }
+    }
+  }
+
+  for _ in 0..300 { desert.step_and_check() }
+}
+
+test "a desert with no water at all gets a shower on its first night" {
+  var desert = desert_with([], 12)
+  for _ in 0..ticks_per_day { desert.step_and_check() }
+  expect desert.flights.is_empty() and desert.pools.size == 1
+  for _ in 0..ticks_per_day { desert.step_and_check() }
+  expect desert.ledger.drunk > 0
+}
+
+test "a flight is recorded with its trip's pool and its scouting mark" {
+  var desert = desert_with([west, east])
+  for _ in 0..800 {
+    desert.step()
+    leaving = desert.birds.filter(bird => bird.has_just_set_out())
+    trips = leaving.filter_map(bird => desert.ledger.fathers[bird.id].trip)
+    flights = desert.flights.filter(flight => flight.started == desert.tick)
+    expect flights.map(flight => (flight.pool, flight.is_scouting))
+      == trips.map(trip => (trip.pool, trip.is_scouting))
+  }
+}

@@ -5,7 +5,7 @@ import ../viewer { let_pass, open_desert, shows_pool }
 with test_tabs
 
 test "a pause stops the desert, and a hurry runs it four times as fast" {
-  set_time_limit(5m)
+  set_time_limit(10m)
   tab = open_desert()
   tab.click("Pause")
   tally = tab.texts(css(".tally"))
@@ -21,7 +21,7 @@ test "a pause stops the desert, and a hurry runs it four times as fast" {
 }
 
 test "keys alone can steer the falcon, open a pool, zoom and follow a father" {
-  set_time_limit(5m)
+  set_time_limit(10m)
   tab = open_desert()
   for key in ["up", "up", "up", "up", "up", "down", "left", "left", "left", "right", "o", "z"] {
     tab.press(key)

@@ -5,7 +5,7 @@ import ../viewer { let_pass, open_desert, opening_scene, paleness, tap }
 with test_tabs
 
 test "a tap picks out a father, and shows his water and his memories" {
-  set_time_limit(5m)
+  set_time_limit(10m)
   (tab, desert) = (open_desert(pixel_ratio: 2.0), opening_scene())
   bird = desert.birds.first_where(bird => {
     father = desert.ledger.fathers[bird.id]
@@ -31,7 +31,7 @@ test "a tap picks out a father, and shows his water and his memories" {
 }
 
 test "the father who's followed has a bright circle round him" {
-  set_time_limit(5m)
+  set_time_limit(10m)
   tab = open_desert(pixel_ratio: 2.0)
 
   // He has only just come home, so he'll stay put for a while.

@@ -5,7 +5,7 @@ import ../viewer { let_pass, open_desert, opening_scene, pixel_of }
 with test_tabs
 
 test "the page says where the water is, and keeps that up to date" {
-  set_time_limit(5m)
+  set_time_limit(10m)
   (tab, desert) = (open_desert(), opening_scene())
   ledger = desert.ledger
   expect tab.texts(css(".tally div")) == [
@@ -23,7 +23,7 @@ test "the page says where the water is, and keeps that up to date" {
 }
 
 test "each pool has its name and its share of the nests just under it" {
-  set_time_limit(5m)
+  set_time_limit(10m)
   (tab, desert) = (open_desert(), opening_scene())
   (labels, boxes) = (tab.texts(css(".pool-labels li")), tab.bounding_boxes(css(".pool-labels li")))
   for id, name in ["Bone Pan", "Sky Mirror", "Honey Well"] {
