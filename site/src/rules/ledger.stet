@@ -31,6 +31,11 @@ pub fn Ledger.in_feathers(self) -> Int {
   @fathers.sum(father => father.carried())
 }
 
+spec fn Ledger.remembers_as(self, before: Ledger) -> Bool {
+  @fathers.size == before.fathers.size
+    and every id in 0..@fathers.size { @fathers[id].memory == before.fathers[id].memory }
+}
+
 // ## Pools
 
 // This is the only way that water enters the desert.
@@ -60,6 +65,12 @@ pub fn Ledger.bury(edit self, pool: PoolId) -> Bool {
     every father in @fathers { father.memory.delivery(pool) is none }
   }
 
+  claim every id, was in old @fathers {
+    every other in 0..max_pools {
+      other == pool or @fathers[id].memory.delivery(other) == was.memory.delivery(other)
+    }
+  }
+
   claim if not result { @fathers == old @fathers }
   claim @supplied == old @supplied
 
@@ -77,6 +88,7 @@ pub fn Ledger.set_out(edit self, father: Size, scout: PoolId?) {
   }
 
   claim @supplied == old @supplied
+  claim @remembers_as(old self)
 
   @fathers[father].set_out(scout)
 }
@@ -91,6 +103,7 @@ pub fn Ledger.soak(edit self, father: Size, most: Load) {
   }
 
   claim @supplied == old @supplied
+  claim @remembers_as(old self)
 
   pool = @fathers[father].trip?.pool else return
   @pools[pool] -= @fathers[father].soak(min(most, @pools[pool]))
@@ -100,6 +113,7 @@ pub fn Ledger.dry_feathers(edit self, father: Size, most: Load) {
   require father < @fathers.size
   claim @fathers[father].carried() == max(old @fathers[father].carried() - most, 0)
   claim @drunk == old @drunk and @pools == old @pools and @supplied == old @supplied
+  claim @remembers_as(old self)
 
   @evaporated += @fathers[father].dry(most)
 }
@@ -110,6 +124,16 @@ pub fn Ledger.arrive(edit self, father: Size) -> Load {
   claim result == old @fathers[father].carried() and @drunk == old @drunk + result
   claim result <= old @fathers[father].soaked()
   claim @supplied == old @supplied
+  claim every id, was in old @fathers {
+    every pool in 0..max_pools {
+      @fathers[id].memory.delivery(pool)
+        == if id == father and was.is_visiting(pool) {
+          some(result)
+        } else {
+          was.memory.delivery(pool)
+        }
+    }
+  }
 
   drops = @fathers[father].arrive()
   @drunk += drops
