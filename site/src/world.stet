@@ -47,7 +47,11 @@ fn window_size() -> Vec2 {
 // ## What the viewer can do
 
 // Returns false if there's no room for another pool.
-pub fn rain_at(place: Vec2) -> Bool { @desert.rain_at(place) is not none }
+pub fn rain_at(place: Vec2) -> Bool {
+  pool = @desert.rain_at(place)
+  @figures = Census.of(@desert)
+  pool is not none
+}
 
 pub fn steer_falcon(place: Vec2) { @desert.steer_falcon(place) }
 

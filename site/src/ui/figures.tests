@@ -33,3 +33,11 @@ test "each pool has its name and its share of the nests just under it" {
     expect (boxes[id].x + boxes[id].width / 2.0 - x).abs() < 2.0 and 35.0 < boxes[id].y - y < 50.0
   }
 }
+
+test "a pool that's opened during a pause gets its label at once" {
+  set_time_limit(10m)
+  tab = open_desert()
+  tab.click("Pause")
+  tab.press("o")
+  expect tab.texts(css(".pool-labels li")).last() == "Sage Spring 0% of nests"
+}
