@@ -19,13 +19,15 @@ pub fn Memory.new() -> Memory {
 
 pub fn Memory.delivery(self, pool: PoolId) -> Load? { @deliveries[pool] }
 
-// Whether he remembers this pool, and remembers none that did better.
+// Whether he remembers this pool, and it beats every other that he remembers. Of pools that did
+// equally well, the one with the lowest number wins.
 pub spec fn Memory.is_best(self, pool: PoolId) -> Bool {
   drops = @delivery(pool) else return false
-  every other in 0..max_pools { (@delivery(other) else 0) <= drops }
+  every other in 0..max_pools {
+    if @delivery(other) is some(rival) { rival < drops or (rival == drops and pool <= other) }
+  }
 }
 
-// Of pools that did equally well, he prefers the one with the lowest number.
 pub fn Memory.favorite(self) -> PoolId? {
   claim if result is some(pool) { @is_best(pool) }
   claim (result is none) == (every pool in 0..max_pools { @delivery(pool) is none })

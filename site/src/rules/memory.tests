@@ -17,6 +17,11 @@ test "a bad trip replaces the memory of a good one" {
 
 test "a tie goes to the lower number" { expect remembering([(5, 200), (2, 200)]).favorite() == 2 }
 
+test "a tie is settled among the best pools alone, even when they all gave nothing" {
+  expect remembering([(0, 100), (8, 200), (3, 200), (5, 200)]).favorite() == 3
+  expect remembering([(8, 0), (4, 0), (6, 0)]).favorite() == 4
+}
+
 test "a pool that gave nothing still beats one that he has never seen" {
   expect remembering([(4, 0)]).favorite() == 4
 }
