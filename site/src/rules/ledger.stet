@@ -36,12 +36,17 @@ spec fn Ledger.remembers_as(self, before: Ledger) -> Bool {
     and every id in 0..@fathers.size { @fathers[id].memory == before.fathers[id].memory }
 }
 
+spec fn Ledger.has_same_pools_except(self, changed: PoolId, before: Ledger) -> Bool {
+  every pool in 0..max_pools { pool == changed or @pools[pool] == before.pools[pool] }
+}
+
 // ## Pools
 
 // This is the only way that water enters the desert.
 pub fn Ledger.fill(edit self, pool: PoolId, drops: Size) {
   claim @pools[pool] == old @pools[pool] + drops and @supplied == old @supplied + drops
-  claim @fathers == old @fathers
+  claim @has_same_pools_except(pool, old self)
+  claim self == Ledger { ..old self, pools: @pools, supplied: @supplied }
 
   @pools[pool] += drops
   @supplied += drops
@@ -50,7 +55,8 @@ pub fn Ledger.fill(edit self, pool: PoolId, drops: Size) {
 pub fn Ledger.dry_pool(edit self, pool: PoolId, most: Size) {
   claim @pools[pool] == max(old @pools[pool] - most, 0)
   claim @evaporated - old @evaporated == old @pools[pool] - @pools[pool]
-  claim @fathers == old @fathers and @supplied == old @supplied
+  claim @has_same_pools_except(pool, old self)
+  claim self == Ledger { ..old self, pools: @pools, evaporated: @evaporated }
 
   drops = min(most, @pools[pool])
   @pools[pool] -= drops
@@ -60,7 +66,8 @@ pub fn Ledger.dry_pool(edit self, pool: PoolId, most: Size) {
 // Has everyone forget a pool, so that its number can be given to a new one. That's refused while
 // it has any water, or any father is on a trip to it.
 pub fn Ledger.bury(edit self, pool: PoolId) -> Bool {
-  claim result == (@pools[pool] == 0 and not (old @fathers).any(father => father.is_visiting(pool)))
+  spec is_visited = (old @fathers).any(father => father.is_visiting(pool))
+  claim result == (old @pools[pool] == 0 and not is_visited)
   claim if result {
     every father in @fathers { father.memory.delivery(pool) is none }
   }
@@ -72,7 +79,10 @@ pub fn Ledger.bury(edit self, pool: PoolId) -> Bool {
   }
 
   claim if not result { @fathers == old @fathers }
-  claim @supplied == old @supplied
+
+  // A burial moves no water, and turns nobody back.
+  claim self == Ledger { ..old self, fathers: @fathers } and @fathers.size == old @fathers.size
+  claim every id, was in old @fathers { @fathers[id].trip == was.trip }
 
   if @pools[pool] > 0 or @fathers.any(father => father.is_visiting(pool)) { return false }
   for edit father in @fathers { father.forget(pool) }

@@ -32,6 +32,7 @@ test "a pool is forgotten only when it's dry and nobody is visiting it" {
   var ledger = Ledger(1)
   ledger.fill(4, 50)
   expect not ledger.bury(4)
+  expect ledger.totals() == (50, 0, 0, 0)
 
   ledger.set_out(0, 4)
   ledger.soak(0, 50)
