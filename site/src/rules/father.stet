@@ -13,11 +13,29 @@ pub type Father { pub readonly memory: Memory, pub readonly trip: Trip? = none }
 
 pub fn Father.new() -> Father { Father { memory: Memory() } }
 
-pub fn Father.carried(self) -> Load { @trip?.carried else 0 }
+// The rules are written in terms of these three, so each has a claim of its own.
+pub fn Father.carried(self) -> Load {
+  claim if @trip is some(trip) { result == trip.carried } else { result == 0 }
 
-pub fn Father.soaked(self) -> Int { @trip?.soaked else 0 }
+  @trip?.carried else 0
+}
 
-pub fn Father.is_visiting(self, pool: PoolId) -> Bool { @trip?.pool == pool }
+pub fn Father.soaked(self) -> Int {
+  claim if @trip is some(trip) { result == trip.soaked } else { result == 0 }
+
+  @trip?.soaked else 0
+}
+
+pub fn Father.is_visiting(self, pool: PoolId) -> Bool {
+  claim result == (@trip is some(trip) and trip.pool == pool)
+
+  @trip?.pool == pool
+}
+
+// Whether he's still at home, or still bound for the same pool with the same mark.
+pub spec fn Father.has_same_errand(self, before: Father) -> Bool {
+  @trip?.pool == before.trip?.pool and @trip?.is_scouting == before.trip?.is_scouting
+}
 
 // Starts a trip to the pool that he's to scout, or else to his favorite. With neither, he stays
 // home. A father who is already out carries on as he was.
@@ -45,7 +63,7 @@ pub fn Father.set_out(edit self, scout: PoolId?) {
 pub fn Father.soak(edit self, offered: Load) -> Load {
   claim result == if @trip is none { 0 } else { min(offered, full_load - old @carried()) }
   claim @carried() == old @carried() + result and @soaked() == old @soaked() + result
-  claim @trip?.pool == (old @trip)?.pool and @trip?.is_scouting == (old @trip)?.is_scouting
+  claim @has_same_errand(old self)
   claim @memory == old @memory
 
   trip = @trip else return 0
@@ -58,7 +76,7 @@ pub fn Father.soak(edit self, offered: Load) -> Load {
 pub fn Father.dry(edit self, most: Load) -> Load {
   claim result == min(most, old @carried())
   claim @carried() == old @carried() - result and @soaked() == old @soaked()
-  claim @trip?.pool == (old @trip)?.pool and @trip?.is_scouting == (old @trip)?.is_scouting
+  claim @has_same_errand(old self)
   claim @memory == old @memory
 
   trip = @trip else return 0

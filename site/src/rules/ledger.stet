@@ -1,7 +1,7 @@
 // Where every drop is. Other modules can only move water through these methods, so the rules here
 // hold whatever the birds, the falcon and the viewer do.
-import ./father { Father }
-import ./memory { Load, PoolId, max_pools }
+import ./father { Father, Trip }
+import ./memory { Load, PoolId, full_load, max_pools }
 
 // `supplied` is all the water that has ever been put in a pool.
 pub type Ledger {
@@ -19,6 +19,9 @@ pub type Ledger {
 
 pub fn Ledger.new(father_count: Size) -> Ledger {
   claim result.supplied == 0 and result.fathers.size == father_count
+  claim every father in result.fathers {
+    father.trip is none and every pool in 0..max_pools { father.memory.delivery(pool) is none }
+  }
 
   Ledger { pools: List.filled(max_pools, 0), fathers: List.filled(father_count, Father()) }
 }
@@ -38,6 +41,11 @@ spec fn Ledger.remembers_as(self, before: Ledger) -> Bool {
 
 spec fn Ledger.has_same_pools_except(self, changed: PoolId, before: Ledger) -> Bool {
   every pool in 0..max_pools { pool == changed or @pools[pool] == before.pools[pool] }
+}
+
+spec fn Ledger.has_same_fathers_except(self, changed: Size, before: Ledger) -> Bool {
+  @fathers.size == before.fathers.size
+    and every id in 0..@fathers.size { id == changed or @fathers[id] == before.fathers[id] }
 }
 
 // ## Pools
@@ -91,14 +99,23 @@ pub fn Ledger.bury(edit self, pool: PoolId) -> Bool {
 
 // ## Trips
 
+// He sets out dry, for the pool that he's to scout, or else for the best that he remembers. He only
+// stays home if he has neither. A father who is already out carries on as he was.
 pub fn Ledger.set_out(edit self, father: Size, scout: PoolId?) {
   require father < @fathers.size
-  claim if old @fathers[father].trip is none and @fathers[father].trip is some(trip) {
-    trip.soaked == 0 and trip.is_scouting == (scout is not none)
+  spec was = old @fathers[father]
+  claim if was.trip is not none {
+    @fathers[father].trip == was.trip
+  } else if scout is some(pool) {
+    @fathers[father].trip == Trip { pool, is_scouting: true, soaked: 0, carried: 0 }
+  } else if @fathers[father].trip is some(trip) {
+    was.memory.is_best(trip.pool) and not trip.is_scouting and trip.soaked == 0
+  } else {
+    every pool in 0..max_pools { was.memory.delivery(pool) is none }
   }
 
-  claim @supplied == old @supplied
-  claim @remembers_as(old self)
+  claim @has_same_fathers_except(father, old self) and @remembers_as(old self)
+  claim self == Ledger { ..old self, fathers: @fathers }
 
   @fathers[father].set_out(scout)
 }
@@ -109,11 +126,18 @@ pub fn Ledger.soak(edit self, father: Size, most: Load) {
 
   // What he's said to have soaked up is just what his pool lost.
   claim if old @fathers[father].trip is some(trip) {
-    @fathers[father].soaked() - trip.soaked == (old @pools)[trip.pool] - @pools[trip.pool]
+    lost = (old @pools)[trip.pool] - @pools[trip.pool]
+    lost == min(most, min((old @pools)[trip.pool], full_load - trip.carried))
+      and @fathers[father].soaked() == trip.soaked + lost
+      and @fathers[father].carried() == trip.carried + lost
+      and @has_same_pools_except(trip.pool, old self)
+  } else {
+    self == old self
   }
 
-  claim @supplied == old @supplied
-  claim @remembers_as(old self)
+  claim @fathers[father].has_same_errand(old @fathers[father])
+  claim @has_same_fathers_except(father, old self) and @remembers_as(old self)
+  claim self == Ledger { ..old self, pools: @pools, fathers: @fathers }
 
   pool = @fathers[father].trip?.pool else return
   @pools[pool] -= @fathers[father].soak(min(most, @pools[pool]))
@@ -122,8 +146,10 @@ pub fn Ledger.soak(edit self, father: Size, most: Load) {
 pub fn Ledger.dry_feathers(edit self, father: Size, most: Load) {
   require father < @fathers.size
   claim @fathers[father].carried() == max(old @fathers[father].carried() - most, 0)
-  claim @drunk == old @drunk and @pools == old @pools and @supplied == old @supplied
-  claim @remembers_as(old self)
+  claim @fathers[father].soaked() == old @fathers[father].soaked()
+  claim @fathers[father].has_same_errand(old @fathers[father])
+  claim @has_same_fathers_except(father, old self) and @remembers_as(old self)
+  claim self == Ledger { ..old self, fathers: @fathers, evaporated: @evaporated }
 
   @evaporated += @fathers[father].dry(most)
 }
@@ -133,7 +159,8 @@ pub fn Ledger.arrive(edit self, father: Size) -> Load {
   require father < @fathers.size
   claim result == old @fathers[father].carried() and @drunk == old @drunk + result
   claim result <= old @fathers[father].soaked()
-  claim @supplied == old @supplied
+  claim @fathers[father].trip is none and @has_same_fathers_except(father, old self)
+  claim self == Ledger { ..old self, fathers: @fathers, drunk: @drunk }
   claim every id, was in old @fathers {
     every pool in 0..max_pools {
       @fathers[id].memory.delivery(pool)
