@@ -4,12 +4,22 @@ import gpu
 import extra/gestures
 import widgets/toasts
 import widgets/tooltips
+import ./rules/ledger { Ledger }
+import ./sim/desert { Desert }
+import ./sim/pool { Pool }
 import ./ui/commands
 import ./ui/father_card { FatherCard }
 import ./ui/figures
 import ./ui/guide { GuideButton }
 import ./ui/tools
 import ./world
+
+// Water enters only by a shower. Nothing but a pool's own step pours any in, and a shower comes only
+// from the viewer, the night or the opening scene.
+claim never uses Ledger.fill except [Pool.step]
+claim never uses Pool.new except [Desert.rain_at]
+claim never uses Pool.start_shower except [Desert.rain_at]
+claim never uses Desert.rain_at except [tools.open_pool, Desert.pass_night, Desert.opening_scene]
 
 var screen: HTMLCanvasElement? = none
 var has_gpu: Bool? = none

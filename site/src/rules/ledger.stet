@@ -39,13 +39,18 @@ spec fn Ledger.remembers_as(self, before: Ledger) -> Bool {
     and every id in 0..@fathers.size { @fathers[id].memory == before.fathers[id].memory }
 }
 
-spec fn Ledger.has_same_pools_except(self, changed: PoolId, before: Ledger) -> Bool {
+pub spec fn Ledger.has_same_pools_except(self, changed: PoolId, before: Ledger) -> Bool {
   every pool in 0..max_pools { pool == changed or @pools[pool] == before.pools[pool] }
 }
 
 spec fn Ledger.has_same_fathers_except(self, changed: Size, before: Ledger) -> Bool {
   @fathers.size == before.fathers.size
     and every id in 0..@fathers.size { id == changed or @fathers[id] == before.fathers[id] }
+}
+
+// Whether no water has entered the desert, and no pool has risen.
+pub spec fn Ledger.has_gained_nothing(self, before: Ledger) -> Bool {
+  @supplied == before.supplied and every pool in 0..max_pools { @pools[pool] <= before.pools[pool] }
 }
 
 // ## Pools

@@ -64,6 +64,9 @@ pub fn Bird.step(
   period: Period,
   edit rng: Rng,
 ) {
+  // He brings no water into the desert, puts none back in a pool, and can't make it rain.
+  claim ledger.has_gained_nothing(old ledger) and pool.have_same_showers(pools, old pools)
+
   @was_at = @at
   @ticks += 1
   match @activity {

@@ -8,7 +8,7 @@ import ./bird { Bird }
 import ./day { Period, ticks_per_day, ticks_per_second }
 import ./falcon { Falcon }
 import ./land { Land }
-import ./pool { Pool, full_radius }
+import ./pool { Pool, full_radius, shower_ticks }
 import ./route { Route }
 
 pub const usual_nest_count = 1600
@@ -64,6 +64,8 @@ pub fn Desert.opening_scene(land: Land) -> Desert {
 // Sends a shower, which opens a pool or refills the one that's there. Returns none if it would
 // have opened one too many.
 pub fn Desert.rain_at(edit self, place: Vec2) -> PoolId? {
+  claim @ledger == old @ledger
+
   site = @land.confine(place)
   if @pool_near(site) is some(id) {
     for edit pool in @pools {
@@ -104,6 +106,8 @@ fn Desert.unused_pool_id(self) -> PoolId? {
 // ## The falcon
 
 pub fn Desert.steer_falcon(edit self, place: Vec2) {
+  claim @ledger == old @ledger
+
   @falcon.send(@land.confine(place), steered_ticks)
 }
 
@@ -123,17 +127,59 @@ fn Desert.busiest_pool(self) -> Pool? {
 
 // ## Time
 
+spec fn Desert.is_raining(self) -> Bool {
+  any pool in @pools { pool.rain_ticks > 0 }
+}
+
+spec fn Desert.is_raining_on(self, id: PoolId) -> Bool {
+  any pool in @pools { pool.id == id and pool.rain_ticks > 0 }
+}
+
 pub fn Desert.step(edit self) {
+  // Water enters only by a shower, and only a pool that's under one rises.
+  claim if @ledger.supplied != old @ledger.supplied { old @is_raining() or @is_raining() }
+  claim every id in 0..max_pools {
+    if @ledger.pools[id] > (old @ledger.pools)[id] {
+      (old self).is_raining_on(id) or @is_raining_on(id)
+    }
+  }
+
+  // A shower only starts by itself as night falls. At any other time, each one runs down.
+  claim if not Period.night.begins(old @tick) {
+    @pools.size == old @pools.size
+      and every index, was in old @pools { @pools[index].rain_ticks == max(was.rain_ticks - 1, 0) }
+  }
+
   period = day.period_at(@tick)
   if Period.night.begins(@tick) { @pass_night() }
   if Period.dawn.begins(@tick) { @wake_birds() }
 
-  for edit pool in @pools { pool.step(edit @ledger, period) }
+  @step_pools(period)
   @fly_falcon()
   @give_out_places()
-  for edit bird in @birds { bird.step(edit @ledger, edit @pools, period, edit @rng) }
+  @step_birds(period)
   @tick += 1
   @record_flights()
+}
+
+fn Desert.step_pools(edit self, period: Period) {
+  claim if not old @is_raining() { @ledger.supplied == old @ledger.supplied }
+  claim every id in 0..max_pools {
+    (old self).is_raining_on(id) or @ledger.pools[id] <= (old @ledger.pools)[id]
+  }
+
+  claim @pools.size == old @pools.size
+  claim every index, was in old @pools {
+    @pools[index].id == was.id and @pools[index].rain_ticks == max(was.rain_ticks - 1, 0)
+  }
+
+  for edit pool in @pools { pool.step(edit @ledger, period) }
+}
+
+fn Desert.step_birds(edit self, period: Period) {
+  claim @ledger.has_gained_nothing(old @ledger) and pool.have_same_showers(@pools, old @pools)
+
+  for edit bird in @birds { bird.step(edit @ledger, edit @pools, period, edit @rng) }
 }
 
 fn Desert.wake_birds(edit self) {
@@ -157,6 +203,13 @@ fn Desert.record_flights(edit self) {
 
 // Sand covers the old pans, and rain keeps a desert that nobody tends from drying out for good.
 fn Desert.pass_night(edit self) {
+  claim @ledger.has_gained_nothing(old @ledger)
+
+  // A shower that starts now is a whole one, so it's still there to be seen after this tick.
+  claim every pool in @pools {
+    pool.rain_ticks == 0 or pool.rain_ticks == shower_ticks or (old self).is_raining_on(pool.id)
+  }
+
   @pools.retain(pool => not (pool.is_covered() and @ledger.bury(pool.id)))
   if @pools.sum(pool => pool.places()) < fewest_places { _ = @rain_at(@thirstiest_place()) }
 }

@@ -23,7 +23,7 @@ pub type Pool {
   pub readonly radius: F32 = 0,
   pub readonly widest_radius: F32 = 0,
   pub readonly usual_load: F32 = F32(full_load),
-  pub readonly rain_ticks: Int = shower_ticks,
+  pub readonly rain_ticks: Size = shower_ticks,
   pub readonly dry_ticks: Int = 0,
 }
 
@@ -31,6 +31,13 @@ pub type Pool {
 pub fn Pool.new(id: PoolId, at: Vec2, seed: F32) -> Pool { Pool { id, at, seed } }
 
 pub fn Pool.start_shower(edit self) { @rain_ticks = shower_ticks }
+
+// Whether these are the same pools, and each has as much of its shower left.
+pub spec fn have_same_showers(pools: [Pool], before: [Pool]) -> Bool {
+  pools.size == before.size and every index, was in before {
+    pools[index].id == was.id and pools[index].rain_ticks == was.rain_ticks
+  }
+}
 
 pub fn Pool.is_dry(self) -> Bool { @radius == 0 and @rain_ticks == 0 }
 
@@ -42,6 +49,17 @@ pub fn Pool.places(self) -> Int { (@radius * places_per_radius).ceil().to_int_cl
 pub fn Pool.see_off(edit self, load: Load) { @usual_load = mix(@usual_load, F32(load), 0.012) }
 
 pub fn Pool.step(edit self, edit ledger: Ledger, period: Period) {
+  // It gains water only under a shower.
+  claim if old @rain_ticks == 0 { ledger.has_gained_nothing(old ledger) }
+
+  // A shower runs down, never floods it, and leaves it full.
+  claim @rain_ticks == max(old @rain_ticks - 1, 0)
+  claim if old ledger.pools[@id] <= full_drops { ledger.pools[@id] <= full_drops }
+  claim if old @rain_ticks == 1 { ledger.pools[@id] == full_drops }
+
+  claim @id == old @id and ledger.has_same_pools_except(@id, old ledger)
+  claim ledger.fathers == old ledger.fathers and ledger.drunk == old ledger.drunk
+
   if @rain_ticks > 0 {
     // Each tick of a shower brings an even share of what's missing, so the last leaves it full.
     ledger.fill(@id, (full_drops - ledger.pools[@id]) / @rain_ticks)

@@ -26,3 +26,15 @@ test "a pool keeps its water at night, and shrinks in the heat until sand covers
   pool.run(edit ledger, :night, burial_ticks)
   expect pool.is_covered()
 }
+
+test "with no shower, a pool never rises, however low it is and whatever the time of day" {
+  var pool = Pool(0, Vec2.zero(), 1), ledger = Ledger(0)
+  pool.run(edit ledger, :night, shower_ticks)
+  while not pool.is_covered() {
+    for period in Period.all {
+      before = ledger.pools[0]
+      pool.step(edit ledger, period)
+      expect ledger.pools[0] <= before and ledger.supplied == full_drops
+    }
+  }
+}
