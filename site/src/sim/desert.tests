@@ -1,4 +1,5 @@
 import shading { vec2 }
+import ../rules/father { Trip }
 import ./day { ticks_per_day }
 
 const west = vec2(-300, 0)
@@ -85,19 +86,6 @@ test "rain that's asked for beyond the desert falls at its edge" {
   expect desert.pools[0].at == vec2(desert.land.size.x / 2, 0)
 }
 
-test "left alone, pools dry up and others open, and everyone is home by dawn" {
-  set_time_limit(120s)
-  var desert = desert_with([west], 600)
-  for _ in 0..14 {
-    drunk_before = desert.ledger.drunk
-    desert.run(ticks_per_day)
-    expect desert.ledger.drunk > drunk_before
-    expect desert.birds.all(bird => bird.activity is :resting)
-  }
-
-  expect desert.pools.all(pool => pool.at != west)
-}
-
 test "only the latest flights are kept" {
   var desert = desert_with([west, east], 1600)
   desert.run(1000)
@@ -131,31 +119,181 @@ test "no nest is left under a new pool" {
   )
 }
 
-// ## Whatever the viewer does
-
-type Meddling = rain(x: i8, y: i8) | steer(x: i8, y: i8) | wait(ticks: u8)
+// ## Acting out the ledger
 
 // The proofs are about the ledger. This takes one step, and checks that the birds act it out.
 fn Desert.step_and_check(edit self) {
-  before = copy @ledger
+  trips = @ledger.fathers.map(father => father.trip)
+  (pools, levels, drunk) = (copy @pools, copy @ledger.pools, @ledger.drunk)
   @step()
-  var delivered = 0
+
+  var delivered = 0, soaked = List.filled(max_pools, 0)
   for bird in @birds {
-    (was, now) = (before.fathers[bird.id], @ledger.fathers[bird.id])
-    expect (now.trip is none) == (bird.activity is :resting) and bird.at.is_finite()
-    if now.trip is some(trip) {
-      pool = @pools.first_where(pool => pool.id == trip.pool) else panic("his pool has gone")
-      expect (bird.route.landing - pool.at).length() < 76
-      if now.carried() > was.carried() {
-        expect (bird.at - pool.shore(pool.bearing_of(bird.at), 0)).length() < 7
-      }
-    } else if was.trip is not none {
-      expect (bird.at - bird.route.nest).length() < 0.01 and bird.last_delivery <= was.soaked()
+    (was, now) = (trips[bird.id], @ledger.fathers[bird.id].trip)
+    expect (now is none) == (bird.activity is :resting) and bird.at.is_finite()
+    if now is some(trip) {
+      if was is none { @check_departure(bird, trip) }
+      @check_trip(bird, was else trip, trip)
+      soaked[trip.pool] += trip.soaked - (was?.soaked else 0)
+    } else if was is some(trip) {
+      @check_arrival(bird, trip)
       delivered += bird.last_delivery
     }
   }
 
-  expect @ledger.drunk == before.drunk + delivered
+  expect @ledger.drunk == drunk + delivered
+  @check_pools(pools, levels, soaked)
+  @check_queues()
+}
+
+fn is_at_nest(bird: Bird) -> Bool { (bird.at - bird.route.nest).length() < 0.01 }
+
+fn Desert.pool_of(self, trip: Trip) -> Pool {
+  @pools.first_where(pool => pool.id == trip.pool) else panic("his pool has gone")
+}
+
+fn Desert.check_departure(self, bird: Bird, trip: Trip) {
+  expect is_at_nest(bird) and trip.carried == 0
+  memory = @ledger.fathers[bird.id].memory
+  if trip.is_scouting {
+    expect not @pool_of(trip).is_dry()
+  } else {
+    best = @pools.min_by(pool => (-(memory.delivery(pool.id) else -1), pool.id))
+    expect trip.pool == best?.id
+  }
+}
+
+fn Desert.check_trip(self, bird: Bird, was: Trip, trip: Trip) {
+  pool = @pool_of(trip)
+  expect (trip.pool, trip.is_scouting) == (was.pool, was.is_scouting)
+  expect (bird.route.landing - pool.at).length() < 76
+  if bird.activity is :waiting | :soaking { expect (bird.at - pool.at).length() < 76 }
+  if trip.carried > was.carried or trip.soaked > was.soaked {
+    expect bird.activity is :soaking
+    expect (bird.at - pool.shore(pool.bearing_of(bird.at), 0)).length() < 7
+  }
+}
+
+fn Desert.check_arrival(self, bird: Bird, trip: Trip) {
+  expect is_at_nest(bird) and bird.last_delivery <= trip.soaked
+  expect @ledger.fathers[bird.id].memory.delivery(trip.pool) == bird.last_delivery
+}
+
+// A pool's number may be given out again in the tick that it's buried, so this goes by its site.
+fn is_among(pool: Pool, pools: [Pool]) -> Bool { pools.any(other => other.at == pool.at) }
+
+// `levels` has each pool's drops before the step, and `soaked` has what fathers took from it.
+fn Desert.check_pools(self, before: [Pool], levels: [Int], soaked: [Int]) {
+  expect @pools.sum(pool => @ledger.pools[pool.id]) == @ledger.in_pools()
+  for was in before {
+    if not is_among(was, @pools) { expect levels[was.id] == 0 and was.dry_ticks >= 200 }
+  }
+
+  for pool in @pools {
+    // The weather has its turn, and sets the shore, before the fathers soak.
+    drops = @ledger.pools[pool.id] + soaked[pool.id]
+    expect pool.radius == 44 * (F32(drops) / 5_000_000).sqrt()
+    if drops > levels[pool.id] {
+      expect pool.rain_ticks > 0 or before.any(was => was.id == pool.id and was.rain_ticks == 1)
+    }
+
+    if not is_among(pool, before) {
+      expect @ledger.fathers.all(father => father.memory.delivery(pool.id) is none)
+    }
+  }
+}
+
+// One who has only just landed, or come back from a fright, wasn't there when places were given
+// out.
+fn Desert.check_queues(self) {
+  for pool in @pools {
+    var soaking = 0, longest_wait = 0, shortest_served: Int? = none
+    for bird in @birds {
+      if bird.activity is not :waiting | :soaking or bird.ticks == 0 { continue }
+      if not @ledger.fathers[bird.id].is_visiting(pool.id) { continue }
+      if bird.activity is :waiting {
+        longest_wait = max(longest_wait, bird.stay_ticks)
+      } else {
+        soaking += 1
+        if bird.ticks == 1 {
+          shortest_served = min(shortest_served else bird.stay_ticks, bird.stay_ticks)
+        }
+      }
+    }
+
+    if shortest_served is some(wait) { expect soaking <= pool.places() and longest_wait <= wait }
+  }
+}
+
+test "left alone, pools dry up and others open, and everyone is home by dawn" {
+  set_time_limit(5m)
+  var desert = desert_with([west], 600)
+  var longest_queue = 0, has_met_dry_pool = false, has_met_falcon = false
+  for _ in 0..14 {
+    drunk_before = desert.ledger.drunk
+    for _ in 0..ticks_per_day {
+      desert.step_and_check()
+      waiting = desert.birds.filter(bird => bird.activity is :waiting)
+      longest_queue = max(longest_queue, waiting.count(bird => bird.ticks > 0))
+      if desert.birds.any(bird => bird.activity is :fleeing) { has_met_falcon = true }
+      for trip in waiting.filter_map(bird => desert.ledger.fathers[bird.id].trip) {
+        if desert.pool_of(trip).is_dry() { has_met_dry_pool = true }
+      }
+    }
+
+    expect desert.ledger.drunk > drunk_before
+    expect desert.birds.all(bird => bird.activity is :resting)
+  }
+
+  // The checks met the hard cases, including the first pool's burial and the reuse of its number.
+  expect longest_queue > 30 and has_met_dry_pool and has_met_falcon
+  expect desert.pools.all(pool => pool.at != west) and desert.pools.any(pool => pool.id == 0)
+}
+
+const nightfall = 1376
+
+// Evaporates all but a few drops of the first pool, which would otherwise take days.
+fn Desert.parch(edit self, left: Size) { @ledger.dry_pool(0, @ledger.pools[0] - left) }
+
+fn Desert.run_checked_until(edit self, tick: Int) {
+  while @tick < tick { @step_and_check() }
+}
+
+test "a pan is buried at nightfall, if it has been dry for ten seconds" {
+  dry_ticks = each(199, 200)
+  var desert = desert_with([west], 0)
+  desert.run(nightfall - dry_ticks)
+  desert.parch(0)
+  desert.run_checked_until(ticks_per_day)
+  expect desert.pools.any(pool => pool.at == west) == (dry_ticks == 199)
+}
+
+test "a pan isn't buried while a father is still on his way home from it" {
+  corner = vec2(-690, 430)
+  var desert = desert_with([corner])
+  desert.run(1000)
+  desert.parch(0)
+  desert.run_checked_until(nightfall + 1)
+  expect desert.ledger.fathers.any(father => father.is_visiting(0))
+  expect desert.pools[0].at == corner and desert.pools[0].is_covered()
+
+  desert.run_checked_until(3 * ticks_per_day)
+  expect desert.pools.all(pool => pool.at != corner)
+}
+
+// ## Whatever the viewer does
+
+type Meddling = rain(x: i8, y: i8) | steer(x: i8, y: i8) | wait(ticks: u8)
+
+// The viewer's touches fall on a grid round `center`, whose points are `spacing` apart.
+fn Desert.suffer(edit self, meddling: [Meddling], center: Vec2, spacing: F32) {
+  for act in meddling {
+    match act {
+      :rain(x, y) => _ = @rain_at(center + vec2(F32(x), F32(y)) * spacing)
+      :steer(x, y) => @steer_falcon(center + vec2(F32(x), F32(y)) * spacing)
+      :wait(ticks) => for _ in 0..ticks { @step_and_check() }
+    }
+  }
 }
 
 test "fathers soak at the shore that they chose, and only deliver at their nests" (
@@ -164,14 +302,19 @@ test "fathers soak at the shore that they chose, and only deliver at their nests
   set_time_limit(120s)
   var desert = desert_with([west], 12)
   desert.run(200)
-  for act in meddling {
-    match act {
-      :rain(x, y) => _ = desert.rain_at(vec2(F32(x), F32(y)) * 6)
-      :steer(x, y) => desert.steer_falcon(vec2(F32(x), F32(y)) * 6)
-      :wait(ticks) => for _ in 0..ticks { desert.step_and_check() }
-    }
-  }
+  desert.suffer(meddling, Vec2.zero(), 6)
+  for _ in 0..300 { desert.step_and_check() }
+}
 
+test "they do so too when they queue for the last of a puddle" (meddling: List<Meddling>) {
+  set_time_limit(5m)
+  var desert = desert_with([west], 100)
+  desert.run(shower_ticks)
+  desert.parch(20_000)
+  desert.run_checked_until(200)
+  expect desert.birds.count(bird => bird.activity is :waiting and bird.ticks > 0) > 10
+
+  desert.suffer(meddling, west, 1.5)
   for _ in 0..300 { desert.step_and_check() }
 }
 
