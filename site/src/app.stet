@@ -14,8 +14,8 @@ import ./ui/guide { GuideButton }
 import ./ui/tools
 import ./world
 
-// Water enters only by a shower. Nothing but a pool's own step pours any in, and a shower comes only
-// from the viewer, the night or the opening scene.
+// Water enters only by a shower. Nothing but a pool's own step pours any in, and a shower comes
+// only from the viewer, the night or the opening scene.
 claim never uses Ledger.fill except [Pool.step]
 claim never uses Pool.new except [Desert.rain_at]
 claim never uses Pool.start_shower except [Desert.rain_at]
