@@ -53,6 +53,13 @@ pub spec fn Ledger.has_gained_nothing(self, before: Ledger) -> Bool {
   @supplied == before.supplied and every pool in 0..max_pools { @pools[pool] <= before.pools[pool] }
 }
 
+// Whether this number is free for a new pool: it has no water, and nobody visits or remembers it.
+pub spec fn Ledger.is_blank(self, pool: PoolId) -> Bool {
+  @pools[pool] == 0 and every father in @fathers {
+    not father.is_visiting(pool) and father.memory.delivery(pool) is none
+  }
+}
+
 // ## Pools
 
 // This is the only way that water enters the desert.
@@ -81,8 +88,9 @@ pub fn Ledger.dry_pool(edit self, pool: PoolId, most: Size) {
 pub fn Ledger.bury(edit self, pool: PoolId) -> Bool {
   spec is_visited = (old @fathers).any(father => father.is_visiting(pool))
   claim result == (old @pools[pool] == 0 and not is_visited)
-  claim if result {
-    every father in @fathers { father.memory.delivery(pool) is none }
+  claim if result { @is_blank(pool) }
+  claim every other in 0..max_pools {
+    if (old self).is_blank(other) { @is_blank(other) }
   }
 
   claim every id, was in old @fathers {

@@ -66,6 +66,7 @@ pub fn Bird.step(
 ) {
   // He brings no water into the desert, puts none back in a pool, and can't make it rain.
   claim ledger.has_gained_nothing(old ledger) and pool.have_same_showers(pools, old pools)
+  claim if pool.account_for(old pools, old ledger) { pool.account_for(pools, ledger) }
 
   @was_at = @at
   @ticks += 1

@@ -39,6 +39,13 @@ pub type Desert {
   pub readonly tick: Int = 0,
   rng: Rng,
 }
+  // No water lies in a pool that isn't on the map, and no father flies to one or remembers one. So
+  // a new pool inherits nothing from a buried one that had its number.
+  claim pool.account_for(@pools, @ledger)
+  // No two pools share a number, and so the same water.
+  claim every later in 0..@pools.size {
+    every earlier in 0..later { @pools[earlier].id != @pools[later].id }
+  }
 
 // A desert at its first dawn, with no water yet.
 pub fn Desert.new(seed: Int, land: Land, nest_count: Size = usual_nest_count) -> Desert {
@@ -210,8 +217,19 @@ fn Desert.pass_night(edit self) {
     pool.rain_ticks == 0 or pool.rain_ticks == shower_ticks or (old self).is_raining_on(pool.id)
   }
 
-  @pools.retain(pool => not (pool.is_covered() and @ledger.bury(pool.id)))
+  for index in reverse 0..@pools.size {
+    if @pools[index].is_covered() { @bury_pan(index) }
+  }
+
   if @pools.sum(pool => pool.places()) < fewest_places { _ = @rain_at(@thirstiest_place()) }
+}
+
+// The pan stays on the map unless the ledger lets it go.
+fn Desert.bury_pan(edit self, index: Size) {
+  claim @ledger.has_gained_nothing(old @ledger)
+  claim every pool in @pools { pool.rain_ticks == 0 or (old self).is_raining_on(pool.id) }
+
+  if @ledger.bury(@pools[index].id) { _ = @pools.remove(index) }
 }
 
 // Of a few places that are picked at random, the one that's farthest from any pool.

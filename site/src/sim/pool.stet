@@ -1,7 +1,7 @@
 // A waterhole: where it is, the shape of its shore, and how it fills and dries.
 import shading { Vec2, direction, mix, sin, sqrt }
 import ../rules/ledger { Ledger }
-import ../rules/memory { Load, PoolId, full_load }
+import ../rules/memory { Load, PoolId, full_load, max_pools }
 import ./day { Period, ticks_per_second }
 
 pub const full_drops = 5_000_000
@@ -31,6 +31,13 @@ pub type Pool {
 pub fn Pool.new(id: PoolId, at: Vec2, seed: F32) -> Pool { Pool { id, at, seed } }
 
 pub fn Pool.start_shower(edit self) { @rain_ticks = shower_ticks }
+
+// Whether all of the ledger's water, trips and memories belong to these pools.
+pub spec fn account_for(pools: [Pool], ledger: Ledger) -> Bool {
+  every id in 0..max_pools {
+    ledger.is_blank(id) or any pool in pools { pool.id == id }
+  }
+}
 
 // Whether these are the same pools, and each has as much of its shower left.
 pub spec fn have_same_showers(pools: [Pool], before: [Pool]) -> Bool {

@@ -11,6 +11,10 @@ const whim = 0.002
 
 // Returns the pool that he's to scout on this trip, if any.
 pub fn propose(nest: Vec2, memory: Memory, pools: [Pool], edit rng: Rng) -> PoolId? {
+  claim if result is some(id) {
+    any pool in pools { pool.id == id }
+  }
+
   wet = pools.filter(pool => not pool.is_dry()).sorted_by(pool => flight_ticks(nest, pool.at))
   favorite = memory.favorite() else return wet.first()?.id
   best = memory.delivery(favorite) else panic("a favorite is always remembered")
