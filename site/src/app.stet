@@ -5,6 +5,7 @@ import extra/gestures
 import widgets/toasts
 import widgets/tooltips
 import ./rules/ledger { Ledger }
+import ./sim/bird { Bird }
 import ./sim/desert { Desert }
 import ./sim/pool { Pool }
 import ./ui/commands
@@ -20,6 +21,11 @@ claim never uses Ledger.fill except [Pool.step]
 claim never uses Pool.new except [Desert.rain_at]
 claim never uses Pool.start_shower except [Desert.rain_at]
 claim never uses Desert.rain_at except [tools.open_pool, Desert.pass_night, Desert.opening_scene]
+
+// Nothing starts a trip, soaks a father or feeds his chicks without his acting it out.
+claim never uses Ledger.set_out except [Bird.step]
+claim never uses Ledger.soak except [Bird.step]
+claim never uses Ledger.arrive except [Bird.step]
 
 var screen: HTMLCanvasElement? = none
 var has_gpu: Bool? = none

@@ -43,7 +43,7 @@ pub spec fn Ledger.has_same_pools_except(self, changed: PoolId, before: Ledger) 
   every pool in 0..max_pools { pool == changed or @pools[pool] == before.pools[pool] }
 }
 
-spec fn Ledger.has_same_fathers_except(self, changed: Size, before: Ledger) -> Bool {
+pub spec fn Ledger.has_same_fathers_except(self, changed: Size, before: Ledger) -> Bool {
   @fathers.size == before.fathers.size
     and every id in 0..@fathers.size { id == changed or @fathers[id] == before.fathers[id] }
 }

@@ -64,9 +64,23 @@ pub fn Bird.step(
   period: Period,
   edit rng: Rng,
 ) {
+  require @id < ledger.fathers.size
+
   // He brings no water into the desert, puts none back in a pool, and can't make it rain.
   claim ledger.has_gained_nothing(old ledger) and pool.have_same_showers(pools, old pools)
   claim if pool.account_for(old pools, old ledger) { pool.account_for(pools, ledger) }
+
+  // He acts for himself alone, and soaks only when he has a place at the shore.
+  spec was = old ledger.fathers[@id]
+  claim @id == old @id and ledger.has_same_fathers_except(@id, old ledger)
+  claim if ledger.fathers[@id].soaked() > was.soaked() { old @activity is :soaking }
+
+  // His chicks drink only as his flight home ends, and no more than he soaked up.
+  claim if old @activity is :flying_home and @activity is :resting {
+    ledger.drunk == old ledger.drunk + @last_delivery and @last_delivery <= was.soaked()
+  } else {
+    ledger.drunk == old ledger.drunk and @last_delivery == old @last_delivery
+  }
 
   @was_at = @at
   @ticks += 1
