@@ -14,18 +14,28 @@ Scroll or pinch to zoom. The toolbar also has a pause, a hurry, and a field guid
 
 ## Its rules
 
-These are **proved** of the ledger in site/src/rules, which counts whole drops. No other module can write its fields.
+The spec's rules are **proved** of the ledger in site/src/rules, which counts whole drops. No other module can write its fields.
 
 - **Every drop is in a pool, in feathers, drunk or evaporated.** Those four add up to all that has been poured into pools, and none is ever negative.
-- **Apart from marked scouting trips, a father chooses the pool with his best remembered delivery.** What he remembers of a pool is just what his chicks got from his last trip there. He keeps that until his next trip there, or until the pool is dry and buried.
-- **He never arrives with more water than he soaked up.** He sets out dry, and what he soaks up is just what his pool loses.
+- **Apart from marked scouting trips, a father chooses the pool with his best remembered delivery.** A tie goes to the lower number. When he's sent out, he does go if he knows any pool, and a scout goes to the pool that he was given. What he remembers of a pool is just what his chicks got from his last trip there. He keeps that until his next trip there, or until the pool is buried.
+- **He never arrives with more water than he soaked up.** He sets out dry, and what he soaks up is just what his pool loses. His trip keeps its pool and its mark until he's home, and nothing that he does changes another father's trip or memory.
+
+These are **proved** too, of the ledger and the simulation in site/src/sim.
+
+- **Water enters only by a shower.** In any tick, only a pool that's under a shower rises. Each shower runs down, and one starts by itself only as night falls.
+- **A pool is buried only if it's already dry, and nobody is on a trip to it.** A burial moves no water. All pooled water, trips and memories belong to pools that are on the map, and no two of those share a number, so a new pool inherits nothing from a buried one.
+- **A bird soaks only while he has a place at the shore, and his chicks drink only as his flight home ends.**
+
+The **compiler checks** that the page has no way round those: only a pool's own step pours water in, only a bird's own step starts, soaks or ends a trip, and only the viewer, the night and the opening scene send a shower.
+
+The proofs stop at whole numbers and states. They don't say where a bird is, when night falls or what's drawn, and a bird who never left his nest would satisfy them. They also say nothing of a call that panics. That a bird's number is in the ledger, and that no count overflows, are **checked at run time**.
 
 These are **only tested**.
 
-- That the birds act out the ledger: each lands at the pool that he chose, soaks only at its shore, and delivers only at his nest.
-- How much waiting, flying and the falcon cost, that a queue is first come, first served, and when a father goes scouting.
+- That the birds are where the ledger has them: each leaves from his nest, lands at the pool that he chose, soaks only at its shore, and delivers only at his nest. That a pool's size follows its water, and that a queue is first come, first served. All of that is checked at each tick of a 14-day run with 600 nests, which meets queues, the falcon, dry pools, burials and a reused pool number, and in smaller deserts while a viewer meddles at random.
+- How much waiting, flying and the falcon cost, how fast a pool evaporates, when night falls, when sand buries a dry pan, and when a father sets out or goes scouting.
 - That the fans shift toward a new pool and away from a crowd or the falcon, and that an untended desert keeps going for 14 days.
-- What the page shows. Tests look in the picture for sand, pools, showers, fans, fathers, scouts' marks, chicks, calls and the falcon, and read the page's figures. They use a GPU that's drawn in software, so the frame rate on a real one hasn't been measured. No test looks for shadows, grass or dry pans.
+- What the page shows. Tests look in the picture for sand, pools, showers, a dry pan and the sand that buries it, fans, fathers, scouts' marks, chicks, calls and the falcon, and read the page's figures. They use a GPU that's drawn in software, so the frame rate on a real one hasn't been measured. No test looks for shadows or grass.
 
 ## Where the spec was silent
 
