@@ -281,6 +281,18 @@ test "a pan isn't buried while a father is still on his way home from it" {
   expect desert.pools.all(pool => pool.at != corner)
 }
 
+test "a new pool doesn't inherit the fan of a buried one that had its number" {
+  var desert = desert_with([Vec2.zero()], 50)
+  desert.run(800)
+  desert.parch(0)
+  desert.run_checked_until(nightfall)
+  expect desert.flights.size > 100
+
+  desert.step()
+  expect desert.pools.map(pool => pool.id) == [0] and desert.pools[0].at != Vec2.zero()
+  expect desert.flights.size == 0
+}
+
 // ## Whatever the viewer does
 
 type Meddling = rain(x: i8, y: i8) | steer(x: i8, y: i8) | wait(ticks: u8)
