@@ -42,6 +42,10 @@ pub type Desert {
   // No water lies in a pool that isn't on the map, and no father flies to one or remembers one. So
   // a new pool inherits nothing from a buried one that had its number.
   claim pool.account_for(@pools, @ledger)
+  // Nor does it inherit a fan, since every flight that's drawn was to a pool that's on the map.
+  claim every flight in @flights {
+    any pool in @pools { pool.id == flight.pool }
+  }
   // No two pools share a number, and so the same water.
   claim every later in 0..@pools.size {
     every earlier in 0..later { @pools[earlier].id != @pools[later].id }
