@@ -228,12 +228,15 @@ fn Desert.pass_night(edit self) {
   if @pools.sum(pool => pool.places()) < fewest_places { _ = @rain_at(@thirstiest_place()) }
 }
 
-// The pan stays on the map unless the ledger lets it go.
+// The pan and its fan stay on the map unless the ledger lets it go.
 fn Desert.bury_pan(edit self, index: Size) {
   claim @ledger.has_gained_nothing(old @ledger)
   claim every pool in @pools { pool.rain_ticks == 0 or (old self).is_raining_on(pool.id) }
 
-  if @ledger.bury(@pools[index].id) { _ = @pools.remove(index) }
+  id = @pools[index].id
+  if not @ledger.bury(id) { return }
+  _ = @pools.remove(index)
+  @flights.retain(flight => flight.pool != id)
 }
 
 // Of a few places that are picked at random, the one that's farthest from any pool.
