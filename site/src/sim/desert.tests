@@ -281,6 +281,19 @@ test "a pan isn't buried while a father is still on his way home from it" {
   expect desert.pools.all(pool => pool.at != corner)
 }
 
+test "a pan is buried even if some fathers get nothing from any other pool" {
+  (corner, tended) = (vec2(-690, -430), [vec2(690, -430), vec2(690, -300), vec2(560, -430)])
+  var desert = desert_with([corner])
+  desert.run(ticks_per_day / 2)
+  desert.parch(0)
+  for _ in 0..3 {
+    for site in tended { _ = desert.rain_at(site) }
+    desert.run_checked_until(desert.tick + ticks_per_day)
+  }
+
+  expect not desert.pools.any(pool => pool.at == corner)
+}
+
 test "a new pool doesn't inherit the fan of a buried one that had its number" {
   var desert = desert_with([Vec2.zero()], 50)
   desert.run(800)
