@@ -343,6 +343,28 @@ test "they do so too when they queue for the last of a puddle" (meddling: List<M
   for _ in 0..300 { desert.step_and_check() }
 }
 
+test "a dry pan is gone in three nights, wherever the viewer keeps water" (
+  pan: (i8, i8),
+  oasis: (i8, i8),
+) {
+  set_time_limit(5m)
+  var desert = desert_with([vec2(F32(pan.0), F32(pan.1)) * 8], 30)
+  desert.run(ticks_per_day / 2)
+  desert.parch(0)
+
+  // Three full pools are enough to keep the night from opening a nearer one.
+  center = desert.land.confine(vec2(F32(oasis.0), F32(oasis.1)) * 8) * 0.9
+  for _ in 0..3 {
+    for k in 0..3 {
+      _ = desert.rain_at(center + direction(F32(k) * tau / 3) * 80)
+    }
+
+    desert.run(ticks_per_day)
+  }
+
+  expect not desert.pools.any(pool => pool.is_dry())
+}
+
 test "a desert with no water at all gets a shower on its first night" {
   var desert = desert_with([], 12)
   for _ in 0..ticks_per_day { desert.step_and_check() }

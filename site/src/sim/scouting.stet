@@ -11,8 +11,11 @@ const whim = 0.002
 
 // Returns the pool that he's to scout on this trip, if any.
 pub fn propose(nest: Vec2, memory: Memory, pools: [Pool], edit rng: Rng) -> PoolId? {
-  claim if result is some(id) {
-    any pool in pools { pool.id == id }
+  claim if result is some(id) { has_water(id, pools) }
+
+  // While there's water anywhere, he's never left to go back to a dry pan that gave him nothing.
+  claim if result is none and pools.any(pool => not pool.is_dry()) {
+    memory.favorite() is some(id) and (memory.delivery(id) != 0 or has_water(id, pools))
   }
 
   wet = pools.filter(pool => not pool.is_dry()).sorted_by(pool => flight_ticks(nest, pool.at))
@@ -26,6 +29,10 @@ pub fn propose(nest: Vec2, memory: Memory, pools: [Pool], edit rng: Rng) -> Pool
   }
 
   none
+}
+
+spec fn has_water(id: PoolId, pools: [Pool]) -> Bool {
+  any pool in pools { pool.id == id and not pool.is_dry() }
 }
 
 // What he might bring home from this pool, going by how wet the birds are that come from it.
