@@ -41,7 +41,7 @@ These are **only tested**.
 
 - A father remembers his latest delivery from each pool, and not an average. In a tie, the pool with the lower number wins.
 - He makes several trips in a morning, and starts home about four seconds after he lands, however little he has. That's how waiting costs water.
-- He scouts more often when others leave a pool wetter than he has been coming home. His first trip is always a scouting trip.
+- He scouts more often when others leave a pool wetter than he has been coming home. His first trip is always a scouting trip. If his favorite is a dry pan that gave him nothing, he scouts the nearest water.
 - The falcon never catches anyone, and thirsty chicks never die.
 
 ## The code

@@ -28,6 +28,8 @@ pub fn propose(nest: Vec2, memory: Memory, pools: [Pool], edit rng: Rng) -> Pool
     if rng.chance(curiosity(gain, memory.delivery(pool.id) is none)) { return pool.id }
   }
 
+  // A dry pan can't be buried while he's on a trip to it, so he has to give up on it.
+  if best == 0 and wet.all(pool => pool.id != favorite) { return wet.first()?.id }
   none
 }
 
