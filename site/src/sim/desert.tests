@@ -252,8 +252,10 @@ test "left alone, pools dry up and others open, and everyone is home by dawn" {
 
 const nightfall = 1376
 
-// Evaporates all but a few drops of the first pool, which would otherwise take days.
-fn Desert.parch(edit self, left: Size) { @ledger.dry_pool(0, @ledger.pools[0] - left) }
+// Evaporates all but a few drops of a pool, which would otherwise take days.
+fn Desert.parch(edit self, left: Size, pool: PoolId = 0) {
+  @ledger.dry_pool(pool, @ledger.pools[pool] - left)
+}
 
 fn Desert.run_checked_until(edit self, tick: Int) {
   while @tick < tick { @step_and_check() }
@@ -371,6 +373,17 @@ test "a desert with no water at all gets a shower on its first night" {
   expect desert.flights.is_empty() and desert.pools.size == 1
   for _ in 0..ticks_per_day { desert.step_and_check() }
   expect desert.ledger.drunk > 0
+}
+
+test "with no room for another pool, the night's shower refills the lowest" {
+  var desert = desert_with(List.filled_by(9, k => vec2(F32(k) * 150 - 600, -400)), 0)
+  desert.run(nightfall - 1)
+  for id in 0..max_pools {
+    desert.parch(if id == 6 { 5000 } else { 20_000 }, pool: id)
+  }
+
+  desert.run_checked_until(ticks_per_day)
+  expect desert.pools.filter(pool => pool.radius == full_radius).map(pool => pool.id) == [6]
 }
 
 test "a flight is recorded with its trip's pool and its scouting mark" {
