@@ -161,6 +161,9 @@ pub fn Desert.step(edit self) {
       and every index, was in old @pools { @pools[index].rain_ticks == max(was.rain_ticks - 1, 0) }
   }
 
+  // It always rains as night falls on a desert that's short of water.
+  claim if Period.night.begins(old @tick) and old @is_short_of_water() { @is_raining() }
+
   period = day.period_at(@tick)
   if Period.night.begins(@tick) { @pass_night() }
   if Period.dawn.begins(@tick) { @wake_birds() }
@@ -225,8 +228,10 @@ fn Desert.pass_night(edit self) {
     if @pools[index].is_covered() { @bury_pan(index) }
   }
 
-  if @pools.sum(pool => pool.places()) < fewest_places { _ = @rain_at(@thirstiest_place()) }
+  if @is_short_of_water() { _ = @rain_at(@thirstiest_place()) }
 }
+
+fn Desert.is_short_of_water(self) -> Bool { @pools.sum(pool => pool.places()) < fewest_places }
 
 // The pan and its fan stay on the map unless the ledger lets it go.
 fn Desert.bury_pan(edit self, index: Size) {
