@@ -19,7 +19,7 @@ import ./world
 // only from the viewer, the night or the opening scene.
 claim never uses Ledger.fill except [Pool.step]
 claim never uses Pool.new except [Desert.rain_at]
-claim never uses Pool.start_shower except [Desert.rain_at]
+claim never uses Pool.start_shower except [Desert.rain_at, Desert.pass_night]
 claim never uses Desert.rain_at except [tools.open_pool, Desert.pass_night, Desert.opening_scene]
 
 // Nothing starts a trip, soaks a father or feeds his chicks without his acting it out.

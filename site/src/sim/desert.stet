@@ -76,13 +76,15 @@ pub fn Desert.opening_scene(land: Land) -> Desert {
 // have opened one too many.
 pub fn Desert.rain_at(edit self, place: Vec2) -> PoolId? {
   claim @ledger == old @ledger
+  claim if result is some(id) {
+    any pool in @pools { pool.id == id and pool.rain_ticks == shower_ticks }
+  }
+
+  claim @has_started_only_whole_showers(old self)
 
   site = @land.confine(place)
   if @pool_near(site) is some(id) {
-    for edit pool in @pools {
-      if pool.id == id { pool.start_shower() }
-    }
-
+    @refill(id)
     return id
   }
 
@@ -90,6 +92,18 @@ pub fn Desert.rain_at(edit self, place: Vec2) -> PoolId? {
   @pools.push(Pool(id, site, F32(@rng.float()) * 100))
   @move_flooded_nests()
   id
+}
+
+fn Desert.refill(edit self, id: PoolId) {
+  claim @ledger == old @ledger and @pools.size == old @pools.size
+  claim every index, was in old @pools {
+    @pools[index].id == was.id
+      and @pools[index].rain_ticks == if was.id == id { shower_ticks } else { was.rain_ticks }
+  }
+
+  for edit pool in @pools {
+    if pool.id == id { pool.start_shower() }
+  }
 }
 
 // Sandgrouse chicks can walk from the day they hatch, so a brood wanders off to dry ground.
@@ -144,6 +158,13 @@ spec fn Desert.is_raining(self) -> Bool {
 
 spec fn Desert.is_raining_on(self, id: PoolId) -> Bool {
   any pool in @pools { pool.id == id and pool.rain_ticks > 0 }
+}
+
+// A whole shower is still there to be seen after the tick that it starts in.
+spec fn Desert.has_started_only_whole_showers(self, before: Desert) -> Bool {
+  every pool in @pools {
+    pool.rain_ticks == 0 or pool.rain_ticks == shower_ticks or before.is_raining_on(pool.id)
+  }
 }
 
 pub fn Desert.step(edit self) {
@@ -218,17 +239,20 @@ fn Desert.record_flights(edit self) {
 // Sand covers the old pans, and rain keeps a desert that nobody tends from drying out for good.
 fn Desert.pass_night(edit self) {
   claim @ledger.has_gained_nothing(old @ledger)
-
-  // A shower that starts now is a whole one, so it's still there to be seen after this tick.
-  claim every pool in @pools {
-    pool.rain_ticks == 0 or pool.rain_ticks == shower_ticks or (old self).is_raining_on(pool.id)
+  claim @has_started_only_whole_showers(old self)
+  claim if old @is_short_of_water() {
+    any pool in @pools { pool.rain_ticks == shower_ticks }
   }
 
+  needs_rain = @is_short_of_water()
   for index in reverse 0..@pools.size {
     if @pools[index].is_covered() { @bury_pan(index) }
   }
 
-  if @is_short_of_water() { _ = @rain_at(@thirstiest_place()) }
+  if needs_rain and @rain_at(@thirstiest_place()) is none {
+    lowest = @pools.min_by(pool => @ledger.pools[pool.id]) else panic("the desert is full of pools")
+    @refill(lowest.id)
+  }
 }
 
 fn Desert.is_short_of_water(self) -> Bool { @pools.sum(pool => pool.places()) < fewest_places }
