@@ -119,6 +119,11 @@ test "no nest is left under a new pool" {
   )
 }
 
+test "a brood that a pool at the edge displaces stays in the desert" {
+  desert = desert_with(List.filled_by(9, k => vec2(F32(k) * 150 - 600, 410)), 1600)
+  expect desert.birds.count(bird => desert.land.confine(bird.route.nest) != bird.route.nest) == 0
+}
+
 // ## Acting out the ledger
 
 // The proofs are about the ledger. This takes one step, and checks that the birds act it out.
