@@ -350,6 +350,19 @@ test "they do so too when they queue for the last of a puddle" (meddling: List<M
   for _ in 0..300 { desert.step_and_check() }
 }
 
+test "every nest is on dry ground in the desert, wherever pools are opened" (
+  showers: List<(i8, i8)>,
+  shape: u8,
+) {
+  var desert = Desert(1, Land(F32(shape) / 100), 400)
+  for (x, y) in showers { _ = desert.rain_at(vec2(F32(x), F32(y)) * 7) }
+  for bird in desert.birds {
+    nest = bird.route.nest
+    expect nest.x.abs() <= desert.land.size.x / 2 and nest.y.abs() <= desert.land.size.y / 2
+    expect desert.pools.all(pool => (nest - pool.at).length() > 43)
+  }
+}
+
 test "a dry pan is gone in three nights, wherever the viewer keeps water" (
   pan: (i8, i8),
   oasis: (i8, i8),
