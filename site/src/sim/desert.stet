@@ -110,7 +110,7 @@ fn Desert.refill(edit self, id: PoolId) {
 fn Desert.move_flooded_nests(edit self) {
   for edit bird in @birds {
     while @pools.any(pool => pool.pan_covers(bird.route.nest)) {
-      bird.move_nest(bird.route.nest + direction(F32(@rng.float()) * tau) * 40)
+      bird.move_nest(@land.confine(bird.route.nest + direction(F32(@rng.float()) * tau) * 40))
     }
   }
 }
