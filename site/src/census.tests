@@ -18,6 +18,16 @@ test "the only pool has every father, a long queue and many thirsty broods" {
   expect counted.pools[1].summary() == "0% of nests"
 }
 
+test "a pool with a place for everyone never has a queue" {
+  var desert = Desert(1, Land(1.6), 100)
+  _ = desert.rain_at(vec2(100, 0))
+  for _ in 0..60 { desert.step() }
+  for _ in 0..600 {
+    desert.step()
+    expect desert.pools[0].places() > 100 and Census.of(desert).pools[0].waiting == 0
+  }
+}
+
 test "a pool's summary mentions a queue, or else that it's dry" {
   pool = PoolCount { id: 0, at: Vec2.zero(), share: 40, waiting: 7, is_dry: false }
   expect pool.summary() == "40% of nests, 7 waiting"
