@@ -1,5 +1,6 @@
 import shading { vec2 }
 import ./sim/land { Land }
+import ./story { Story }
 
 expect liters(5_000_000) == "250.0 L" and liters(3200) == "0.2 L"
 expect milliliters(500) == "25.0 ml"
@@ -25,6 +26,28 @@ test "a pool with a place for everyone never has a queue" {
   for _ in 0..600 {
     desert.step()
     expect desert.pools[0].places() > 100 and Census.of(desert).pools[0].waiting == 0
+  }
+}
+
+test "the fathers who are said to be waiting are those who were just refused a place" (
+  crowd: u8,
+  site: (i8, i8),
+) {
+  set_time_limit(5m)
+  var desert = Desert(1, Land(1.6), 4 * Int(crowd))
+  for place in [Vec2.zero(), vec2(F32(site.0), F32(site.1)) * 5] { _ = desert.rain_at(place) }
+  for _ in 0..40 {
+    for _ in 0..4 { desert.step() }
+    asked = desert.birds.map(bird => bird.activity is :waiting)
+    desert.step()
+    refused = desert.birds.filter(bird => asked[bird.id] and bird.activity is :waiting)
+    for pool in Census.of(desert).pools {
+      expect pool.waiting
+        == refused.count(bird => desert.ledger.fathers[bird.id].is_visiting(pool.id))
+    }
+
+    told = desert.birds.filter(bird => Story.of(desert, bird.id).doing.starts_with("Waiting"))
+    expect told.map(bird => bird.id) == refused.map(bird => bird.id)
   }
 }
 
