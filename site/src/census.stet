@@ -42,7 +42,7 @@ fn count_pool(pool: Pool, desert: Desert) -> PoolCount {
     at: pool.at,
     share: percent(fathers.count(father => father.memory.favorite() == pool.id), fathers.size),
     waiting: desert.birds.count(
-      bird => bird.activity is :waiting and fathers[bird.id].is_visiting(pool.id)
+      bird => bird.is_kept_waiting() and fathers[bird.id].is_visiting(pool.id)
     ),
     is_dry: pool.is_dry(),
   }

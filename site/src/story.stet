@@ -1,7 +1,7 @@
 // One father's story, in the words and figures that the page shows while he's followed.
 import ./rules/father { Trip }
 import ./rules/memory { Load, PoolId, max_pools }
-import ./sim/bird { Activity }
+import ./sim/bird { Bird }
 import ./sim/desert { Desert }
 import ./waterholes { Waterhole }
 
@@ -24,7 +24,7 @@ pub fn Story.of(desert: Desert, id: Size) -> Story {
   }
 
   Story {
-    doing: describe(bird.activity, father.trip.map(trip => Waterhole.of(trip.pool).label) else ""),
+    doing: describe(bird, father.trip.map(trip => Waterhole.of(trip.pool).label) else ""),
     reason: explain(father.trip, bird.has_thirsty_brood()),
     carried: father.carried(),
     soaked: father.soaked(),
@@ -32,11 +32,12 @@ pub fn Story.of(desert: Desert, id: Size) -> Story {
   }
 }
 
-fn describe(activity: Activity, pool: Str) -> Text {
-  match activity {
+fn describe(bird: Bird, pool: Str) -> Text {
+  match bird.activity {
     :resting => "At the nest"
     :flying_out => "Flying to {pool}"
-    :waiting => "Waiting at {pool}"
+    :waiting if bird.is_kept_waiting() => "Waiting at {pool}"
+    :waiting => "Landing at {pool}"
     :soaking => "Soaking at {pool}"
     :fleeing => "Fleeing the falcon"
     :flying_home => "Racing home from {pool}"

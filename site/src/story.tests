@@ -12,7 +12,7 @@ test "his story follows him through a scouting trip, and on to an ordinary one" 
 
   expect told == [
     "Flying to Bone Pan. This is a scouting trip.",
-    "Waiting at Bone Pan. This is a scouting trip.",
+    "Landing at Bone Pan. This is a scouting trip.",
     "Soaking at Bone Pan. This is a scouting trip.",
     "Racing home from Bone Pan. This is a scouting trip.",
     "At the nest. His chicks have drunk well.",

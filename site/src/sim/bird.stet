@@ -53,6 +53,9 @@ pub fn Bird.take_place(edit self) { @begin(:soaking) }
 
 pub fn Bird.has_just_set_out(self) -> Bool { @activity is :flying_out and @ticks == 0 }
 
+// One who has only just landed hasn't asked for a place yet.
+pub fn Bird.is_kept_waiting(self) -> Bool { @activity is :waiting and @ticks > 0 }
+
 pub fn Bird.has_thirsty_brood(self) -> Bool { @last_delivery < enough_to_drink }
 
 fn Bird.begin(edit self, activity: Activity) { (@activity, @ticks) = (activity, 0) }
