@@ -1,6 +1,7 @@
+import shading { vec2 }
 import test_tabs { css }
 import ../census { liters }
-import ../viewer { let_pass, open_desert, opening_scene, pixel_of }
+import ../viewer { let_pass, open_desert, opening_scene, pixel_of, tap }
 
 with test_tabs
 
@@ -40,4 +41,12 @@ test "a pool that's opened during a pause gets its label at once" {
   tab.click("Pause")
   tab.press("o")
   expect tab.texts(css(".pool-labels li")).last() == "Sage Spring 0% of nests"
+}
+
+test "a pool at the bottom of the window has its label in sight" {
+  set_time_limit(10m)
+  tab = open_desert()
+  tap(tab, vec2(-500, 400))
+  label = tab.bounding_boxes(css(".pool-labels li"))[3]
+  expect label.y + label.height <= 600.0
 }
