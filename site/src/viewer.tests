@@ -11,10 +11,11 @@ const pixels_per_unit = 0.6928
 
 // A tab that has drawn its first frame, before the desert has moved on from its opening scene.
 // A bird is only a few pixels long, so a test that looks at one asks for a sharper screen.
-pub fn open_desert(pixel_ratio: F64 = 1.0) -> BrowserTab {
+// The helpers below only suit a window of the usual size.
+pub fn open_desert(pixel_ratio: F64 = 1.0, width: Int = 960, height: Int = 600) -> BrowserTab {
   tab = open_blank_tab()
   tab.add_gpu()
-  tab.resize(960, 600, pixel_ratio)
+  tab.resize(width, height, pixel_ratio)
   tab.visit("/")
   wait(20ms)
   tab.set_frame_rate(4)

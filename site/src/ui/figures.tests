@@ -50,3 +50,29 @@ test "a pool at the bottom of the window has its label in sight" {
   label = tab.bounding_boxes(css(".pool-labels li"))[3]
   expect label.y + label.height <= 600.0
 }
+
+test "wherever a pool is opened, its label is near it, in the window, and clear of the controls" {
+  set_time_limit(10m)
+  (width, height) = each((960, 600), (360, 700), (700, 340))
+  tab = open_desert(width: width, height: height)
+  (right, bottom) = (F64(width), F64(height))
+  points = [F64(2), right / 2.0, right - 2.0].flat_map(x => [(x, F64(2)), (x, bottom - 2.0)])
+  for (x, y) in points {
+    tab.point_at(css("canvas"), x, y)
+    tab.pointer_down()
+    tab.pointer_up()
+  }
+
+  labels = tab.bounding_boxes(css(".pool-labels li"))
+  controls = tab.bounding_boxes(css(".heading hgroup, .tally, .hint, .toolbar"))
+  expect labels.size == 9
+  for label in labels {
+    expect 0.0 <= label.x <= right - label.width and 0.0 <= label.y <= bottom - label.height
+    expect not controls.any(control => control.overlaps(label))
+  }
+
+  for index, (x, y) in points {
+    label = labels[3 + index]
+    expect (label.x + label.width / 2.0 - x).abs() < 90.0 and (label.y - y).abs() < 140.0
+  }
+}
