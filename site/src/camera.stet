@@ -6,7 +6,7 @@ import ./sim/land { Land }
 const closest_zoom = 9.0
 
 // At a `zoom` of 1, the whole desert just fits the window.
-pub type Camera { land: Land, window: Vec2, center: Vec2 = Vec2.zero(), zoom: F32 = 1 }
+pub type Camera { land: Land, pub readonly window: Vec2, center: Vec2 = Vec2.zero(), zoom: F32 = 1 }
 
 pub fn Camera.new(land: Land, window: Vec2) -> Camera { Camera { land, window } }
 

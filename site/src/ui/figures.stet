@@ -1,10 +1,18 @@
 // The title, the tally of water, and a label under each pool.
-import shading { vec2 }
+import shading { Vec2, vec2 }
+import ../camera { Camera }
 import ../census { liters }
 import ../rules/memory { PoolId }
 import ../sim/pool { pan_radius }
 import ../waterholes { Waterhole }
 import ../world
+
+// The middle of a label's top edge stays this far from the window's top left and bottom right
+// corners. That leaves room for the label, the heading and the toolbar, as style.css sizes them.
+const top_left_margin = vec2(80, 116)
+const bottom_right_margin = vec2(80, 126)
+
+const label_height = 33.0
 
 pub view Heading() {
   <header class="heading">
@@ -28,13 +36,27 @@ pub view Heading() {
 pub view PoolLabels() {
   <ul class="pool-labels" aria-label="Pools">
     for pool in world.figures.pools {
-      point = world.camera.point_over(pool.at + vec2(0, pan_radius + 10))
+      point = label_point(world.camera, pool.at)
       <li class="glass" style.left="{F64(point.x).round()}px" style.top="{F64(point.y).round()}px">
         <PoolName pool={pool.id}/>
         <small>{pool.summary()}</small>
       </li>
     }
   </ul>
+}
+
+// A label goes under its pool, or else over it, and stays in sight for as long as the pool does.
+fn label_point(camera: Camera, pool: Vec2) -> Vec2 {
+  reach: F32 = pan_radius + 10
+  (first, last) = (camera.point_over(pool - reach), camera.point_over(pool + reach))
+  under = vec2(camera.point_over(pool).x, last.y)
+  is_in_sight =
+    last.x > 0 and last.y > 0 and first.x < camera.window.x and first.y < camera.window.y
+  if not is_in_sight { return under }
+
+  limit = camera.window - bottom_right_margin
+  wanted = if under.y <= limit.y { under } else { vec2(under.x, first.y - label_height) }
+  wanted.min(limit).max(top_left_margin)
 }
 
 // A pool's name, in the color of its fan.

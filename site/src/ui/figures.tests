@@ -1,6 +1,7 @@
 import shading { vec2 }
 import test_tabs { css }
 import ../census { liters }
+import ../sim/land { Land }
 import ../viewer { let_pass, open_desert, opening_scene, pixel_of, tap }
 
 with test_tabs
@@ -75,4 +76,11 @@ test "wherever a pool is opened, its label is near it, in the window, and clear 
     label = labels[3 + index]
     expect (label.x + label.width / 2.0 - x).abs() < 90.0 and (label.y - y).abs() < 140.0
   }
+}
+
+test "a label doesn't stay behind when its pool is out of sight" {
+  var camera = Camera(Land(1.6), vec2(960, 600))
+  camera.drag(vec2(480, 300), vec2(480, 300), 4)
+  expect label_point(camera, vec2(200, 0)).x == 880
+  expect label_point(camera, vec2(300, 0)).x > 1100 and label_point(camera, vec2(0, 200)).y > 600
 }
