@@ -20,7 +20,10 @@ fn place_under(event: PointerEvent) -> Vec2 {
   world.camera.place_under(vec2(F32(event.x), F32(event.y)))
 }
 
-pub fn press(event: PointerEvent) { @pointers.press(event) }
+// A mouse's other buttons are left to the browser.
+pub fn press(event: PointerEvent) {
+  if event.button == 0 { @pointers.press(event) }
+}
 
 // One finger steers the falcon while she's chosen. Otherwise a drag moves the camera.
 pub fn move(event: PointerEvent) {
