@@ -33,3 +33,12 @@ test "keys alone can steer the falcon, open a pool, zoom and follow a father" {
   tab.press("f")
   expect tab.count(css(".father")) == 1
 }
+
+test "keys can move a close view to a pool at the side" {
+  set_time_limit(10m)
+  tab = open_desert()
+  for key in ["z", "z", "z"] { tab.press(key) }
+  expect tab.bounding_boxes(css(".pool-labels li"))[1].x < -200.0
+  for _ in 0..6 { tab.press("shift+left") }
+  expect 200.0 < tab.bounding_boxes(css(".pool-labels li"))[1].x < 700.0
+}
