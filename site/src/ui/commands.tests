@@ -1,5 +1,5 @@
 import shading { vec2 }
-import test_tabs { css }
+import test_tabs { BrowserTab, css }
 import ../viewer { let_pass, open_desert, shows_pool }
 
 with test_tabs
@@ -41,4 +41,29 @@ test "keys can move a close view to a pool at the side" {
   expect tab.bounding_boxes(css(".pool-labels li"))[1].x < -200.0
   for _ in 0..6 { tab.press("shift+left") }
   expect 200.0 < tab.bounding_boxes(css(".pool-labels li"))[1].x < 700.0
+}
+
+fn drag_by(tab: BrowserTab, x: F64, y: F64) {
+  tab.point_at(css("canvas"), 480.0, 300.0)
+  tab.pointer_down()
+  tab.point_at(css("canvas"), 480.0 + x, 300.0 + y)
+  tab.pointer_up()
+}
+
+fn label_places(tab: BrowserTab) -> List<(F64, F64)> {
+  tab.bounding_boxes(css(".pool-labels li")).map(box => (box.x, box.y))
+}
+
+test "keys take the view as far as a drag does, in every direction" {
+  set_time_limit(10m)
+  tab = open_desert()
+  tab.press("p")
+  tab.press("z")
+  for (key, x, y) in [("left", 1, 0), ("up", 0, 1), ("right", -1, 0), ("down", 0, -1)] {
+    before = label_places(tab)
+    for _ in 0..6 { tab.press("shift+{key}") }
+    by_keys = label_places(tab)
+    drag_by(tab, F64(x) * 200.0, F64(y) * 200.0)
+    expect by_keys == label_places(tab) and by_keys != before
+  }
 }
