@@ -6,7 +6,7 @@ A red desert from above, drawn in the browser by WebGPU. Each morning, 1,600 mal
 - **Falcon.** Tap or drag to steer her. Hold her over a shore, and watch its fan thin out.
 - **Follow.** Tap a father to see his route, his water and what he remembers.
 
-Scroll or pinch to zoom. The toolbar also has a pause, a hurry, and a field guide that lists the keys. A day lasts 80 seconds. Left alone, the falcon raids the busiest pool each morning, sand covers dry pans, and when water is scarce a night shower opens a pool, or refills the lowest if there's no room.
+Scroll or pinch to zoom, and drag or press Shift and an arrow to look around. The toolbar also has a pause, a hurry, and a field guide that lists the keys. A day lasts 80 seconds. Left alone, the falcon raids the busiest pool each morning, sand covers dry pans, and when water is scarce a night shower opens a pool, or refills the lowest if there's no room.
 
     stet run      # serves it on this computer, for a browser that has WebGPU
     stet prove    # proves the rules

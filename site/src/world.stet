@@ -33,7 +33,7 @@ pub var figures = Census.of(@desert)
 var followed: Size? = none
 pub live followed_story = @followed.map(id => Story.of(@desert, id))
 
-// The camera keeps up with the father who's followed, until the viewer drags it away.
+// The camera keeps up with the father who's followed, until the viewer moves it away.
 var is_tracking = false
 
 // How far the clock has gone toward the next tick, from 0 to 1.
@@ -66,6 +66,11 @@ pub fn move_camera(motion: Motion) {
   if motion.pointer_count == 1 { @is_tracking = false }
   to = vec2(F32(motion.x), F32(motion.y))
   @camera.drag(to - vec2(F32(motion.dx), F32(motion.dy)), to, F32(motion.scale))
+}
+
+pub fn pan(pixels: Vec2) {
+  @is_tracking = false
+  @camera.drag(pixels, Vec2.zero(), 1)
 }
 
 pub fn zoom(scale: F32) { @camera.drag(window_size() / 2, window_size() / 2, scale) }

@@ -14,6 +14,10 @@ pub table Action | label: Str                               | keys: Str {
   follow         | "Follow the father who's nearest to her" | "f"
   zoom_in        | "Zoom in"                                | "z"
   zoom_out       | "Zoom out"                               | "x"
+  look_north     | "Look north"                             | "shift+up"
+  look_south     | "Look south"                             | "shift+down"
+  look_west      | "Look west"                              | "shift+left"
+  look_east      | "Look east"                              | "shift+right"
   pause          | "Pause"                                  | "p"
   hurry          | "Hurry"                                  | "h"
 }
@@ -23,6 +27,9 @@ pub const all: List<Command<Action>> =
 
 // One press of an arrow key moves the falcon's goal this far.
 const nudge = 40.0
+
+// With Shift, it moves the view by this many pixels.
+const glance = 100.0
 
 var listener = shortcuts.Listener()
 
@@ -41,6 +48,10 @@ fn run(action: Action) {
     :follow => world.follow_nearest(goal)
     :zoom_in => world.zoom(1.5)
     :zoom_out => world.zoom(1 / 1.5)
+    :look_north => world.pan(vec2(0, -glance))
+    :look_south => world.pan(vec2(0, glance))
+    :look_west => world.pan(vec2(-glance, 0))
+    :look_east => world.pan(vec2(glance, 0))
     :pause => world.toggle_pace(:paused)
     :hurry => world.toggle_pace(:hurried)
   }

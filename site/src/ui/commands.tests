@@ -38,9 +38,10 @@ test "keys can move a close view to a pool at the side" {
   set_time_limit(10m)
   tab = open_desert()
   for key in ["z", "z", "z"] { tab.press(key) }
-  expect tab.bounding_boxes(css(".pool-labels li"))[1].x < -200.0
+  before = label_places(tab)[1].0
+  expect -600.0 < before < -200.0
   for _ in 0..6 { tab.press("shift+left") }
-  expect 200.0 < tab.bounding_boxes(css(".pool-labels li"))[1].x < 700.0
+  expect label_places(tab)[1].0 == before + 600.0
 }
 
 fn drag_by(tab: BrowserTab, x: F64, y: F64) {
