@@ -27,6 +27,14 @@ claim never uses Ledger.set_out except [Bird.step]
 claim never uses Ledger.soak except [Bird.step]
 claim never uses Ledger.arrive except [Bird.step]
 
+// Nothing else dries a pool or a father, makes him forget, gives him a place or starts the books
+// afresh. So a burial, say, can't evaporate a pool first, and then find that it's dry.
+claim never uses Ledger.dry_pool except [Pool.step]
+claim never uses Ledger.dry_feathers except [Bird.step]
+claim never uses Ledger.bury except [Desert.bury_pan]
+claim never uses Bird.take_place except [Desert.give_out_places]
+claim never uses Ledger.new except [Desert.opening_scene]
+
 var screen: HTMLCanvasElement? = none
 var has_gpu: Bool? = none
 

@@ -2,6 +2,7 @@
 import math { pi }
 import random { Rng }
 import shading { Vec2, direction, mix, sin, smoothstep }
+import ../rules/father { Father }
 import ../rules/ledger { Ledger }
 import ../rules/memory { Load, full_load }
 import ./day { Period, ticks_per_second }
@@ -46,10 +47,18 @@ pub fn Bird.new(id: Size, nest: Vec2) -> Bird {
   Bird { id, route, at: nest, was_at: nest, facing: direction(F32(id)) }
 }
 
+pub spec fn Bird.matches(self, father: Father) -> Bool {
+  (@activity is :resting) == (father.trip is none)
+}
+
 // Fathers wake at different times, or they'd all reach the water together.
 pub fn Bird.wake(edit self, edit rng: Rng) { @rest_ticks = rng.below(11 * ticks_per_second) }
 
-pub fn Bird.take_place(edit self) { @begin(:soaking) }
+pub fn Bird.take_place(edit self) {
+  require @activity is :waiting
+
+  @begin(:soaking)
+}
 
 pub fn Bird.has_just_set_out(self) -> Bool { @activity is :flying_out and @ticks == 0 }
 
@@ -77,6 +86,9 @@ pub fn Bird.step(
   spec was = old ledger.fathers[@id]
   claim @id == old @id and ledger.has_same_fathers_except(@id, old ledger)
   claim if ledger.fathers[@id].soaked() > was.soaked() { old @activity is :soaking }
+  claim if @activity is :soaking { old @activity is :soaking }
+
+  claim if (old self).matches(was) { @matches(ledger.fathers[@id]) }
 
   // His chicks drink only as his flight home ends, and no more than he soaked up.
   claim if old @activity is :flying_home and @activity is :resting {
@@ -192,6 +204,13 @@ fn Bird.walk(edit self, pool: Pool, inland: F32) -> Bool {
 // If he's on a shore, he gives up his place and bursts away from the threat. One whose time is up
 // is about to leave anyway, so the falcon can't keep him from his chicks.
 pub fn Bird.startle(edit self, threat: Vec2, edit rng: Rng) {
+  claim @id == old @id and @stay_ticks == old @stay_ticks
+  claim if old @activity is :waiting | :soaking and @stay_ticks < patience_ticks {
+    @activity is :fleeing and @ticks == 0
+  } else {
+    identical(self, old self)
+  }
+
   if @activity is not :waiting | :soaking or @stay_ticks >= patience_ticks { return }
 
   (swerve, alarm) = rng.float32_pair()

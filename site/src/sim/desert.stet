@@ -46,6 +46,9 @@ pub type Desert {
   claim every flight in @flights {
     any pool in @pools { pool.id == flight.pool }
   }
+  // Each bird is the father with his number, and is out just when the ledger has him on a trip.
+  claim @birds.size == @ledger.fathers.size
+  claim every id, bird in @birds { bird.id == id and bird.matches(@ledger.fathers[id]) }
   // No two pools share a number, and so the same water.
   claim every later in 0..@pools.size {
     every earlier in 0..later { @pools[earlier].id != @pools[later].id }
