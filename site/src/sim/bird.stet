@@ -10,8 +10,8 @@ import ./pool { Pool }
 import ./route { Route, drying_rate }
 import ./scouting
 
-// He won't leave his chicks for longer than this after he lands, however little he has soaked up.
-// That's how a crowd costs him water.
+// He starts home this long after he lands, however little he has soaked up, or if he's fleeing
+// then, as soon as he's back. That's how a crowd costs him water.
 pub const patience_ticks = 72
 
 // His feathers take up this many drops in a tick.
@@ -49,6 +49,37 @@ pub fn Bird.new(id: Size, nest: Vec2) -> Bird {
 
 pub spec fn Bird.matches(self, father: Father) -> Bool {
   (@activity is :resting) == (father.trip is none)
+}
+
+// Whether his rest is under eleven seconds, and he has been at a pool for less than five.
+pub spec fn Bird.is_on_time(self) -> Bool {
+  @rest_ticks < 11 * ticks_per_second and match @activity {
+    :flying_out => @stay_ticks == 0
+    :waiting | :soaking => @stay_ticks < 5 * ticks_per_second
+    :fleeing => @ticks < fleeing_ticks and @stay_ticks - @ticks < patience_ticks
+    :resting | :flying_home => true
+  }
+}
+
+// Whether a tick has taken him further round his commute. `has_goal` is whether he has anywhere to
+// go.
+pub spec fn Bird.has_moved_on(self, before: Bird, period: Period, has_goal: Bool) -> Bool {
+  has_arrived = before.ticks + 1 >= before.route.ticks()
+  goes_on = @activity == before.activity and @ticks == before.ticks + 1
+  match before.activity {
+    :resting => if not period.is_commute {
+      goes_on
+    } else if before.rest_ticks > 1 {
+      goes_on and @rest_ticks == before.rest_ticks - 1
+    } else {
+      @activity is :flying_out or (goes_on and not has_goal)
+    }
+    :flying_out => if has_arrived { @activity is :waiting } else { goes_on }
+    :waiting | :soaking =>
+      @activity is :flying_home or (goes_on and @stay_ticks == before.stay_ticks + 1)
+    :fleeing => (goes_on or @activity is :waiting) and @stay_ticks == before.stay_ticks + 1
+    :flying_home => if has_arrived { @activity is :resting } else { goes_on }
+  }
 }
 
 // Fathers wake at different times, or they'd all reach the water together.
@@ -89,6 +120,11 @@ pub fn Bird.step(
   claim if @activity is :soaking { old @activity is :soaking }
 
   claim if (old self).matches(was) { @matches(ledger.fathers[@id]) }
+
+  // He keeps to his commute, and sets out if he remembers a pool or there's water to be found.
+  spec has_goal = was.memory.favorite() is not none or (old pools).any(pool => not pool.is_dry())
+  claim @has_moved_on(old self, period, has_goal)
+  claim if old @is_on_time() { @is_on_time() }
 
   // His chicks drink only as his flight home ends, and no more than he soaked up.
   claim if old @activity is :flying_home and @activity is :resting {

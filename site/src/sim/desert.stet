@@ -49,6 +49,8 @@ pub type Desert {
   // Each bird is the father with his number, and is out just when the ledger has him on a trip.
   claim @birds.size == @ledger.fathers.size
   claim every id, bird in @birds { bird.id == id and bird.matches(@ledger.fathers[id]) }
+  // No crowd or falcon keeps a bird from his chicks.
+  claim every bird in @birds { bird.is_on_time() }
   // No two pools share a number, and so the same water.
   claim every later in 0..@pools.size {
     every earlier in 0..later { @pools[earlier].id != @pools[later].id }
@@ -188,6 +190,9 @@ pub fn Desert.step(edit self) {
   // It always rains as night falls on a desert that's short of water.
   claim if Period.night.begins(old @tick) and old @is_short_of_water() { @is_raining() }
 
+  // The clock goes on, and every bird has his turn.
+  claim @tick == old @tick + 1 and Desert.step_birds.calls.size == 1
+
   period = day.period_at(@tick)
   if Period.night.begins(@tick) { @pass_night() }
   if Period.dawn.begins(@tick) { @wake_birds() }
@@ -216,8 +221,15 @@ fn Desert.step_pools(edit self, period: Period) {
 
 fn Desert.step_birds(edit self, period: Period) {
   claim @ledger.has_gained_nothing(old @ledger) and pool.have_same_showers(@pools, old @pools)
+  claim @birds.size == old @birds.size and every id, was in old @birds {
+    @birds[id].has_moved_on(was, period, (old @ledger).fathers[id].memory.favorite() is not none)
+  }
 
-  for edit bird in @birds { bird.step(edit @ledger, edit @pools, period, edit @rng) }
+  for turn, edit bird in @birds {
+    invariant every id in turn..@birds.size { @ledger.fathers[id] == (old @ledger).fathers[id] }
+
+    bird.step(edit @ledger, edit @pools, period, edit @rng)
+  }
 }
 
 fn Desert.wake_birds(edit self) {

@@ -11,7 +11,7 @@ const whim = 0.002
 
 // Returns the pool that he's to scout on this trip, if any.
 pub fn propose(nest: Vec2, memory: Memory, pools: [Pool], edit rng: Rng) -> PoolId? {
-  claim if result is some(id) { has_water(id, pools) }
+  claim if result is some(id) { has_water(id, pools) and memory.favorite() != id }
 
   // While there's water anywhere, he's never left to go back to a dry pan that gave him nothing.
   claim if result is none and pools.any(pool => not pool.is_dry()) {
