@@ -35,6 +35,11 @@ claim never uses Ledger.bury except [Desert.bury_pan]
 claim never uses Bird.take_place except [Desert.give_out_places]
 claim never uses Ledger.new except [Desert.opening_scene]
 
+// Pools and birds take no extra turns, and only waking puts off a father's departure.
+claim never uses Pool.step except [Desert.step_pools]
+claim never uses Bird.step except [Desert.step_birds]
+claim never uses Bird.wake except [Desert.wake_birds, Bird.step]
+
 var screen: HTMLCanvasElement? = none
 var has_gpu: Bool? = none
 

@@ -47,6 +47,7 @@ pub fn Bird.new(id: Size, nest: Vec2) -> Bird {
   Bird { id, route, at: nest, was_at: nest, facing: direction(F32(id)) }
 }
 
+// Whether he's away from his nest just when the ledger has him on a trip.
 pub spec fn Bird.matches(self, father: Father) -> Bool {
   (@activity is :resting) == (father.trip is none)
 }
@@ -118,7 +119,6 @@ pub fn Bird.step(
   claim @id == old @id and ledger.has_same_fathers_except(@id, old ledger)
   claim if ledger.fathers[@id].soaked() > was.soaked() { old @activity is :soaking }
   claim if @activity is :soaking { old @activity is :soaking }
-
   claim if (old self).matches(was) { @matches(ledger.fathers[@id]) }
 
   // He keeps to his commute, and sets out if he remembers a pool or there's water to be found.

@@ -190,8 +190,10 @@ pub fn Desert.step(edit self) {
   // It always rains as night falls on a desert that's short of water.
   claim if Period.night.begins(old @tick) and old @is_short_of_water() { @is_raining() }
 
-  // The clock goes on, and every bird has his turn.
-  claim @tick == old @tick + 1 and Desert.step_birds.calls.size == 1
+  // The clock goes on, every pool and bird has one turn, and the birds wake only at dawn.
+  claim @tick == old @tick + 1
+  claim Desert.step_pools.calls.size == 1 and Desert.step_birds.calls.size == 1
+  claim if not Period.dawn.begins(old @tick) { Desert.wake_birds never called }
 
   period = day.period_at(@tick)
   if Period.night.begins(@tick) { @pass_night() }

@@ -1,5 +1,5 @@
-// When a father passes over his favorite pool to try another. Nothing here needs a proof, since the
-// ledger marks whatever this proposes as a scouting trip.
+// When a father passes over his favorite pool to try another. The ledger marks whatever this
+// proposes as a scouting trip.
 import random { Rng }
 import shading { Vec2 }
 import ../rules/memory { Memory, PoolId }
