@@ -3,7 +3,7 @@
 A red desert from above, drawn in the browser by WebGPU. Each morning, 1,600 male sandgrouse fly to a few shrinking pools, soak their breast feathers, and race home to their chicks. A queue or a falcon cuts the soak short, and feathers dry all the way home. Each father remembers what reached the nest, and changes his commute. Their latest 4,000 flights draw pale fans, which show how the desert is divided among its waterholes.
 
 - **Pool.** Tap the sand to open a pool, or tap a pool to refill it. There's room for nine. Dark rings are thirsty broods, so try one there.
-- **Falcon.** Tap or drag to steer her. Hold her over a shore, and watch its fan thin out.
+- **Falcon.** Tap or drag to steer her. Keep her over a shore, and watch its fan thin out.
 - **Follow.** Tap a father to see his route, his water and what he remembers.
 
 Scroll or pinch to zoom, and drag or press Shift and an arrow to look around. The toolbar also has a pause, a hurry, and a field guide that lists the keys. A day lasts 80 seconds. Left alone, the falcon raids the busiest pool each morning, sand covers dry pans, and when water is scarce a night shower opens a pool, or refills the lowest if there's no room.
@@ -11,6 +11,14 @@ Scroll or pinch to zoom, and drag or press Shift and an arrow to look around. Th
     stet run      # serves it on this computer, for a browser that has WebGPU
     stet prove    # proves the rules
     stet test     # runs the tests, some of which need Chromium
+
+## Open questions
+
+The spec settles none of these.
+
+- When a new pool displaces a brood, its father jumps to his new route if he's in the air. Should the brood wait for him, and sit in the water until he's home?
+- A father picks his landing place as he sets out, so if the pool fills meanwhile he lands in the water and wades out. Should he aim for the shore as it is when he arrives?
+- The falcon goes home 25 seconds after she was last steered, even if a finger is still down. Should she stay until it's lifted?
 
 ## Its rules
 
@@ -22,26 +30,30 @@ The spec's rules are **proved** of the ledger in site/src/rules, which counts wh
 
 These are **proved** too, of the ledger and the simulation in site/src/sim.
 
-- **Water enters only by a shower.** In any tick, only a pool that's under a shower rises. Each shower runs down, and one starts by itself only as night falls.
-- **A pool is buried only if it's already dry, and nobody is on a trip to it.** A burial moves no water. All pooled water, trips and memories belong to pools that are on the map, and no two of those share a number, so a new pool inherits nothing from a buried one.
-- **A bird soaks only while he has a place at the shore, and his chicks drink only as his flight home ends.**
+- **Water enters only by a shower.** In any tick, only a pool that's under a shower rises. Each shower runs down, and one starts by itself only as night falls. It always rains then if water is scarce.
+- **A pool is buried only if it's already dry, and nobody is on a trip to it.** A burial moves no water. All pooled water, trips, memories and recorded flights belong to pools that are on the map, and no two of those share a number, so a new pool inherits none of them from a buried one.
+- **A bird soaks only while he has a place at the shore, and his chicks drink only as his flight home ends.** He can't take a place for himself, or get one from a fright.
+- **A bird keeps to his commute.** He's out just when the ledger has him on a trip. While it's time to commute, his rest runs down from under eleven seconds, and then he sets out if he remembers a pool or any has water. A flight ends when its time is up, and he's at a pool for less than five seconds, whatever the crowd and the falcon do.
+- **The pool that's picked for a scout has water, and isn't his favorite.** One is always picked if his favorite is a dry pan that gave him nothing, and there's water anywhere.
 
-The **compiler checks** that the page has no way round those: only a pool's own step pours water in, only a bird's own step starts, soaks or ends a trip, and only the viewer, the night and the opening scene send a shower.
+The **compiler checks** who may do what. Only a pool's own step fills or evaporates it, only a bird's own step starts, soaks, dries or ends a trip, only the queue gives out places, and only a burial makes fathers forget. Only the viewer, the night and the opening scene send a shower.
 
-The proofs stop at whole numbers and states. They don't say where a bird is, when night falls or what's drawn, and a bird who never left his nest would satisfy them. They also say nothing of a call that panics. That a bird's number is in the ledger, and that no count overflows, are **checked at run time**.
+The proofs stop at whole numbers and states. They don't say where a bird is, how long a flight takes, what time of day it is, what counts as scarce water or what's drawn. A bird who never got a place at the shore would satisfy them, and so would one who scouted on every trip. They also say nothing of a call that panics. That only a waiting bird is given a place, and that no count overflows, are **checked at run time**.
 
 These are **only tested**.
 
 - That the birds are where the ledger has them: each leaves from his nest, lands at the pool that he chose, soaks only at its shore, and delivers only at his nest. That a pool's size follows its water, and that a queue is first come, first served. All of that is checked at each tick of a 14-day run with 600 nests, which meets queues, the falcon, dry pools, burials and a reused pool number, and in smaller deserts while a viewer meddles at random.
-- How much waiting, flying and the falcon cost, how fast a pool evaporates, when night falls, when sand buries a dry pan, and when a father sets out or goes scouting.
+- How much waiting, flying and the falcon cost, how fast a pool evaporates, when night falls, when water is scarce, and when a father goes scouting.
+- That sand buries a dry pan within three nights, wherever the viewer keeps water, and that every nest is on dry ground in the desert.
 - That the fans shift toward a new pool and away from a crowd or the falcon, and that an untended desert keeps going for 14 days.
-- What the page shows. Tests look in the picture for sand, pools, showers, a dry pan and the sand that buries it, fans, fathers, scouts' marks, chicks, calls and the falcon, and read the page's figures. They use a GPU that's drawn in software, so the frame rate on a real one hasn't been measured. No test looks for shadows or grass.
+- What the page shows. Tests look in the picture for sand, pools, showers, a dry pan and the sand that buries it, fans, fathers, scouts' marks, chicks, calls, the falcon, her tree's shadow and a pool's grass. They read the page's figures, and check that a pool's label is in sight. They use a GPU that's drawn in software, so the frame rate on a real one hasn't been measured.
 
 ## Where the spec was silent
 
 - A father remembers his latest delivery from each pool, and not an average. In a tie, the pool with the lower number wins.
-- He makes several trips in a morning, and starts home about four seconds after he lands, however little he has. That's how waiting costs water.
+- He makes several trips in a morning, and starts home under four seconds after he lands, or five after a late fright, however little he has. That's how waiting costs water.
 - He scouts more often when others leave a pool wetter than he has been coming home. His first trip is always a scouting trip. If his favorite is a dry pan that gave him nothing, he scouts the nearest water.
+- A buried pan takes its fan with it.
 - The falcon never catches anyone, and thirsty chicks never die.
 
 ## The code
