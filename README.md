@@ -12,13 +12,20 @@ Scroll or pinch to zoom, and drag or press Shift and an arrow to look around. Th
     stet prove    # proves the rules
     stet test     # runs the tests, some of which need Chromium
 
-## Open questions
+## Seasons
 
-The spec settles none of these.
+A season is five days, from dawn to dawn, and each gives every nest a new brood. Pools, fans, memories, showers and the four tallies carry over.
 
-- When a new pool displaces a brood, its father jumps to his new route if he's in the air. Should the brood wait for him, and sit in the water until he's home?
-- A father picks his landing place as he sets out, so if the pool fills meanwhile he lands in the water and wades out. Should he aim for the shore as it is when he arrives?
-- The falcon goes home 25 seconds after she was last steered, even if a finger is still down. Should she stay until it's lifted?
+- **Growing.** A delivery counts for the day on which it arrives. At dawn, a brood that drank 60 ml the day before grows a stage, and no surplus carries over. At stage 4 it fledges and flies off. Its father finishes any trip that he's on, and makes no more that season. After the fifth day's growth, the unfledged walk away.
+- **Showers.** The viewer starts with two, gains one each dawn, and holds three at most. Opening or refilling a pool spends one. A tap costs nothing if there's no room, or the pool is already under a shower. Night showers are free.
+- **Who needs help.** The map marks each nest as the first of these that fits: fledged, too far behind to fledge this season, has had its 60 ml today, or still short. A fledged brood never calls, and is left out of the thirsty figure and the pools' shares.
+- **The record** has a row for each finished day of this season and the last, and the most that any season has fledged. A notice gives each season's count as it ends.
+
+Three rules must always hold.
+
+- Until it fledges, a brood grows one stage for each day on which its own father brought it 60 ml, and in no other way.
+- Each day, what the broods drink adds up to just what Drunk rises by. No drop counts for two broods or two days.
+- None of the viewer's showers falls without being spent, and none is spent without falling.
 
 ## Its rules
 
@@ -54,7 +61,10 @@ These are **only tested**.
 - He makes several trips in a morning, and starts home under four seconds after he lands, or five after a late fright, however little he has. That's how waiting costs water.
 - He scouts more often when others leave a pool wetter than he has been coming home. His first trip is always a scouting trip. If his favorite is a dry pan that gave him nothing, he scouts the nearest water.
 - A buried pan takes its fan with it.
-- The falcon never catches anyone, and thirsty chicks never die.
+- A brood that a new pool displaces moves at once, even if its father is in the air.
+- A father picks his landing place as he sets out, and wades ashore if the pool has filled meanwhile.
+- The falcon leaves 25 seconds after she was last steered, even if a finger is still down.
+- She never catches anyone, and thirsty chicks never die.
 
 ## The code
 
