@@ -286,7 +286,7 @@ test "her tree's shadow lies to the west in the morning, and to the east at dusk
   (tab, west, east) = (open_desert(), vec2(-36, -13), vec2(26, -5))
   expect redness(tab, west) < redness(tab, east) - 40
   let_pass(tab, 49s)
-  expect tab.texts(css(".clock")) == ["Dusk of day 2"]
+  expect tab.texts(css(".clock")) == ["Dusk of day 1"]
   expect redness(tab, east) < redness(tab, west) - 40
 }
 

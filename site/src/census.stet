@@ -12,6 +12,7 @@ pub data PoolCount { key id: PoolId, at: Vec2, share: Int, waiting: Int, is_dry:
 
 // The water is counted in drops, and `thirsty` is a percentage of the broods.
 pub data Census {
+  season: Int,
   day: Int,
   period: Period,
   in_pools: Int,
@@ -24,7 +25,8 @@ pub data Census {
 
 pub fn Census.of(desert: Desert) -> Census {
   Census {
-    day: day.number_at(desert.tick),
+    season: desert.ledger.season.number,
+    day: desert.ledger.season.day,
     period: day.period_at(desert.tick),
     in_pools: desert.ledger.in_pools(),
     in_feathers: desert.ledger.in_feathers(),

@@ -2,12 +2,16 @@
 // hold whatever the birds, the falcon and the viewer do.
 import ./father { Father, Trip }
 import ./memory { Load, PoolId, full_load, max_pools }
+import ./season { Season }
 
-// `supplied` is all the water that has ever been put in a pool.
+// `supplied` is all the water that has ever been put in a pool, and `drunk_at_dawn` is what `drunk`
+// was as today began.
 pub type Ledger {
   pub readonly pools: List<Int>,
   pub readonly fathers: List<Father>,
+  pub readonly season: Season,
   pub readonly drunk: Int = 0,
+  pub readonly drunk_at_dawn: Int = 0,
   pub readonly evaporated: Int = 0,
   pub readonly supplied: Int = 0,
 } where pools.size == max_pools
@@ -16,6 +20,9 @@ pub type Ledger {
   // The books can't be balanced by a debt.
   claim every drops in @pools { drops >= 0 }
   claim @drunk >= 0 and @evaporated >= 0
+  // Each father has a brood, and what they've drunk today is just what `drunk` has risen by.
+  claim @season.broods.size == @fathers.size
+  claim @season.drunk_today() == @drunk - @drunk_at_dawn
 
 pub fn Ledger.new(father_count: Size) -> Ledger {
   claim result.supplied == 0 and result.fathers.size == father_count
@@ -23,7 +30,11 @@ pub fn Ledger.new(father_count: Size) -> Ledger {
     father.trip is none and every pool in 0..max_pools { father.memory.delivery(pool) is none }
   }
 
-  Ledger { pools: List.filled(max_pools, 0), fathers: List.filled(father_count, Father()) }
+  Ledger {
+    pools: List.filled(max_pools, 0),
+    fathers: List.filled(father_count, Father()),
+    season: Season(father_count),
+  }
 }
 
 pub fn Ledger.in_pools(self) -> Int { @pools.sum() }
@@ -167,13 +178,14 @@ pub fn Ledger.dry_feathers(edit self, father: Size, most: Load) {
   @evaporated += @fathers[father].dry(most)
 }
 
-// The chicks drink all that he has left, and this returns how much that was.
+// His own chicks drink all that he has left, and this returns how much that was.
 pub fn Ledger.arrive(edit self, father: Size) -> Load {
   require father < @fathers.size
   claim result == old @fathers[father].carried() and @drunk == old @drunk + result
   claim result <= old @fathers[father].soaked()
   claim @fathers[father].trip is none and @has_same_fathers_except(father, old self)
-  claim self == Ledger { ..old self, fathers: @fathers, drunk: @drunk }
+  claim @season.has_fed(father, result, old @season)
+  claim self == Ledger { ..old self, fathers: @fathers, season: @season, drunk: @drunk }
   claim every id, was in old @fathers {
     every pool in 0..max_pools {
       @fathers[id].memory.delivery(pool)
@@ -186,6 +198,24 @@ pub fn Ledger.arrive(edit self, father: Size) -> Load {
   }
 
   drops = @fathers[father].arrive()
+  @season.feed(father, drops)
   @drunk += drops
   drops
+}
+
+// ## Days
+
+pub fn Ledger.end_day(edit self) {
+  claim self == Ledger { ..old self, season: @season, drunk_at_dawn: @drunk }
+
+  @season.end_day()
+  @drunk_at_dawn = @drunk
+}
+
+// Makes this the first season's first dawn, so that no brood counts what has been drunk so far.
+pub fn Ledger.begin_first_season(edit self) {
+  claim self == Ledger { ..old self, season: Season(@fathers.size), drunk_at_dawn: @drunk }
+
+  @season = Season(@fathers.size)
+  @drunk_at_dawn = @drunk
 }

@@ -42,3 +42,25 @@ test "a pool is forgotten only when it's dry and nobody is visiting it" {
   expect ledger.bury(4)
   expect ledger.fathers[0].memory.favorite() is none
 }
+
+// Sends a father for these drops, and leaves him on his way home.
+fn Ledger.fetch(edit self, father: Size, drops: Load) {
+  @set_out(father, 0)
+  @soak(father, drops)
+}
+
+test "a delivery counts for his own brood, on the day that it arrives" {
+  var ledger = Ledger(2)
+  ledger.fill(0, 9000)
+  for _ in 0..2 {
+    ledger.fetch(1, 500)
+    _ = ledger.arrive(1)
+  }
+
+  ledger.fetch(1, 300)
+  expect ledger.season.broods.map(brood => brood.water) == [0, 1000]
+
+  ledger.end_day()
+  expect ledger.arrive(1) == 300
+  expect ledger.season.broods.map(brood => (brood.stage, brood.water)) == [(0, 0), (0, 300)]
+}

@@ -23,10 +23,6 @@ pub fn Period.begins(self, tick: Int) -> Bool {
   period_at(tick) == self and period_at(tick - 1) != self
 }
 
-// The first day is number 1.
-pub fn number_at(tick: Int) -> Int { tick / ticks_per_day + 1 }
-
 expect period_at(0) == :dawn and period_at(160) == :morning and period_at(1599) == :night
 expect Period.dawn.begins(1600) and not Period.dawn.begins(1601)
 expect List.filled_by(3200, tick => tick).filter(tick => Period.night.begins(tick)) == [1376, 2976]
-expect number_at(1599) == 1 and number_at(1600) == 2

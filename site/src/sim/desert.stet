@@ -63,14 +63,18 @@ pub fn Desert.new(seed: Int, land: Land, nest_count: Size = usual_nest_count) ->
   Desert { land, ledger: Ledger(nest_count), birds, rng }
 }
 
-// The second morning at three pools, so that there are fans to see at once.
+// The first season's first morning, at three pools. The fathers have already flown for a day, so
+// that there are fans to see at once.
 pub fn Desert.opening_scene(land: Land) -> Desert {
   var desert = Desert(1, land)
   for site in land.first_pool_sites() { _ = desert.rain_at(site) }
 
-  // The page waits for this, so it skips the first half of the first morning.
+  // The page waits for this, so it skips the first half of that day's morning.
   desert.tick = 30 * ticks_per_second
   desert.wake_birds()
+  while desert.tick < ticks_per_day { desert.step() }
+
+  desert.ledger.begin_first_season()
   while desert.tick < ticks_per_day + 16 * ticks_per_second { desert.step() }
   desert
 }
@@ -205,6 +209,9 @@ pub fn Desert.step(edit self) {
   @step_birds(period)
   @tick += 1
   @record_flights()
+
+  // The day turns as the clock reaches dawn, so the page never shows dawn on the day before.
+  if Period.dawn.begins(@tick) { @ledger.end_day() }
 }
 
 fn Desert.step_pools(edit self, period: Period) {

@@ -415,3 +415,26 @@ test "a flight is recorded with its trip's pool and its scouting mark" {
       == trips.map(trip => (trip.pool, trip.is_scouting))
   }
 }
+
+// ## Seasons
+
+test "a season is five days, from dawn to dawn, and the next follows at once" {
+  var desert = desert_with([west], 0), turns = List<(Int, Int, Int)>()
+  for _ in 0..6 * ticks_per_day {
+    day_before = desert.ledger.season.day
+    desert.step()
+    season = desert.ledger.season
+    if season.day != day_before { turns.push((desert.tick, season.number, season.day)) }
+  }
+
+  expect turns
+    == [(1600, 1, 2), (3200, 1, 3), (4800, 1, 4), (6400, 1, 5), (8000, 2, 1), (9600, 2, 2)]
+}
+
+test "the opening scene is on the first day, and no brood counts the day before" {
+  desert = Desert.opening_scene(Land(1.6))
+  season = desert.ledger.season
+  expect (season.number, season.day) == (1, 1)
+  expect season.broods.all(brood => brood.stage == 0 and brood.water <= 1000)
+  expect 0 < season.drunk_today() < desert.ledger.drunk / 2
+}

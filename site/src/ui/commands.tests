@@ -15,9 +15,9 @@ test "a pause stops the desert, and a hurry runs it four times as fast" {
   // The page opens 16 seconds into a day, and the afternoon starts at 54.4.
   tab.press("h")
   let_pass(tab, 9s)
-  expect tab.texts(css(".clock")) == ["Morning of day 2"]
+  expect tab.texts(css(".clock")) == ["Morning of day 1"]
   let_pass(tab, 1s)
-  expect tab.texts(css(".clock")) == ["Afternoon of day 2"]
+  expect tab.texts(css(".clock")) == ["Afternoon of day 1"]
 }
 
 test "keys alone can steer the falcon, open a pool, zoom and follow a father" {

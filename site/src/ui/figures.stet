@@ -19,6 +19,8 @@ pub view Heading() {
     <hgroup>
       <h1>"Water Carried in Feathers"</h1>
       <p>
+        <span class="season">"Season {world.figures.season}"</span>
+        " · "
         <span class="clock">"{world.figures.period.label} of day {world.figures.day}"</span>
         " · "
         <span class="thirst">"{world.figures.thirsty}% of broods thirsty"</span>

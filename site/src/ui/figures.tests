@@ -18,7 +18,7 @@ test "the page says where the water is, and keeps that up to date" {
   ]
   thirsty = desert.birds.count(bird => bird.last_delivery < 150)
   expect tab.texts(css(".thirst")) == ["{(thirsty + 8) / 16}% of broods thirsty"]
-  expect tab.texts(css(".clock")) == ["Morning of day 2"]
+  expect tab.texts(css(".season, .clock")) == ["Season 1", "Morning of day 1"]
 
   let_pass(tab, 1s)
   expect tab.texts(css(".tally div"))[2] != "Drunk {liters(ledger.drunk)}"

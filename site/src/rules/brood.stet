@@ -1,0 +1,46 @@
+// One nest's chicks: what they've drunk today, and how far they've grown.
+import ./memory { Load }
+
+// A brood grows on a day's water if that's at least this many drops, which is 60 ml.
+pub const daily_need = 1200
+
+pub const fledging_stage = 4
+
+pub type Stage = Int where 0 <= it <= fledging_stage
+
+// `water` is the drops that it has drunk since dawn.
+pub type Brood { pub readonly stage: Stage = 0, pub readonly water: Int = 0 }
+  claim @water >= 0
+
+pub fn Brood.new() -> Brood {
+  claim result.stage == 0 and result.water == 0
+
+  Brood {}
+}
+
+pub fn Brood.is_fledged(self) -> Bool {
+  claim result == (@stage == 4)
+
+  @stage == fledging_stage
+}
+
+// Whether the day's water so far will take it up a stage at dawn.
+pub fn Brood.will_grow(self) -> Bool {
+  claim result == (@stage < 4 and @water >= 60 * 20)
+
+  not @is_fledged() and @water >= daily_need
+}
+
+pub fn Brood.drink(edit self, drops: Load) {
+  claim @water == old @water + drops and @stage == old @stage
+
+  @water += drops
+}
+
+// No surplus carries over to the next day.
+pub fn Brood.end_day(edit self) {
+  claim @stage == old @stage + (if old @will_grow() { 1 } else { 0 }) and @water == 0
+
+  if @will_grow() { @stage += 1 }
+  @water = 0
+}
