@@ -34,7 +34,7 @@ canvas { position: fixed; inset: 0; width: 100%; height: 100%; touch-action: non
 .father h2 { margin: 0; font-size: 0.92rem; }
 .father h3 { margin: 0.5rem 0 0.15rem; color: #d8b8a0; font-size: 0.72rem; font-weight: normal; }
 .father p, .father ol { margin: 0; padding: 0; font-size: inherit; }
-.father .load { margin-top: 0.4rem; }
+.father .brood { margin-top: 0.4rem; }
 .father li { display: grid; grid-template-columns: 5.4rem 1fr 3.2rem; align-items: center; gap: 0.4rem; margin: 0; }
 .father li span { text-align: right; }
 .father progress { width: 100%; min-width: 0; }

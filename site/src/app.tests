@@ -187,7 +187,7 @@ test "after the falcon's raid, thirsty broods have dark rings round them" {
   for _ in 0..18 * ticks_per_second { desert.step() }
 
   for is_thirsty in [true, false] {
-    birds = desert.birds.filter(bird => bird.has_thirsty_brood() == is_thirsty)
+    birds = desert.birds.filter(bird => desert.ledger.season.broods[bird.id].is_thirsty() == is_thirsty)
 
     // The ring spreads and fades, so it may be at any of these radii, or between two calls.
     calling = birds[..5].count(bird => {

@@ -7,10 +7,10 @@ import ./sim/pool { Pool }
 
 const drops_per_milliliter = 20.0
 
-// `share` is the percentage of fathers whose favorite it is.
+// `share` is the percentage of the unfledged broods whose fathers favor it.
 pub data PoolCount { key id: PoolId, at: Vec2, share: Int, waiting: Int, is_dry: Bool }
 
-// The water is counted in drops, and `thirsty` is a percentage of the broods.
+// The water is counted in drops, and `thirsty` is a percentage of the unfledged broods.
 pub data Census {
   season: Int,
   day: Int,
@@ -24,6 +24,8 @@ pub data Census {
 }
 
 pub fn Census.of(desert: Desert) -> Census {
+  broods = desert.ledger.season.broods
+  unfledged = broods.count(brood => not brood.is_fledged())
   Census {
     season: desert.ledger.season.number,
     day: desert.ledger.season.day,
@@ -32,17 +34,21 @@ pub fn Census.of(desert: Desert) -> Census {
     in_feathers: desert.ledger.in_feathers(),
     drunk: desert.ledger.drunk,
     evaporated: desert.ledger.evaporated,
-    thirsty: percent(desert.birds.count(bird => bird.has_thirsty_brood()), desert.birds.size),
-    pools: desert.pools.map(pool => count_pool(pool, desert)),
+    thirsty: percent(broods.count(brood => brood.is_thirsty()), unfledged),
+    pools: desert.pools.map(pool => count_pool(pool, desert, unfledged)),
   }
 }
 
-fn count_pool(pool: Pool, desert: Desert) -> PoolCount {
-  fathers = desert.ledger.fathers
+fn count_pool(pool: Pool, desert: Desert, unfledged: Int) -> PoolCount {
+  (fathers, broods) = (desert.ledger.fathers, desert.ledger.season.broods)
+  followers = desert.birds.count(
+    bird => not broods[bird.id].is_fledged() and fathers[bird.id].memory.favorite() == pool.id
+  )
+
   PoolCount {
     id: pool.id,
     at: pool.at,
-    share: percent(fathers.count(father => father.memory.favorite() == pool.id), fathers.size),
+    share: percent(followers, unfledged),
     waiting: desert.birds.count(
       bird => bird.is_kept_waiting() and fathers[bird.id].is_visiting(pool.id)
     ),

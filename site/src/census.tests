@@ -56,3 +56,30 @@ test "a pool's summary mentions a queue, or else that it's dry" {
   expect pool.summary() == "40% of nests, 7 waiting"
   expect PoolCount { ..pool, is_dry: true }.summary() == "Dry"
 }
+
+test "the thirsty figure and the pools' shares leave out the fledged" {
+  var desert = Desert.opening_scene(Land(1.6))
+  while desert.ledger.season.day < 5 { desert.step() }
+  for _ in 0..700 { desert.step() }
+
+  unfledged = desert.birds.filter(bird => desert.ledger.season.broods[bird.id].stage < 4)
+  thirsty = unfledged.count(bird => bird.last_delivery < 150)
+  counted = Census.of(desert)
+  expect 100 < unfledged.size < 1500 and thirsty > 20
+  expect (F64(counted.thirsty) - 100.0 * F64(thirsty) / F64(unfledged.size)).abs() <= 0.5
+  for pool in counted.pools {
+    followers = unfledged.count(bird => desert.ledger.fathers[bird.id].memory.favorite() == pool.id)
+    expect (F64(pool.share) - 100.0 * F64(followers) / F64(unfledged.size)).abs() <= 0.5
+  }
+}
+
+test "both are 0% once every brood has fledged" {
+  var desert = Desert(1, Land(1.6), 1)
+  _ = desert.rain_at(desert.birds[0].route.nest * 0.9)
+  while desert.ledger.season.day < 4 { desert.step() }
+  expect Census.of(desert).pools[0].share == 100
+
+  while desert.ledger.season.day < 5 { desert.step() }
+  counted = Census.of(desert)
+  expect counted.thirsty == 0 and counted.pools.all(pool => pool.share == 0)
+}

@@ -1,4 +1,6 @@
 // One father's story, in the words and figures that the page shows while he's followed.
+import ./census { milliliters }
+import ./rules/brood { Brood, fledging_stage }
 import ./rules/father { Trip }
 import ./rules/memory { Load, PoolId, max_pools }
 import ./sim/bird { Bird }
@@ -11,6 +13,7 @@ pub data Recollection { key pool: PoolId, drops: Load }
 pub data Story {
   doing: Text,
   reason: Text,
+  brood: Text,
   carried: Load,
   soaked: Int,
   memories: List<Recollection>,
@@ -18,6 +21,7 @@ pub data Story {
 
 pub fn Story.of(desert: Desert, id: Size) -> Story {
   (bird, father) = (desert.birds[id], desert.ledger.fathers[id])
+  brood = desert.ledger.season.broods[id]
   var memories = List<Recollection>()
   for pool in 0..max_pools {
     if father.memory.delivery(pool) is some(drops) { memories.push(Recollection { pool, drops }) }
@@ -25,7 +29,8 @@ pub fn Story.of(desert: Desert, id: Size) -> Story {
 
   Story {
     doing: describe(bird, father.trip.map(trip => Waterhole.of(trip.pool).label) else ""),
-    reason: explain(father.trip, bird.has_thirsty_brood()),
+    reason: explain(father.trip, brood),
+    brood: describe_brood(brood),
     carried: father.carried(),
     soaked: father.soaked(),
     memories: memories.sorted_by(recollection => -recollection.drops),
@@ -44,10 +49,24 @@ fn describe(bird: Bird, pool: Str) -> Text {
   }
 }
 
-fn explain(trip: Trip?, is_thirsty: Bool) -> Text {
+fn explain(trip: Trip?, brood: Brood) -> Text {
   match trip?.is_scouting {
     some(true) => "This is a scouting trip."
     some(false) => "He remembers no better pool."
-    none => if is_thirsty { "His chicks are still thirsty." } else { "His chicks have drunk well." }
+    none if brood.is_fledged() => "His chicks have flown."
+    none if brood.last_drink is none => "His new chicks haven't drunk yet."
+    none if brood.is_thirsty() => "His chicks are still thirsty."
+    none => "His chicks have drunk well."
+  }
+}
+
+fn describe_brood(brood: Brood) -> Text {
+  // A drop is 0.05 ml. This rounds down, or a brood that's one short would seem to have had 60.
+  water = milliliters(brood.water - brood.water % 2)
+  stage = "stage {brood.stage} of {fledging_stage}"
+  if brood.is_fledged() {
+    "Fledged at {stage} · {water} today"
+  } else {
+    "Brood at {stage} · {water} today"
   }
 }

@@ -28,3 +28,25 @@ test "every father's memories begin with his favorite" {
     expect story.memories.first()?.pool == desert.ledger.fathers[id].memory.favorite()
   }
 }
+
+test "his card never says that a brood has had 60 ml when it's a drop short" {
+  var brood = Brood()
+  expect explain(none, brood) == "His new chicks haven't drunk yet."
+  for drops in [400, 400, 399] { brood.drink(drops) }
+  expect describe_brood(brood) == "Brood at stage 0 of 4 · 59.9 ml today"
+  brood.drink(1)
+  expect describe_brood(brood) == "Brood at stage 0 of 4 · 60.0 ml today"
+
+  brood.end_day()
+  brood.drink(300)
+  expect describe_brood(brood) == "Brood at stage 1 of 4 · 15.0 ml today"
+}
+
+test "his card says when his chicks have flown" {
+  var desert = Desert(1, Land(1.6), 1)
+  _ = desert.rain_at(desert.birds[0].route.nest * 0.9)
+  while desert.ledger.season.day < 5 { desert.step() }
+  story = Story.of(desert, 0)
+  expect story.reason == "His chicks have flown."
+  expect story.brood == "Fledged at stage 4 of 4 · 0.0 ml today"
+}

@@ -6,6 +6,7 @@ import math { tau }
 import shading {
   Quad, Rgb, Rgba, Vec2, abs, direction, fract, mix, sin, smoothstep, srgb, transparent,
 }
+import ../rules/brood { Brood }
 import ../rules/father { Father }
 import ../rules/memory { full_load }
 import ../sim/bird { Bird }
@@ -36,15 +37,16 @@ data Nest {
 }
 
 pub fn draw(edit pass: RenderPass, desert: Desert, between: F32, light: Light) {
+  (fathers, broods) = (desert.ledger.fathers, desert.ledger.season.broods)
   pass.draw_quads(
-    gpu.Buffer.of(desert.birds.map(bird => Nest.of(bird, desert.ledger.fathers[bird.id], between))),
+    gpu.Buffer.of(desert.birds.map(bird => Nest.of(bird, fathers[bird.id], broods[bird.id], between))),
     :premultiplied,
     nest => Quad.square(nest.at, reach),
     (pixel, nest) => nest.color_at(pixel.position_2d() - nest.at, light),
   )
 }
 
-fn Nest.of(bird: Bird, father: Father, between: F32) -> Nest {
+fn Nest.of(bird: Bird, father: Father, brood: Brood, between: F32) -> Nest {
   seconds = (F32(bird.ticks) + between) / F32(ticks_per_second)
   Nest {
     at: bird.route.nest,
@@ -57,7 +59,7 @@ fn Nest.of(bird: Bird, father: Father, between: F32) -> Nest {
     },
     drink: if bird.activity is :resting { F32(bird.last_delivery) / F32(full_load) } else { 0 },
     seconds_home: seconds,
-    is_thirsty: bird.has_thirsty_brood(),
+    is_thirsty: brood.is_thirsty(),
   }
 }
 

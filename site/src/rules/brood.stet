@@ -6,14 +6,21 @@ pub const daily_need = 1200
 
 pub const fledging_stage = 4
 
+// A brood is thirsty after a delivery of fewer drops than this, which is 7.5 ml.
+const enough_to_drink = 150
+
 pub type Stage = Int where 0 <= it <= fledging_stage
 
-// `water` is the drops that it has drunk since dawn.
-pub type Brood { pub readonly stage: Stage = 0, pub readonly water: Int = 0 }
+// `water` is the drops that it has drunk since dawn. `last_drink` is none until its first delivery.
+pub type Brood {
+  pub readonly stage: Stage = 0,
+  pub readonly water: Int = 0,
+  pub readonly last_drink: Load? = none,
+}
   claim @water >= 0
 
 pub fn Brood.new() -> Brood {
-  claim result.stage == 0 and result.water == 0
+  claim result.stage == 0 and result.water == 0 and not result.is_thirsty()
 
   Brood {}
 }
@@ -22,6 +29,12 @@ pub fn Brood.is_fledged(self) -> Bool {
   claim result == (@stage == 4)
 
   @stage == fledging_stage
+}
+
+pub fn Brood.is_thirsty(self) -> Bool {
+  claim if @is_fledged() { not result }
+
+  not @is_fledged() and @last_drink is some(drops) and drops < enough_to_drink
 }
 
 // Whether the day's water so far will take it up a stage at dawn.
@@ -35,6 +48,7 @@ pub fn Brood.drink(edit self, drops: Load) {
   claim @water == old @water + drops and @stage == old @stage
 
   @water += drops
+  @last_drink = drops
 }
 
 // No surplus carries over to the next day.

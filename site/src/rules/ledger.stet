@@ -124,11 +124,12 @@ pub fn Ledger.bury(edit self, pool: PoolId) -> Bool {
 // ## Trips
 
 // He sets out dry, for the pool that he's to scout, or else for the best that he remembers. He only
-// stays home if he has neither. A father who is already out carries on as he was.
+// stays home if he has neither, or his brood has fledged. A father who is already out carries on as
+// he was.
 pub fn Ledger.set_out(edit self, father: Size, scout: PoolId?) {
   require father < @fathers.size
   spec was = old @fathers[father]
-  claim if was.trip is not none {
+  claim if was.trip is not none or @season.broods[father].is_fledged() {
     @fathers[father].trip == was.trip
   } else if scout is some(pool) {
     @fathers[father].trip == Trip { pool, is_scouting: true, soaked: 0, carried: 0 }
@@ -141,6 +142,7 @@ pub fn Ledger.set_out(edit self, father: Size, scout: PoolId?) {
   claim @has_same_fathers_except(father, old self) and @remembers_as(old self)
   claim self == Ledger { ..old self, fathers: @fathers }
 
+  if @season.broods[father].is_fledged() { return }
   @fathers[father].set_out(scout)
 }
 

@@ -64,3 +64,22 @@ test "a delivery counts for his own brood, on the day that it arrives" {
   expect ledger.arrive(1) == 300
   expect ledger.season.broods.map(brood => (brood.stage, brood.water)) == [(0, 0), (0, 300)]
 }
+
+test "a father finishes the trip that he's on as his brood fledges, and starts no other" {
+  var ledger = Ledger(1)
+  ledger.fill(0, 9000)
+  for day in 1..=4 {
+    for _ in 0..3 {
+      ledger.fetch(0, 400)
+      _ = ledger.arrive(0)
+    }
+
+    if day == 4 { ledger.fetch(0, 20) }
+    ledger.end_day()
+  }
+
+  expect ledger.arrive(0) == 20 and ledger.drunk == 4820 and ledger.season.drunk_today() == 20
+  expect ledger.season.broods[0].is_fledged() and not ledger.season.broods[0].is_thirsty()
+  ledger.set_out(0, each(none, some(1)))
+  expect ledger.fathers[0].trip is none
+}

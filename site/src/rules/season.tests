@@ -40,3 +40,8 @@ test "four good days fledge a brood, and the next season has a new one" {
   next = after_days([1200, 1200, 1200, 1200, 1200])
   expect (next.number, next.day) == (2, 1) and next.broods == [Brood()]
 }
+
+test "a brood stays thirsty overnight, but the next season's isn't" {
+  expect after_days([10, 10]).broods[0].is_thirsty()
+  expect not after_days([10, 10, 10, 10, 10]).broods[0].is_thirsty()
+}

@@ -20,9 +20,6 @@ const soaking_rate = 10
 const walking_speed = 1.3
 const fleeing_ticks = 28
 
-// A brood is thirsty after a delivery of fewer drops than this, which is 7.5 ml.
-const enough_to_drink = 150
-
 pub type Activity = resting | flying_out | waiting | soaking | fleeing | flying_home
 
 // `id` is his place in the ledger, which has his water, his memory and the pool that he chose.
@@ -97,8 +94,6 @@ pub fn Bird.has_just_set_out(self) -> Bool { @activity is :flying_out and @ticks
 // One who has only just landed hasn't asked for a place yet.
 pub fn Bird.is_kept_waiting(self) -> Bool { @activity is :waiting and @ticks > 0 }
 
-pub fn Bird.has_thirsty_brood(self) -> Bool { @last_delivery < enough_to_drink }
-
 fn Bird.begin(edit self, activity: Activity) { (@activity, @ticks) = (activity, 0) }
 
 pub fn Bird.step(
@@ -121,9 +116,12 @@ pub fn Bird.step(
   claim if @activity is :soaking { old @activity is :soaking }
   claim if (old self).matches(was) { @matches(ledger.fathers[@id]) }
 
-  // He keeps to his commute, and sets out if he remembers a pool or there's water to be found.
+  // He keeps to his commute. Until his brood fledges, and no longer, he sets out if he remembers a
+  // pool or there's water to be found.
+  spec has_chicks = not old ledger.season.broods[@id].is_fledged()
   spec has_goal = was.memory.favorite() is not none or (old pools).any(pool => not pool.is_dry())
-  claim @has_moved_on(old self, period, has_goal)
+  claim @has_moved_on(old self, period, has_chicks and has_goal)
+  claim if old @activity is :resting and not has_chicks { @activity is :resting }
   claim if old @is_on_time() { @is_on_time() }
 
   // His chicks drink only as his flight home ends, and no more than he soaked up.

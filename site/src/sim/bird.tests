@@ -60,12 +60,12 @@ test "a brood is thirsty after a trip that brought too little, until a better on
   var commute = Commute(130)
   commute.run_until(:waiting)
   commute.run_until(:resting)
-  expect commute.bird.has_thirsty_brood()
+  expect commute.ledger.season.broods[0].is_thirsty()
 
   commute.run_until(:waiting)
   commute.bird.take_place()
   commute.run_until(:resting)
-  expect not commute.bird.has_thirsty_brood()
+  expect not commute.ledger.season.broods[0].is_thirsty()
 }
 
 test "a fright takes him off the water, dries him, and sends him back to the queue" {

@@ -231,7 +231,9 @@ fn Desert.step_pools(edit self, period: Period) {
 fn Desert.step_birds(edit self, period: Period) {
   claim @ledger.has_gained_nothing(old @ledger) and pool.have_same_showers(@pools, old @pools)
   claim @birds.size == old @birds.size and every id, was in old @birds {
-    @birds[id].has_moved_on(was, period, (old @ledger).fathers[id].memory.favorite() is not none)
+    has_goal = (old @ledger).fathers[id].memory.favorite() is not none
+      and not (old @ledger).season.broods[id].is_fledged()
+    @birds[id].has_moved_on(was, period, has_goal)
   }
 
   for turn, edit bird in @birds {

@@ -438,3 +438,20 @@ test "the opening scene is on the first day, and no brood counts the day before"
   expect season.broods.all(brood => brood.stage == 0 and brood.water <= 1000)
   expect 0 < season.drunk_today() < desert.ledger.drunk / 2
 }
+
+test "a father rests once his brood has fledged, and sets out for the next with what he knew" {
+  var desert = desert_with([], 1)
+  site = desert.birds[0].route.nest * 0.9
+  _ = desert.rain_at(site)
+  desert.run_checked_until(4 * ticks_per_day)
+  (memory, drunk) = (copy desert.ledger.fathers[0].memory, desert.ledger.drunk)
+  expect desert.ledger.season.broods[0].is_fledged() and memory.favorite() == 0
+
+  desert.run_checked_until(5 * ticks_per_day)
+  expect desert.flights.all(flight => flight.started < 4 * ticks_per_day)
+  expect desert.ledger.fathers[0].memory == memory and desert.ledger.drunk == drunk
+  expect desert.ledger.season.broods[0].stage == 0
+
+  desert.run_checked_until(5 * ticks_per_day + 11 * ticks_per_second)
+  expect desert.flights.any(flight => flight.started > 5 * ticks_per_day and not flight.is_scouting)
+}

@@ -13,6 +13,7 @@ pub view FatherCard(story: Story, on.close) {
         <Icon name={icons.x}/>
       </button>
     </header>
+    <p class="brood">{story.brood}</p>
     <p class="load wet">
       if story.soaked == 0 {
         "His feathers are dry"

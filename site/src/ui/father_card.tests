@@ -23,6 +23,7 @@ test "a tap picks out a father, and shows his water and his memories" {
     == ["Racing home from Sky Mirror He remembers no better pool."]
   expect tab.texts(css(".father .load"))
     == ["Carrying {milliliters(father.carried())} of {milliliters(father.soaked())} soaked up"]
+  expect tab.texts(css(".father .brood")) == ["Brood at stage 0 of 4 · 0.0 ml today"]
   expect tab.texts(css(".father li"))[0]
     == "Sky Mirror {milliliters(father.memory.delivery(1) else 0)}"
 
