@@ -12,6 +12,7 @@ canvas { position: fixed; inset: 0; width: 100%; height: 100%; touch-action: non
 .hint { margin: 0 0.5rem; padding: 0.15rem 0.7rem; border: 0; font-size: 0.8rem; text-align: center; }
 .toolbar { display: flex; align-items: center; gap: 0.25rem; padding: 0.3rem; pointer-events: auto; }
 .toolbar .segmented { background: none; }
+.showers { min-width: 1.15rem; border-radius: 1rem; background: #0c3a48; color: #9cf4ff; font-size: 0.75rem; font-weight: bold; line-height: 1.15rem; text-align: center; }
 .toolbar [aria-pressed=true] { background: #f6dcb0; color: #38120c; }
 
 .heading { position: fixed; inset: 0 0 auto; display: flex; flex-wrap: wrap; justify-content: space-between; align-items: start; gap: 0.4rem 1rem; padding: 0.75rem 1rem 1.5rem; background: linear-gradient(rgb(30 10 8 / 0.7), rgb(30 10 8 / 0.4) 55%, transparent); font-variant-numeric: tabular-nums; pointer-events: none; }

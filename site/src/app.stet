@@ -20,7 +20,14 @@ import ./world
 claim never uses Ledger.fill except [Pool.step]
 claim never uses Pool.new except [Desert.rain_at]
 claim never uses Pool.start_shower except [Desert.rain_at, Desert.pass_night]
-claim never uses Desert.rain_at except [tools.open_pool, Desert.pass_night, Desert.opening_scene]
+
+claim never uses Desert.rain_at except [
+  Desert.spend_shower,
+  Desert.pass_night,
+  Desert.opening_scene,
+]
+
+claim never uses Desert.spend_shower except [tools.open_pool]
 
 // Nothing starts a trip, soaks a father or feeds his chicks without his acting it out.
 claim never uses Ledger.set_out except [Bird.step]

@@ -1,14 +1,14 @@
 import math { tau }
 import shading { Vec2, direction, vec2 }
-import test_tabs { BrowserTab, TestColor, css, open_tab, role }
+import test_tabs { BrowserTab, TestColor, css, open_tab, role, wait }
 import ./sim/bird { Bird }
 import ./sim/day { ticks_per_second }
 import ./sim/desert { Desert }
 import ./sim/pool { Pool, outline }
 import ./sim/route { Route }
 import ./viewer {
-  color_of, is_sand, is_water, let_pass, open_desert, opening_scene, paleness, pixel_of, point_at,
-  ring, shows_pool, tap,
+  color_of, hurry_through, is_sand, is_water, let_pass, open_desert, opening_scene, paleness,
+  pixel_of, point_at, ring, shows_pool, tap,
 }
 
 with test_tabs
@@ -35,9 +35,6 @@ test "a pool that has shrunk shows mud where its water was" {
 fn is_clay(color: TestColor) -> Bool {
   color.r > 120 and color.r * 2 / 3 <= color.g < color.r and color.b < color.g - 15
 }
-
-// Lets a hurried page go on for at least this many ticks, at twenty to a frame.
-fn hurry_through(tab: BrowserTab, ticks: Int) { let_pass(tab, 250ms * ticks.ceil_div(20)) }
 
 test "a pool that dries up leaves a pan of cracked clay, which sand drifts over and buries" {
   set_time_limit(15m)
@@ -187,7 +184,8 @@ test "after the falcon's raid, thirsty broods have dark rings round them" {
   for _ in 0..18 * ticks_per_second { desert.step() }
 
   for is_thirsty in [true, false] {
-    birds = desert.birds.filter(bird => desert.ledger.season.broods[bird.id].is_thirsty() == is_thirsty)
+    birds =
+      desert.birds.filter(bird => desert.ledger.season.broods[bird.id].is_thirsty() == is_thirsty)
 
     // The ring spreads and fades, so it may be at any of these radii, or between two calls.
     calling = birds[..5].count(bird => {
@@ -240,13 +238,22 @@ test "a tap brings a shower, which leaves a pool" {
   expect shows_pool(tab, site)
 }
 
-test "the viewer is told when there's no room for another pool" {
-  set_time_limit(10m)
+test "the viewer is told when there's no room for another pool, and keeps the shower" {
+  set_time_limit(20m)
   tab = open_desert()
-  for k in 0..6 { tap(tab, vec2(F32(k) * 130 - 300, 280)) }
-  expect tab.count(css(".toast")) == 0
+  tab.click("Hurry")
+
+  // The first night opens a fourth pool. The viewer opens three on day 2, and then one a day.
+  for k in 0..5 {
+    if k is 0 | 3 | 4 { wait(20s) }
+    tap(tab, vec2(F32(k) * 130 - 300, 280))
+  }
+
+  expect tab.count(css(".toast")) == 0 and tab.count(css(".pool-labels li")) == 9
+  wait(20s)
   tap(tab, vec2(-120, -250))
   expect tab.has_text(css(".toast"), "There's no room for another pool.")
+  expect tab.texts(css(".showers")) == ["1 shower"]
 }
 
 fn is_slate(color: TestColor) -> Bool { color.r < 90 and color.r < color.b < 125 }

@@ -20,6 +20,7 @@ pub data Census {
   drunk: Int,
   evaporated: Int,
   thirsty: Int,
+  showers: Int,
   pools: List<PoolCount>,
 }
 
@@ -35,6 +36,7 @@ pub fn Census.of(desert: Desert) -> Census {
     drunk: desert.ledger.drunk,
     evaporated: desert.ledger.evaporated,
     thirsty: percent(broods.count(brood => brood.is_thirsty()), unfledged),
+    showers: desert.showers.held,
     pools: desert.pools.map(pool => count_pool(pool, desert, unfledged)),
   }
 }

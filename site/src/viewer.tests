@@ -34,6 +34,9 @@ pub fn let_pass(tab: BrowserTab, time: Duration) {
   tab.set_gpu_drawing(false)
 }
 
+// Lets a hurried page go on for at least this many ticks, at twenty to a frame.
+pub fn hurry_through(tab: BrowserTab, ticks: Int) { let_pass(tab, 250ms * ticks.ceil_div(20)) }
+
 pub fn pixel_of(place: Vec2) -> (F64, F64) {
   pixel = window / 2 + place * pixels_per_unit
   (F64(pixel.x), F64(pixel.y))

@@ -7,7 +7,7 @@ import ./camera { Camera }
 import ./census { Census }
 import ./draw/scene
 import ./sim/day { ticks_per_second }
-import ./sim/desert { Desert }
+import ./sim/desert { Desert, ShowerOutcome }
 import ./sim/land { Land }
 import ./story { Story }
 
@@ -46,11 +46,10 @@ fn window_size() -> Vec2 {
 
 // ## What the viewer can do
 
-// Returns false if there's no room for another pool.
-pub fn rain_at(place: Vec2) -> Bool {
-  pool = @desert.rain_at(place)
+pub fn spend_shower(place: Vec2) -> ShowerOutcome {
+  outcome = @desert.spend_shower(place)
   @figures = Census.of(@desert)
-  pool is not none
+  outcome
 }
 
 pub fn steer_falcon(place: Vec2) { @desert.steer_falcon(place) }

@@ -4,6 +4,7 @@ import random { Rng }
 import shading { Vec2, direction }
 import ../rules/ledger { Ledger }
 import ../rules/memory { PoolId, max_pools }
+import ../rules/showers { Showers }
 import ./bird { Bird }
 import ./day { Period, ticks_per_day, ticks_per_second }
 import ./falcon { Falcon }
@@ -29,11 +30,15 @@ pub const kept_flights = 4000
 
 pub data Flight { route: Route, pool: PoolId, is_scouting: Bool, started: Int }
 
+// What came of the viewer's asking for a shower.
+pub type ShowerOutcome = fell | already_raining | none_left | no_room
+
 pub type Desert {
   pub readonly land: Land,
   pub readonly ledger: Ledger,
   pub readonly birds: List<Bird>,
   pub readonly pools: List<Pool> = [],
+  pub readonly showers: Showers = Showers(),
   pub readonly falcon: Falcon = Falcon(),
   pub readonly flights: List<Flight> = [],
   pub readonly tick: Int = 0,
@@ -75,13 +80,28 @@ pub fn Desert.opening_scene(land: Land) -> Desert {
   while desert.tick < ticks_per_day { desert.step() }
 
   desert.ledger.begin_first_season()
+  desert.showers = Showers()
   while desert.tick < ticks_per_day + 16 * ticks_per_second { desert.step() }
   desert
 }
 
 // ## Opening pools
 
-// Sends a shower, which opens a pool or refills the one that's there. Returns none if it would
+// The viewer's shower, which costs one of theirs if it falls, and otherwise changes nothing.
+pub fn Desert.spend_shower(edit self, place: Vec2) -> ShowerOutcome {
+  if @pool_near(@land.confine(place)) is some(id)
+      and @pools.any(pool => pool.id == id and pool.rain_ticks > 0) {
+    return :already_raining
+  }
+
+  if @showers.held == 0 { return :none_left }
+  if @rain_at(place) is none { return :no_room }
+
+  @showers.spend()
+  :fell
+}
+
+// Sends a free shower, which opens a pool or refills the one that's there. Returns none if it would
 // have opened one too many.
 pub fn Desert.rain_at(edit self, place: Vec2) -> PoolId? {
   claim @ledger == old @ledger
@@ -211,7 +231,12 @@ pub fn Desert.step(edit self) {
   @record_flights()
 
   // The day turns as the clock reaches dawn, so the page never shows dawn on the day before.
-  if Period.dawn.begins(@tick) { @ledger.end_day() }
+  if Period.dawn.begins(@tick) { @end_day() }
+}
+
+fn Desert.end_day(edit self) {
+  @ledger.end_day()
+  @showers.end_day()
 }
 
 fn Desert.step_pools(edit self, period: Period) {

@@ -455,3 +455,54 @@ test "a father rests once his brood has fledged, and sets out for the next with 
   desert.run_checked_until(5 * ticks_per_day + 11 * ticks_per_second)
   expect desert.flights.any(flight => flight.started > 5 * ticks_per_day and not flight.is_scouting)
 }
+
+// ## The viewer's showers
+
+test "the viewer has two showers, and then one more each dawn, up to three" {
+  var busy = Desert.opening_scene(Land(1.6))
+  var idle = copy busy
+  outcomes =
+    [vec2(-120, -250), vec2(-100, 280), vec2(550, -50)].map(site => busy.spend_shower(site))
+  expect outcomes == [:fell, :fell, :none_left] and busy.pools.size == 5
+  busy.run(2 * ticks_per_day - busy.tick - 1)
+  expect busy.showers.held == 0
+  busy.step()
+  expect busy.showers.held == 1
+
+  for _ in 0..2 {
+    idle.run(ticks_per_day)
+    expect idle.showers.held == 3
+  }
+}
+
+test "a pool that's under a shower takes no other until that has ended" {
+  var desert = desert_with([west], 0)
+  desert.run(shower_ticks - 1)
+  expect desert.spend_shower(west + 70) == :already_raining and desert.pools[0].rain_ticks == 1
+  desert.step()
+  expect desert.spend_shower(west + 70) == :fell and desert.pools[0].rain_ticks == shower_ticks
+  expect desert.spend_shower(west) == :already_raining
+  expect desert.showers.held == 1 and desert.pools.size == 1
+}
+
+test "a shower that's refused for want of room is kept" {
+  var desert = desert_with(List.filled_by(9, k => vec2(F32(k) * 150 - 600, 0)), 0)
+  expect desert.spend_shower(vec2(0, 300)) == :no_room and desert.showers.held == 2
+}
+
+test "a night shower is free, and comes even if the viewer has none" {
+  var desert = desert_with([], 0)
+  for site in [west, east] { _ = desert.spend_shower(site) }
+  desert.run(nightfall + 1)
+  expect desert.pools.size == 3 and (desert.showers.held, desert.showers.spent_today) == (0, 2)
+}
+
+test "a shower that's spent on a pan just before its burial still fills it" {
+  var desert = desert_with([west], 0)
+  desert.run(100)
+  desert.parch(0)
+  desert.run(nightfall - 100)
+  expect desert.pools[0].is_covered() and desert.spend_shower(west) == :fell
+  desert.run(2 * shower_ticks)
+  expect desert.pools[0].at == west and desert.ledger.pools[0] == 5_000_000
+}

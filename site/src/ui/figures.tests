@@ -57,7 +57,10 @@ test "wherever a pool is opened, its label is near it, in the window, and clear 
   (width, height) = each((960, 600), (360, 700), (700, 340))
   tab = open_desert(width: width, height: height)
   (right, bottom) = (F64(width), F64(height))
-  points = [F64(2), right / 2.0, right - 2.0].flat_map(x => [(x, F64(2)), (x, bottom - 2.0)])
+
+  // A fresh page has showers for two pools, so each one tries the top and bottom of one column.
+  column = each(F64(2), right / 2.0, right - 2.0)
+  points = [(column, F64(2)), (column, bottom - 2.0)]
   for (x, y) in points {
     tab.point_at(css("canvas"), x, y)
     tab.pointer_down()
@@ -66,7 +69,7 @@ test "wherever a pool is opened, its label is near it, in the window, and clear 
 
   labels = tab.bounding_boxes(css(".pool-labels li"))
   controls = tab.bounding_boxes(css(".heading hgroup, .tally, .hint, .toolbar"))
-  expect labels.size == 9
+  expect labels.size == 5
   for label in labels {
     expect 0.0 <= label.x <= right - label.width and 0.0 <= label.y <= bottom - label.height
     expect not controls.any(control => control.overlaps(label))

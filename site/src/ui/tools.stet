@@ -50,8 +50,11 @@ fn use_at(place: Vec2) {
 }
 
 pub fn open_pool(place: Vec2) {
-  if not world.rain_at(place) {
-    toasts.show("There's no room for another pool. Refill one, or wait for one to dry up.")
+  match world.spend_shower(place) {
+    :fell | :already_raining => {}
+    :none_left => toasts.show("You have no showers left. The next comes at dawn.")
+    :no_room =>
+      toasts.show("There's no room for another pool. Refill one, or wait for one to dry up.")
   }
 }
 
@@ -69,6 +72,14 @@ pub view Buttons() {
           :follow => <Icon name={icons.binoculars}/>
         }
         {choice.label}
+        if choice is :pool {
+          <span class="showers">
+            {world.figures.showers}
+            <span class="sr-only">
+              if world.figures.showers == 1 { " shower" } else { " showers" }
+            </span>
+          </span>
+        }
       </button>
     }
   </div>
