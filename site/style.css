@@ -27,8 +27,8 @@ canvas { position: fixed; inset: 0; width: 100%; height: 100%; touch-action: non
 .wet { color: #7cf0ff; }
 
 .pool-labels { position: fixed; inset: 0; margin: 0; padding: 0; overflow: hidden; list-style: none; pointer-events: none; }
-.pool-labels li { position: absolute; display: grid; translate: -50%; margin: 0; padding: 0.15rem 0.5rem; border: 0; border-radius: 8px; background: rgb(30 10 8 / 0.6); font-size: 0.75rem; line-height: 1.2; text-align: center; white-space: nowrap; }
-.pool-labels small { color: #f0d8c0; font-size: 0.68rem; font-variant-numeric: tabular-nums; }
+.pool-labels li { position: absolute; display: grid; translate: -50%; margin: 0; padding: 0.15rem 0.5rem; border: 0; border-radius: 8px; background: rgb(30 10 8 / 0.6); font-size: 0.75rem; line-height: 1.2; text-align: center; white-space: nowrap; font-variant-numeric: tabular-nums; }
+.pool-labels small { color: #f0d8c0; font-size: 0.68rem; }
 
 .father { position: fixed; left: 1rem; bottom: 0.75rem; width: 18.5rem; background: rgb(30 10 8 / 0.94); padding: 0.6rem 0.8rem; font-size: 0.82rem; font-variant-numeric: tabular-nums; }
 .father header { display: flex; justify-content: space-between; align-items: start; }

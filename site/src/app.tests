@@ -45,7 +45,7 @@ test "a pool that dries up leaves a pan of cracked clay, which sand drifts over 
   tab = open_desert(pixel_ratio: 2.0)
   tab.click("Hurry")
   hurry_through(tab, desert.tick - opened_at)
-  expect tab.texts(css(".pool-labels li"))[0] == "Bone Pan Dry"
+  expect tab.texts(css(".pool-labels li"))[0] == "Bone Pan 0.0 L Dry"
   bed = [F32(2), 6, 10, 14, 18, 22, 26, 30, 34, 38].flat_map(radius => ring(tab, site, radius))
   expect bed.count(is_clay) >= 100 and not bed.any(is_water)
   expect 8 <= bed.count(color => color.g < 105) <= 40  // These are its cracks.

@@ -8,7 +8,7 @@ import ./sim/pool { Pool }
 const drops_per_milliliter = 20.0
 
 // `share` is the percentage of the unfledged broods whose fathers favor it.
-pub data PoolCount { key id: PoolId, at: Vec2, share: Int, waiting: Int, is_dry: Bool }
+pub data PoolCount { key id: PoolId, at: Vec2, drops: Int, share: Int, waiting: Int, is_dry: Bool }
 
 // The water is counted in drops, and `thirsty` is a percentage of the unfledged broods.
 pub data Census {
@@ -50,6 +50,7 @@ fn count_pool(pool: Pool, desert: Desert, unfledged: Int) -> PoolCount {
   PoolCount {
     id: pool.id,
     at: pool.at,
+    drops: desert.ledger.pools[pool.id],
     share: percent(followers, unfledged),
     waiting: desert.birds.count(
       bird => bird.is_kept_waiting() and fathers[bird.id].is_visiting(pool.id)

@@ -52,7 +52,7 @@ test "the fathers who are said to be waiting are those who were just refused a p
 }
 
 test "a pool's summary mentions a queue, or else that it's dry" {
-  pool = PoolCount { id: 0, at: Vec2.zero(), share: 40, waiting: 7, is_dry: false }
+  pool = PoolCount { id: 0, at: Vec2.zero(), drops: 900, share: 40, waiting: 7, is_dry: false }
   expect pool.summary() == "40% of nests, 7 waiting"
   expect PoolCount { ..pool, is_dry: true }.summary() == "Dry"
 }

@@ -40,7 +40,7 @@ pub view PoolLabels() {
     for pool in world.figures.pools {
       point = label_point(world.camera, pool.at)
       <li class="glass" style.left="{F64(point.x).round()}px" style.top="{F64(point.y).round()}px">
-        <PoolName pool={pool.id}/>
+        <span><PoolName pool={pool.id}/>" {liters(pool.drops)}"</span>
         <small>{pool.summary()}</small>
       </li>
     }

@@ -24,13 +24,14 @@ test "the page says where the water is, and keeps that up to date" {
   expect tab.texts(css(".tally div"))[2] != "Drunk {liters(ledger.drunk)}"
 }
 
-test "each pool has its name and its share of the nests just under it" {
+test "each pool has its name, its water and its share of the nests just under it" {
   set_time_limit(10m)
   (tab, desert) = (open_desert(), opening_scene())
   (labels, boxes) = (tab.texts(css(".pool-labels li")), tab.bounding_boxes(css(".pool-labels li")))
   for id, name in ["Bone Pan", "Sky Mirror", "Honey Well"] {
     followers = desert.ledger.fathers.count(father => father.memory.favorite() == id)
-    expect labels[id].starts_with("{name} {(followers + 8) / 16}% of nests")
+    water = liters(desert.ledger.pools[id])
+    expect labels[id].starts_with("{name} {water} {(followers + 8) / 16}% of nests")
     (x, y) = pixel_of(desert.pools[id].at)
     expect (boxes[id].x + boxes[id].width / 2.0 - x).abs() < 2.0 and 35.0 < boxes[id].y - y < 50.0
   }
@@ -41,7 +42,7 @@ test "a pool that's opened during a pause gets its label at once" {
   tab = open_desert()
   tab.click("Pause")
   tab.press("o")
-  expect tab.texts(css(".pool-labels li")).last() == "Sage Spring 0% of nests"
+  expect tab.texts(css(".pool-labels li")).last() == "Sage Spring 0.0 L 0% of nests"
 }
 
 test "a pool at the bottom of the window has its label in sight" {
