@@ -11,6 +11,7 @@ canvas { position: fixed; inset: 0; width: 100%; height: 100%; touch-action: non
 .controls { position: fixed; inset: auto 0 0.75rem; display: grid; justify-items: center; gap: 0.4rem; pointer-events: none; }
 .hint { margin: 0 0.5rem; padding: 0.15rem 0.7rem; border: 0; font-size: 0.8rem; text-align: center; }
 .toolbar { display: flex; align-items: center; gap: 0.25rem; padding: 0.3rem; pointer-events: auto; }
+.toasts { --toasts-inset: auto 1rem 6.2rem auto; }
 .toolbar .segmented { background: none; }
 .showers { min-width: 1.15rem; border-radius: 1rem; background: #0c3a48; color: #9cf4ff; font-size: 0.75rem; font-weight: bold; line-height: 1.15rem; text-align: center; }
 .toolbar [aria-pressed=true] { background: #f6dcb0; color: #38120c; }
@@ -42,14 +43,29 @@ canvas { position: fixed; inset: 0; width: 100%; height: 100%; touch-action: non
 
 .guide { width: 46rem; background: #2a100c; max-width: calc(100vw - 2rem); }
 
-/* In a narrow window, the card would cover the buttons. */
-@media (max-width: 70rem) { .father { bottom: 6.2rem; } }
+.record { width: 32rem; background: #2a100c; max-width: calc(100vw - 1rem); font-variant-numeric: tabular-nums; }
+.record h3 { margin: 0 0 0.4rem; font-size: 0.95rem; }
+.record p { margin: 0; }
+.record th { white-space: normal; vertical-align: bottom; }
+.record th, .record td { height: auto; padding: 0.3rem 0 0.3rem 0.5rem; background: #2a100c; }
+.record tr > :first-child { padding-left: 0; text-align: left; }
 
-@media (max-width: 30rem) {
+/* In a narrow window, the card would cover the buttons. */
+@media (max-width: 78rem) { .father { bottom: 6.2rem; } }
+
+/* The buttons stay in one row, with their names under their icons. */
+@media (max-width: 40rem) {
+  .toolbar, .toolbar .segmented { gap: 0; padding: 0; }
+  .toolbar { padding: 0.2rem; }
+  .toolbar .named { position: relative; flex-direction: column; gap: 0.1rem; width: 2.8rem; min-width: 0; height: 2.6rem; min-height: 0; padding: 0; font-size: 0.68rem; line-height: 1; }
+  .toolbar > .icon { width: 2.4rem; min-width: 0; height: 2.6rem; min-height: 0; }
+  .showers { position: absolute; top: 0.05rem; right: -0.1rem; }
+}
+
+@media (max-width: 48rem) {
   .heading h1 { font-size: 1.3rem; }
+  .heading p { font-size: 0.78rem; }
   .tally { flex: 1; justify-content: space-between; gap: 0; padding-block: 0.2rem; }
   .tally div { min-width: 0; }
   .tally dd { font-size: 0.85rem; }
-  .toolbar { gap: 0; }
-  .toolbar .segmented svg { display: none; }
 }

@@ -12,6 +12,7 @@ import ./ui/commands
 import ./ui/father_card { FatherCard }
 import ./ui/figures
 import ./ui/guide { GuideButton }
+import ./ui/record { SeasonButton }
 import ./ui/tools
 import ./world
 
@@ -100,6 +101,7 @@ view Page() {
         <tools.Hint/>
         <div class="toolbar glass">
           <tools.Buttons/>
+          <SeasonButton/>
           <commands.PaceButtons/>
           <GuideButton/>
         </div>

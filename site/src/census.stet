@@ -29,7 +29,7 @@ pub fn Census.of(desert: Desert) -> Census {
   unfledged = broods.count(brood => not brood.is_fledged())
   Census {
     season: desert.ledger.season.number,
-    day: desert.ledger.season.day,
+    day: desert.ledger.season.day(),
     period: day.period_at(desert.tick),
     in_pools: desert.ledger.in_pools(),
     in_feathers: desert.ledger.in_feathers(),

@@ -59,7 +59,7 @@ test "a pool's summary mentions a queue, or else that it's dry" {
 
 test "the thirsty figure and the pools' shares leave out the fledged" {
   var desert = Desert.opening_scene(Land(1.6))
-  while desert.ledger.season.day < 5 { desert.step() }
+  while desert.ledger.season.day() < 5 { desert.step() }
   for _ in 0..700 { desert.step() }
 
   unfledged = desert.birds.filter(bird => desert.ledger.season.broods[bird.id].stage < 4)
@@ -76,10 +76,10 @@ test "the thirsty figure and the pools' shares leave out the fledged" {
 test "both are 0% once every brood has fledged" {
   var desert = Desert(1, Land(1.6), 1)
   _ = desert.rain_at(desert.birds[0].route.nest * 0.9)
-  while desert.ledger.season.day < 4 { desert.step() }
+  while desert.ledger.season.day() < 4 { desert.step() }
   expect Census.of(desert).pools[0].share == 100
 
-  while desert.ledger.season.day < 5 { desert.step() }
+  while desert.ledger.season.day() < 5 { desert.step() }
   counted = Census.of(desert)
   expect counted.thirsty == 0 and counted.pools.all(pool => pool.share == 0)
 }

@@ -45,7 +45,7 @@ test "his card never says that a brood has had 60 ml when it's a drop short" {
 test "his card says when his chicks have flown" {
   var desert = Desert(1, Land(1.6), 1)
   _ = desert.rain_at(desert.birds[0].route.nest * 0.9)
-  while desert.ledger.season.day < 5 { desert.step() }
+  while desert.ledger.season.day() < 5 { desert.step() }
   story = Story.of(desert, 0)
   expect story.reason == "His chicks have flown."
   expect story.brood == "Fledged at stage 4 of 4 · 0.0 ml today"

@@ -44,6 +44,12 @@ pub fn Brood.will_grow(self) -> Bool {
   not @is_fledged() and @water >= daily_need
 }
 
+pub fn Brood.next_stage(self) -> Stage {
+  claim result == if @stage < 4 and @water >= 60 * 20 { @stage + 1 } else { @stage }
+
+  if @will_grow() { @stage + 1 } else { @stage }
+}
+
 pub fn Brood.drink(edit self, drops: Load) {
   claim @water == old @water + drops and @stage == old @stage
 
@@ -53,8 +59,7 @@ pub fn Brood.drink(edit self, drops: Load) {
 
 // No surplus carries over to the next day.
 pub fn Brood.end_day(edit self) {
-  claim @stage == old @stage + (if old @will_grow() { 1 } else { 0 }) and @water == 0
+  claim @stage == old @next_stage() and @water == 0
 
-  if @will_grow() { @stage += 1 }
-  @water = 0
+  (@stage, @water) = (@next_stage(), 0)
 }

@@ -207,10 +207,10 @@ pub fn Ledger.arrive(edit self, father: Size) -> Load {
 
 // ## Days
 
-pub fn Ledger.end_day(edit self) {
+pub fn Ledger.end_day(edit self, showers_spent: Int) {
   claim self == Ledger { ..old self, season: @season, drunk_at_dawn: @drunk }
 
-  @season.end_day()
+  @season.end_day(showers_spent)
   @drunk_at_dawn = @drunk
 }
 

@@ -60,7 +60,7 @@ test "a delivery counts for his own brood, on the day that it arrives" {
   ledger.fetch(1, 300)
   expect ledger.season.broods.map(brood => brood.water) == [0, 1000]
 
-  ledger.end_day()
+  ledger.end_day(0)
   expect ledger.arrive(1) == 300
   expect ledger.season.broods.map(brood => (brood.stage, brood.water)) == [(0, 0), (0, 300)]
 }
@@ -75,7 +75,7 @@ test "a father finishes the trip that he's on as his brood fledges, and starts n
     }
 
     if day == 4 { ledger.fetch(0, 20) }
-    ledger.end_day()
+    ledger.end_day(0)
   }
 
   expect ledger.arrive(0) == 20 and ledger.drunk == 4820 and ledger.season.drunk_today() == 20

@@ -1,24 +1,37 @@
-// The breeding season: which day it is, and how each nest's brood is doing.
-import ./brood { Brood }
+// The breeding season: how each nest's brood is doing, and the record of its days.
+import fields
+import ./brood { Brood, fledging_stage }
 import ./memory { Load }
 
 pub const days_per_season = 5
 
-pub type DayNumber = Int where 1 <= it <= days_per_season
+// A finished day. `drunk` is in drops, and `grew` counts the broods that grew on them. `fledged`
+// counts all that the season has fledged, up to the dawn that ended the day.
+pub data Day { number: Int, drunk: Int, grew: Int, fledged: Int, showers_spent: Int }
 
-// Each brood has the same number as its father.
+pub Day is fields.Fields
+
+// Each brood has the same number as its father. `last_days` are the last season's, and
+// `most_fledged` is the most that any season has fledged.
 pub type Season {
   pub readonly broods: List<Brood>,
   pub readonly number: Int = 1,
-  pub readonly day: DayNumber = 1,
+  pub readonly days: List<Day> = [],
+  pub readonly last_days: List<Day> = [],
+  pub readonly most_fledged: Int = 0,
 }
+  claim @days.size < days_per_season
 
 pub fn Season.new(nest_count: Size) -> Season {
-  claim result.number == 1 and result.day == 1 and result.broods.size == nest_count
+  claim result.number == 1 and result.broods.size == nest_count
+  claim result.days.is_empty() and result.last_days.is_empty() and result.most_fledged == 0
   claim every brood in result.broods { brood == Brood() }
 
   Season { broods: List.filled(nest_count, Brood()) }
 }
+
+// A season's first day is number 1.
+pub fn Season.day(self) -> Int { @days.size + 1 }
 
 pub fn Season.drunk_today(self) -> Int { @broods.sum(brood => brood.water) }
 
@@ -42,21 +55,45 @@ pub fn Season.feed(edit self, nest: Size, drops: Load) {
   @broods[nest].drink(drops)
 }
 
-pub fn Season.end_day(edit self) {
-  claim @drunk_today() == 0 and @broods.size == old @broods.size
-  claim if old @day < 5 {
-    @number == old @number and @day == old @day + 1 and every id, was in old @broods {
-      @broods[id].stage == was.stage + (if was.will_grow() { 1 } else { 0 })
-    }
-  } else {
-    @number == old @number + 1 and @day == 1 and every brood in @broods { brood == Brood() }
+// Grows the broods, and writes the day's row. After the fifth, every nest has a new brood.
+pub fn Season.end_day(edit self, showers_spent: Int) {
+  spec row = Day {
+    number: old @day(),
+    drunk: old @drunk_today(),
+    grew: (old @broods).count(brood => brood.will_grow()),
+    fledged: (old @broods).count(brood => brood.next_stage() == 4),
+    showers_spent,
   }
 
-  for edit brood in @broods { brood.end_day() }
-  if @day < days_per_season {
-    @day += 1
+  claim @drunk_today() == 0 and @broods.size == old @broods.size
+  claim @most_fledged == max(old @most_fledged, row.fledged)
+  claim if old @day() < 5 {
+    @number == old @number
+      and @days == old @days + [row]
+      and @last_days == old @last_days
+      and every id, was in old @broods { @broods[id].stage == was.next_stage() }
   } else {
-    (@number, @day) = (@number + 1, 1)
+    @number == old @number + 1
+      and @days.is_empty()
+      and @last_days == old @days + [row]
+      and every brood in @broods { brood == Brood() }
+  }
+
+  day = Day {
+    number: @day(),
+    drunk: @drunk_today(),
+    grew: @broods.count(brood => brood.will_grow()),
+    fledged: @broods.count(brood => brood.next_stage() == fledging_stage),
+    showers_spent,
+  }
+
+  @days.push(day)
+  @most_fledged = max(@most_fledged, day.fledged)
+  if day.number < days_per_season {
+    for edit brood in @broods { brood.end_day() }
+  } else {
+    @number += 1
+    @last_days = replace(edit @days, [])
     @broods.fill(Brood())
   }
 }

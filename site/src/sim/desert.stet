@@ -235,7 +235,7 @@ pub fn Desert.step(edit self) {
 }
 
 fn Desert.end_day(edit self) {
-  @ledger.end_day()
+  @ledger.end_day(@showers.spent_today)
   @showers.end_day()
 }
 

@@ -421,10 +421,10 @@ test "a flight is recorded with its trip's pool and its scouting mark" {
 test "a season is five days, from dawn to dawn, and the next follows at once" {
   var desert = desert_with([west], 0), turns = List<(Int, Int, Int)>()
   for _ in 0..6 * ticks_per_day {
-    day_before = desert.ledger.season.day
+    day_before = desert.ledger.season.day()
     desert.step()
     season = desert.ledger.season
-    if season.day != day_before { turns.push((desert.tick, season.number, season.day)) }
+    if season.day() != day_before { turns.push((desert.tick, season.number, season.day())) }
   }
 
   expect turns
@@ -434,7 +434,7 @@ test "a season is five days, from dawn to dawn, and the next follows at once" {
 test "the opening scene is on the first day, and no brood counts the day before" {
   desert = Desert.opening_scene(Land(1.6))
   season = desert.ledger.season
-  expect (season.number, season.day) == (1, 1)
+  expect (season.number, season.day()) == (1, 1)
   expect season.broods.all(brood => brood.stage == 0 and brood.water <= 1000)
   expect 0 < season.drunk_today() < desert.ledger.drunk / 2
 }
@@ -467,7 +467,7 @@ test "the viewer has two showers, and then one more each dawn, up to three" {
   busy.run(2 * ticks_per_day - busy.tick - 1)
   expect busy.showers.held == 0
   busy.step()
-  expect busy.showers.held == 1
+  expect busy.showers.held == 1 and busy.ledger.season.days.map(day => day.showers_spent) == [2]
 
   for _ in 0..2 {
     idle.run(ticks_per_day)

@@ -65,7 +65,7 @@ pub view Hint() {
 pub view Buttons() {
   <div class="segmented" role="group" aria-label="What a touch does">
     for choice in Tool.all {
-      <button aria-pressed={@tool == choice} on.click={choose(choice)}>
+      <button class="named" aria-pressed={@tool == choice} on.click={choose(choice)}>
         match choice {
           :pool => <Icon name={icons.droplet}/>
           :falcon => <Icon name={icons.bird}/>
