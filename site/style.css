@@ -16,19 +16,24 @@ canvas { position: fixed; inset: 0; width: 100%; height: 100%; touch-action: non
 .showers { min-width: 1.15rem; border-radius: 1rem; background: #0c3a48; color: #9cf4ff; font-size: 0.75rem; font-weight: bold; line-height: 1.15rem; text-align: center; }
 .toolbar [aria-pressed=true] { background: #f6dcb0; color: #38120c; }
 
-.heading { position: fixed; inset: 0 0 auto; display: flex; flex-wrap: wrap; justify-content: space-between; align-items: start; gap: 0.4rem 1rem; padding: 0.75rem 1rem 1.5rem; background: linear-gradient(rgb(30 10 8 / 0.7), rgb(30 10 8 / 0.4) 55%, transparent); font-variant-numeric: tabular-nums; pointer-events: none; }
+.heading { position: fixed; inset: 0 0 auto; display: grid; grid-template-columns: 1fr auto; align-items: start; gap: 0.4rem 1rem; padding: 0.75rem 1rem 1.5rem; background: linear-gradient(rgb(30 10 8 / 0.7), rgb(30 10 8 / 0.4) 55%, transparent); font-variant-numeric: tabular-nums; pointer-events: none; }
 .heading h1 { margin: 0; font: italic 1.6rem/1.2 Georgia, "Times New Roman", serif; color: #fff4e4; }
 .heading p { margin: 0; color: #f6dcc0; font-size: 0.85rem; }
 .heading hgroup { text-shadow: 0 1px 3px #200, 0 0 12px #200; }
 
-.tally { display: flex; gap: 0.6rem; margin: 0; padding: 0.4rem 0.8rem; }
+.tally, .legend { grid-column: -2; display: flex; justify-content: space-between; gap: 0.6rem; margin: 0; padding: 0.4rem 0.8rem; }
 .tally div { min-width: 4.4rem; }
-.tally dt { color: #d8b8a0; font-size: 0.72rem; }
-.tally dd { margin: 0; font-size: 1rem; white-space: nowrap; }
+.tally dt, .legend dt { color: #d8b8a0; font-size: 0.72rem; }
+.tally dd, .legend dd { margin: 0; font-size: 1rem; white-space: nowrap; }
+.legend { background: rgb(30 10 8 / 0.94); }
+.legend dd { display: flex; align-items: center; gap: 0.3rem; }
+.legend svg { width: 1rem; height: 1rem; fill: currentColor; }
+.legend path { fill: none; stroke: currentColor; stroke-width: 4.5; stroke-linecap: round; stroke-linejoin: round; }
 .wet { color: #7cf0ff; }
 
 .pool-labels { position: fixed; inset: 0; margin: 0; padding: 0; overflow: hidden; list-style: none; pointer-events: none; }
 .pool-labels li { position: absolute; display: grid; translate: -50%; margin: 0; padding: 0.15rem 0.5rem; border: 0; border-radius: 8px; background: rgb(30 10 8 / 0.6); font-size: 0.75rem; line-height: 1.2; text-align: center; white-space: nowrap; font-variant-numeric: tabular-nums; }
+main:has(.legend) .pool-labels li { background: rgb(30 10 8 / 0.88); }
 .pool-labels small { color: #f0d8c0; font-size: 0.68rem; }
 
 .father { position: fixed; left: 1rem; bottom: 0.75rem; width: 18.5rem; background: rgb(30 10 8 / 0.94); padding: 0.6rem 0.8rem; font-size: 0.82rem; font-variant-numeric: tabular-nums; }
@@ -53,8 +58,9 @@ canvas { position: fixed; inset: 0; width: 100%; height: 100%; touch-action: non
 /* In a narrow window, the card would cover the buttons. */
 @media (max-width: 78rem) { .father { bottom: 6.2rem; } }
 
-/* The buttons stay in one row, with their names under their icons. */
+/* The heading is one column. The buttons stay in one row, with their names under their icons. */
 @media (max-width: 40rem) {
+  .heading { grid-template-columns: 1fr; }
   .toolbar, .toolbar .segmented { gap: 0; padding: 0; }
   .toolbar { padding: 0.2rem; }
   .toolbar .named { position: relative; flex-direction: column; gap: 0.1rem; width: 2.8rem; min-width: 0; height: 2.6rem; min-height: 0; padding: 0; font-size: 0.68rem; line-height: 1; }
@@ -65,7 +71,7 @@ canvas { position: fixed; inset: 0; width: 100%; height: 100%; touch-action: non
 @media (max-width: 48rem) {
   .heading h1 { font-size: 1.3rem; }
   .heading p { font-size: 0.78rem; }
-  .tally { flex: 1; justify-content: space-between; gap: 0; padding-block: 0.2rem; }
+  .tally, .legend { padding-block: 0.2rem; }
   .tally div { min-width: 0; }
-  .tally dd { font-size: 0.85rem; }
+  .tally dd, .legend dd { font-size: 0.85rem; }
 }

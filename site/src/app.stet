@@ -8,6 +8,7 @@ import ./rules/ledger { Ledger }
 import ./sim/bird { Bird }
 import ./sim/desert { Desert }
 import ./sim/pool { Pool }
+import ./ui/broods { BroodsButton }
 import ./ui/commands
 import ./ui/father_card { FatherCard }
 import ./ui/figures
@@ -101,6 +102,7 @@ view Page() {
         <tools.Hint/>
         <div class="toolbar glass">
           <tools.Buttons/>
+          <BroodsButton/>
           <SeasonButton/>
           <commands.PaceButtons/>
           <GuideButton/>

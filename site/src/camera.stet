@@ -13,7 +13,7 @@ pub fn Camera.new(land: Land, window: Vec2) -> Camera { Camera { land, window } 
 pub fn Camera.resize(edit self, window: Vec2) { @window = window }
 
 // The width of one CSS pixel, in the desert's units.
-fn Camera.pixel(self) -> F32 { (@land.size / @window).max_abs_component() / @zoom }
+pub fn Camera.pixel(self) -> F32 { (@land.size / @window).max_abs_component() / @zoom }
 
 pub fn Camera.view(self) -> Camera2d {
   Camera2d { top_left: @place_under(Vec2.zero()), size: @window * @pixel() }

@@ -1,6 +1,7 @@
 // The figures that the page shows about the whole desert.
 import shading { Vec2 }
 import ./rules/memory { PoolId }
+import ./rules/season { Standing }
 import ./sim/day { Period }
 import ./sim/desert { Desert }
 import ./sim/pool { Pool }
@@ -11,6 +12,7 @@ const drops_per_milliliter = 20.0
 pub data PoolCount { key id: PoolId, at: Vec2, drops: Int, share: Int, waiting: Int, is_dry: Bool }
 
 // The water is counted in drops, and `thirsty` is a percentage of the unfledged broods.
+// `standings` has how many broods have each standing.
 pub data Census {
   season: Int,
   day: Int,
@@ -20,6 +22,7 @@ pub data Census {
   drunk: Int,
   evaporated: Int,
   thirsty: Int,
+  standings: List<(Standing, Int)>,
   showers: Int,
   pools: List<PoolCount>,
 }
@@ -36,6 +39,9 @@ pub fn Census.of(desert: Desert) -> Census {
     drunk: desert.ledger.drunk,
     evaporated: desert.ledger.evaporated,
     thirsty: percent(broods.count(brood => brood.is_thirsty()), unfledged),
+    standings: Standing.all.map(
+      kind => (kind, broods.count(brood => desert.ledger.season.standing(brood) == kind))
+    ),
     showers: desert.showers.held,
     pools: desert.pools.map(pool => count_pool(pool, desert, unfledged)),
   }

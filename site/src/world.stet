@@ -29,6 +29,7 @@ pub var pace = Pace.steady
 pub var desert = Desert.opening_scene(Land(window_size().x / window_size().y))
 pub var camera = Camera(@desert.land, window_size())
 pub var figures = Census.of(@desert)
+pub var marks_broods = false
 
 var followed: Size? = none
 pub live followed_story = @followed.map(id => Story.of(@desert, id))
@@ -78,6 +79,8 @@ pub fn toggle_pace(chosen: Pace) {
   @pace = if @pace == chosen { :steady } else { chosen }
 }
 
+pub fn toggle_marks() { @marks_broods = not @marks_broods }
+
 // ## Each frame
 
 pub fn advance(seconds: F64) {
@@ -96,5 +99,5 @@ pub fn advance(seconds: F64) {
 
 pub fn draw(canvas: HTMLCanvasElement) {
   graphics.resize_to_display(canvas, most_pixels)
-  scene.draw(canvas, @desert, F32(@between), @camera.view(), @followed)
+  scene.draw(canvas, @desert, F32(@between), @camera, @followed, @marks_broods)
 }

@@ -44,11 +44,11 @@ pub fn trace(
 }
 
 // However many threads cross a pixel, it only nears a paler shade of their average color.
-pub fn draw(edit pass: RenderPass, traced: Texture, light: Light) {
+pub fn draw(edit pass: RenderPass, traced: Texture, opacity: F32, light: Light) {
   pass.fill_with_alpha(:alpha, pixel => {
     sum = pixel.sample(traced, pixel.uv)
     tint = (sum.rgb() / max(sum.a, 0.0001)).mix(white, 0.3 * smoothstep(0.1, 1.4, sum.a))
-    tint.with_alpha(0.88 * (1 - exp(-sum.a * mix(1, 1.25, light.night))))
+    tint.with_alpha(0.88 * opacity * (1 - exp(-sum.a * mix(1, 1.25, light.night))))
   })
 }
 

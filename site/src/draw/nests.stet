@@ -39,7 +39,9 @@ data Nest {
 pub fn draw(edit pass: RenderPass, desert: Desert, between: F32, light: Light) {
   (fathers, broods) = (desert.ledger.fathers, desert.ledger.season.broods)
   pass.draw_quads(
-    gpu.Buffer.of(desert.birds.map(bird => Nest.of(bird, fathers[bird.id], broods[bird.id], between))),
+    gpu.Buffer.of(
+      desert.birds.map(bird => Nest.of(bird, fathers[bird.id], broods[bird.id], between))
+    ),
     :premultiplied,
     nest => Quad.square(nest.at, reach),
     (pixel, nest) => nest.color_at(pixel.position_2d() - nest.at, light),

@@ -1,12 +1,14 @@
 // Draws the desert, from the ground up.
 import browser
 import graphics { Frame }
-import shading { Camera2d, Vec2, black }
+import shading { Vec2, black }
+import ../camera { Camera }
 import ../sim/desert { Desert }
 import ./fans
 import ./ground
 import ./grouse
 import ./light { Light }
+import ./marks
 import ./nests
 import ./rain
 import ./raptor
@@ -19,9 +21,11 @@ pub fn draw(
   canvas: HTMLCanvasElement,
   desert: Desert,
   between: F32,
-  view: Camera2d,
+  camera: Camera,
   followed: Size?,
+  marks_broods: Bool,
 ) {
+  view = camera.view()
   var frame = Frame.new(canvas)
   light = Light(desert.tick, between, view.size.y / F32(frame.height))
   traced = fans.trace(edit frame, desert, between, view, light)
@@ -29,13 +33,14 @@ pub fn draw(
   frame.render_to_screen(black, (edit pass) => {
     pass.camera = view
     pass.fill(pixel => ground.color_at(pixel.position_2d(), light) * vignette(pixel.uv))
-    fans.draw(edit pass, traced, light)
+    fans.draw(edit pass, traced, if marks_broods { 0.2 } else { 1 }, light)
     nests.draw(edit pass, desert, between, light)
     water.draw(edit pass, desert.pools, light)
     scrub.draw(edit pass, desert.pools, light)
     rain.draw(edit pass, desert.pools, light)
     if followed is some(id) { spotlight.draw(edit pass, desert.birds[id], between, light) }
     grouse.draw(edit pass, desert, between, light)
+    if marks_broods { marks.draw(edit pass, desert, camera.pixel(), light) }
     raptor.draw(edit pass, desert.falcon, between, light)
   })
 }

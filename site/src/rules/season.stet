@@ -1,6 +1,6 @@
 // The breeding season: how each nest's brood is doing, and the record of its days.
 import fields
-import ./brood { Brood, fledging_stage }
+import ./brood { Brood, daily_need, fledging_stage }
 import ./memory { Load }
 
 pub const days_per_season = 5
@@ -10,6 +10,8 @@ pub const days_per_season = 5
 pub data Day { number: Int, drunk: Int, grew: Int, fledged: Int, showers_spent: Int }
 
 pub Day is fields.Fields
+
+pub type Standing = fledged | too_far_behind | watered | short
 
 // Each brood has the same number as its father. `last_days` are the last season's, and
 // `most_fledged` is the most that any season has fledged.
@@ -34,6 +36,14 @@ pub fn Season.new(nest_count: Size) -> Season {
 pub fn Season.day(self) -> Int { @days.size + 1 }
 
 pub fn Season.drunk_today(self) -> Int { @broods.sum(brood => brood.water) }
+
+// How one of its broods is doing, which is the first of the four that fits.
+pub fn Season.standing(self, brood: Brood) -> Standing {
+  days_left = days_per_season - @days.size
+  if brood.is_fledged() { return :fledged }
+  if brood.stage + days_left < fledging_stage { return :too_far_behind }
+  if brood.water >= daily_need { :watered } else { :short }
+}
 
 // Whether one brood has drunk these drops, and nothing else has changed.
 pub spec fn Season.has_fed(self, nest: Size, drops: Int, before: Season) -> Bool {

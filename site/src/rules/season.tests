@@ -74,3 +74,36 @@ test "the record has a row for each day, and the fifth day's growth counts for i
   for _ in 0..5 { season.pass_day([0, 60, 0]) }
   expect season.last_days.map(day => day.fledged) == [0, 0, 0, 1, 1] and season.most_fledged == 2
 }
+
+// A brood's standing at the start and the end of each day, and the season that follows them.
+fn standings(milliliters: [Int]) -> (List<(Standing, Standing)>, Season) {
+  var season = Season(1), seen = List<(Standing, Standing)>()
+  for amount in milliliters {
+    at_dawn = season.standing(season.broods[0])
+    season.bring(0, amount * 20)
+    seen.push((at_dawn, season.standing(season.broods[0])))
+    season.end_day(0)
+  }
+
+  (seen, season)
+}
+
+test "a brood that misses one day is never too far behind, and fledges as the season ends" {
+  (seen, season) = standings([60, 0, 60, 60, 60])
+  good = (Standing.short, Standing.watered)
+  expect seen == [good, (:short, :short), good, good, good]
+  expect season.last_days.map(day => day.fledged) == [0, 0, 0, 0, 1]
+}
+
+test "one that misses two is too far behind from the next dawn, though it still grows" {
+  (seen, season) = standings([0, 0, 60, 60, 60])
+  missed = (Standing.short, Standing.short)
+  behind = (Standing.too_far_behind, Standing.too_far_behind)
+  expect seen == [missed, missed, behind, behind, behind]
+  expect season.last_days.map(day => (day.grew, day.fledged))
+    == [(0, 0), (0, 0), (1, 0), (1, 0), (1, 0)]
+}
+
+test "a fledged brood is marked as that, whatever it drinks" {
+  expect standings([60, 60, 60, 60, 60]).0[4] == (:fledged, :fledged)
+}

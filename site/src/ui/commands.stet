@@ -12,6 +12,7 @@ pub table Action | label: Str                               | keys: Str {
   east           | "Steer the falcon east"                  | "right"
   open_pool      | "Open a pool where she's circling"       | "o"
   follow         | "Follow the father who's nearest to her" | "f"
+  broods         | "Show or hide the map of broods"         | "b"
   zoom_in        | "Zoom in"                                | "z"
   zoom_out       | "Zoom out"                               | "x"
   look_north     | "Look north"                             | "shift+up"
@@ -46,6 +47,7 @@ fn run(action: Action) {
     :east => world.steer_falcon(goal + vec2(nudge, 0))
     :open_pool => tools.open_pool(goal)
     :follow => world.follow_nearest(goal)
+    :broods => world.toggle_marks()
     :zoom_in => world.zoom(1.5)
     :zoom_out => world.zoom(1 / 1.5)
     :look_north => world.pan(vec2(0, -glance))

@@ -6,11 +6,15 @@ import ../rules/memory { PoolId }
 import ../sim/pool { pan_radius }
 import ../waterholes { Waterhole }
 import ../world
+import ./broods { Legend }
 
 // The middle of a label's top edge stays this far from the window's top left and bottom right
 // corners. That leaves room for the label, the heading and the toolbar, as style.css sizes them.
 const top_left_margin = vec2(80, 116)
 const bottom_right_margin = vec2(80, 126)
+
+// The legend makes the heading this much taller.
+const legend_height = 50.0
 
 const label_height = 33.0
 
@@ -32,13 +36,14 @@ pub view Heading() {
       <div><dt>"Drunk"</dt><dd>{liters(world.figures.drunk)}</dd></div>
       <div><dt>"Evaporated"</dt><dd>{liters(world.figures.evaporated)}</dd></div>
     </dl>
+    if world.marks_broods { <Legend/> }
   </header>
 }
 
 pub view PoolLabels() {
   <ul class="pool-labels" aria-label="Pools">
     for pool in world.figures.pools {
-      point = label_point(world.camera, pool.at)
+      point = label_point(world.camera, pool.at, has_legend: world.marks_broods)
       <li class="glass" style.left="{F64(point.x).round()}px" style.top="{F64(point.y).round()}px">
         <span><PoolName pool={pool.id}/>" {liters(pool.drops)}"</span>
         <small>{pool.summary()}</small>
@@ -48,7 +53,7 @@ pub view PoolLabels() {
 }
 
 // A label goes under its pool, or else over it, and stays in sight for as long as the pool does.
-fn label_point(camera: Camera, pool: Vec2) -> Vec2 {
+fn label_point(camera: Camera, pool: Vec2, has_legend: Bool = false) -> Vec2 {
   reach: F32 = pan_radius + 10
   (first, last) = (camera.point_over(pool - reach), camera.point_over(pool + reach))
   under = vec2(camera.point_over(pool).x, last.y)
@@ -58,7 +63,7 @@ fn label_point(camera: Camera, pool: Vec2) -> Vec2 {
 
   limit = camera.window - bottom_right_margin
   wanted = if under.y <= limit.y { under } else { vec2(under.x, first.y - label_height) }
-  wanted.min(limit).max(top_left_margin)
+  wanted.min(limit).max(top_left_margin + vec2(0, if has_legend { legend_height } else { 0 }))
 }
 
 // A pool's name, in the color of its fan.
