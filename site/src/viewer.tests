@@ -2,6 +2,7 @@
 import math { tau }
 import shading { Vec2, direction, vec2 }
 import test_tabs { BrowserTab, TestColor, css, open_blank_tab, wait }
+import ./sim/bird { Bird }
 import ./sim/desert { Desert }
 import ./sim/land { Land }
 
@@ -76,3 +77,13 @@ pub fn shows_pool(tab: BrowserTab, center: Vec2) -> Bool {
 pub fn is_water(color: TestColor) -> Bool { color.b > color.r + 30 and color.g > color.r + 20 }
 
 pub fn is_sand(color: TestColor) -> Bool { color.r > color.g + 40 and color.r > color.b + 40 }
+
+pub fn is_chick(color: TestColor) -> Bool {
+  color.r > 205 and 125 < color.g < 190 and color.b < 115
+}
+
+// The birds whose nests have no other near them.
+pub fn lone_birds(desert: Desert) -> List<Bird> {
+  nests = desert.birds.map(bird => bird.route.nest)
+  desert.birds.filter(bird => nests.count(nest => (nest - bird.route.nest).length() < 16) == 1)
+}

@@ -1,12 +1,13 @@
-// The nests. Each has three chicks, who run to their father when he lands. A thirsty brood calls,
-// which shows as a dark ring. At night, a nest glows in the color of its father's favorite pool.
+// The nests. Until it fledges, each brood is three chicks, who run to their father when he lands. A
+// thirsty brood calls, which shows as a dark ring. At night, a nest glows in the color of its
+// father's favorite pool.
 import gpu
 import graphics { RenderPass }
 import math { tau }
 import shading {
   Quad, Rgb, Rgba, Vec2, abs, direction, fract, mix, sin, smoothstep, srgb, transparent,
 }
-import ../rules/brood { Brood }
+import ../rules/brood { Brood, Stage }
 import ../rules/father { Father }
 import ../rules/memory { full_load }
 import ../sim/bird { Bird }
@@ -18,7 +19,7 @@ import ./light { Light }
 import ./shapes { circle }
 
 const scrape_color = srgb(0x481a14)
-const chick_color = srgb(0xdca860)
+pub const chick_color = srgb(0xdca860)
 const call_color = srgb(0x140408)
 
 const reach = 11.0
@@ -33,6 +34,8 @@ data Nest {
   huddle: F32,
   drink: F32,
   seconds_home: F32,
+  chick_size: F32,
+  is_empty: Bool,
   is_thirsty: Bool,
 }
 
@@ -61,17 +64,23 @@ fn Nest.of(bird: Bird, father: Father, brood: Brood, between: F32) -> Nest {
     },
     drink: if bird.activity is :resting { F32(bird.last_delivery) / F32(full_load) } else { 0 },
     seconds_home: seconds,
+    chick_size: chick_size(brood.stage),
+    is_empty: brood.is_fledged(),
     is_thirsty: brood.is_thirsty(),
   }
 }
 
+// How many times as long as a hatchling a chick is.
+pub fn chick_size(stage: Stage) -> F32 { 1 + 0.45 * F32(stage) }
+
 // A nest is hard to see by day, as a real one is, so that the fans and the fathers stand out.
 fn Nest.color_at(self, point: Vec2, light: Light) -> Rgba {
   distance = point.length()
+  chicks = if @is_empty { 0 } else { light.cover(@chicks(point, light.seconds)) }
   @rings(distance, light)
     .mix(light.shade(scrape_color).opaque(), 0.45 * smoothstep(scrape_radius + 1, 1.5, distance))
     .mix(@tint.opaque(), 0.7 * light.night * smoothstep(5, 0, distance).powi(2))
-    .mix(light.shade(chick_color).opaque(), light.cover(@chicks(point, light.seconds)))
+    .mix(light.shade(chick_color).opaque(), chicks)
 }
 
 // A blue ring spreads as they drink, and goes farther the more there is.
@@ -94,10 +103,15 @@ fn Nest.chicks(self, point: Vec2, seconds: F32) -> F32 {
   for k in 0..3 {
     turn = @phase * tau + F32(k) * (0.9 + fract(@phase * 17) * 0.7)
     side = direction(turn + 0.25 * sin(seconds * 1.3 + turn * 5))
-    body = side * mix(1.5 + 0.7 * sin(turn * 9), 2.5, @huddle)
-    head = body + direction(turn * 7 + sin(seconds * 2 + turn)).mix(side * -1, @huddle) * 0.6
-    nearest = min(nearest, min(circle(point, body, 0.52), circle(point, head, 0.3)))
+    body = side * (mix(1.5 + 0.7 * sin(turn * 9), 2.5, @huddle) + @chick_size - 1)
+    facing = direction(turn * 7 + sin(seconds * 2 + turn)).mix(side * -1, @huddle)
+    nearest = min(nearest, chick(point - body, facing, @chick_size))
   }
 
   nearest
+}
+
+// How far a point is outside a chick, whose body is at the origin.
+pub fn chick(point: Vec2, facing: Vec2, size: F32) -> F32 {
+  min(circle(point, Vec2.zero(), 0.52 * size), circle(point, facing * (0.6 * size), 0.3 * size))
 }

@@ -7,6 +7,7 @@ import ../sim/desert { Desert }
 import ./fans
 import ./ground
 import ./grouse
+import ./leavers
 import ./light { Light }
 import ./marks
 import ./nests
@@ -41,6 +42,7 @@ pub fn draw(
     if followed is some(id) { spotlight.draw(edit pass, desert.birds[id], between, light) }
     grouse.draw(edit pass, desert, between, light)
     if marks_broods { marks.draw(edit pass, desert, camera.pixel(), light) }
+    leavers.draw(edit pass, desert, light)
     raptor.draw(edit pass, desert.falcon, between, light)
   })
 }

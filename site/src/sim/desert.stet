@@ -2,8 +2,10 @@
 import math { tau }
 import random { Rng }
 import shading { Vec2, direction }
+import ../rules/brood { Stage, fledging_stage }
 import ../rules/ledger { Ledger }
 import ../rules/memory { PoolId, max_pools }
+import ../rules/season { days_per_season }
 import ../rules/showers { Showers }
 import ./bird { Bird }
 import ./day { Period, ticks_per_day, ticks_per_second }
@@ -30,6 +32,9 @@ pub const kept_flights = 4000
 
 pub data Flight { route: Route, pool: PoolId, is_scouting: Bool, started: Int }
 
+// A brood that left this nest at the last dawn. It flew if it had fledged, and otherwise walked.
+pub data Departure { nest: Vec2, stage: Stage }
+
 // What came of the viewer's asking for a shower.
 pub type ShowerOutcome = fell | already_raining | none_left | no_room
 
@@ -41,6 +46,7 @@ pub type Desert {
   pub readonly showers: Showers = Showers(),
   pub readonly falcon: Falcon = Falcon(),
   pub readonly flights: List<Flight> = [],
+  pub readonly departures: List<Departure> = [],
   pub readonly tick: Int = 0,
   rng: Rng,
 }
@@ -235,8 +241,22 @@ pub fn Desert.step(edit self) {
 }
 
 fn Desert.end_day(edit self) {
+  @departures = @broods_due_to_leave()
   @ledger.end_day(@showers.spent_today)
   @showers.end_day()
+}
+
+fn Desert.broods_due_to_leave(self) -> List<Departure> {
+  is_last_day = @ledger.season.day() == days_per_season
+  @birds.filter_map(bird => {
+    brood = @ledger.season.broods[bird.id]
+    is_leaving = not brood.is_fledged() and (is_last_day or brood.next_stage() == fledging_stage)
+    if is_leaving {
+      Departure { nest: bird.route.nest, stage: brood.next_stage() }
+    } else {
+      none
+    }
+  })
 }
 
 fn Desert.step_pools(edit self, period: Period) {

@@ -456,6 +456,20 @@ test "a father rests once his brood has fledged, and sets out for the next with 
   expect desert.flights.any(flight => flight.started > 5 * ticks_per_day and not flight.is_scouting)
 }
 
+test "each brood leaves once in a season: as it fledges, or else on foot at the end" {
+  var desert = desert_with([west, east], 300), left = List<(Int, Departure)>()
+  for day in 1..=6 {
+    desert.run(ticks_per_day)
+    for departure in desert.departures { left.push((day, departure)) }
+  }
+
+  fledged = desert.ledger.season.last_days.map(day => day.fledged)
+  expect left.size == 300 and 0 < fledged[3] < fledged[4] < 300
+  expect left.count(((day, brood)) => day == 4 and brood.stage == 4) == fledged[3]
+  expect left.count(((day, brood)) => day == 5 and brood.stage == 4) == fledged[4] - fledged[3]
+  expect left.count(((day, brood)) => day == 5 and brood.stage < 4) == 300 - fledged[4]
+}
+
 // ## The viewer's showers
 
 test "the viewer has two showers, and then one more each dawn, up to three" {

@@ -1,7 +1,7 @@
 import shading { Vec2, vec2 }
 import test_tabs { BrowserTab, TestColor, css }
 import ../sim/desert { Desert }
-import ../viewer { color_of, let_pass, open_desert, opening_scene }
+import ../viewer { color_of, let_pass, lone_birds, open_desert, opening_scene }
 
 with test_tabs
 
@@ -62,12 +62,8 @@ fn is_near(color: TestColor, wanted: (Int, Int, Int)) -> Bool {
 
 // Looks at three nests of each kind, which stand clear of their neighbors.
 fn check_marks(tab: BrowserTab, desert: Desert) {
-  nests = desert.birds.map(bird => bird.route.nest)
   for kind in 0..4 {
-    lone = desert.birds.filter(
-      bird => kind_of(desert, bird.id) == kind
-        and nests.count(nest => (nest - bird.route.nest).length() < 16) == 1
-    )
+    lone = lone_birds(desert).filter(bird => kind_of(desert, bird.id) == kind)
     for bird in lone[..3] {
       covered = probes.map(probe => is_near(color_of(tab, bird.route.nest + probe), colors[kind]))
       expect covered.map(is_covered => if is_covered { "#" } else { "." }).join("") == shapes[kind]
