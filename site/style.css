@@ -27,8 +27,8 @@ canvas { position: fixed; inset: 0; width: 100%; height: 100%; touch-action: non
 .tally dd, .legend dd { margin: 0; font-size: 1rem; white-space: nowrap; }
 .legend { background: rgb(30 10 8 / 0.94); }
 .legend dd { display: flex; align-items: center; gap: 0.3rem; }
-.legend svg { width: 1rem; height: 1rem; fill: currentColor; }
-.legend path { fill: none; stroke: currentColor; stroke-width: 4.5; stroke-linecap: round; stroke-linejoin: round; }
+.mark { flex: none; width: 1rem; height: 1rem; fill: currentColor; }
+.mark path { fill: none; stroke: currentColor; stroke-width: 4.5; stroke-linecap: round; stroke-linejoin: round; }
 .wet { color: #7cf0ff; }
 
 .pool-labels { position: fixed; inset: 0; margin: 0; padding: 0; overflow: hidden; list-style: none; pointer-events: none; }
@@ -47,6 +47,9 @@ main:has(.legend) .pool-labels li { background: rgb(30 10 8 / 0.88); }
 .father progress { width: 100%; min-width: 0; }
 
 .guide { width: 46rem; background: #2a100c; max-width: calc(100vw - 2rem); }
+.guide h3 { margin: 0; font-size: 0.95rem; }
+.guide .marks { padding: 0; }
+.guide .marks li { display: flex; align-items: center; gap: 0.5rem; }
 
 .record { width: 32rem; background: #2a100c; max-width: calc(100vw - 1rem); font-variant-numeric: tabular-nums; }
 .record h3 { margin: 0 0 0.4rem; font-size: 0.95rem; }

@@ -28,10 +28,11 @@ pub view Legend() {
   </dl>
 }
 
-view Mark(standing: Standing) {
+pub view Mark(standing: Standing) {
   hex = marks.hex_of(standing)
 
   <svg
+    class="mark"
     viewBox="-12 -12 24 24"
     aria-hidden="true"
     style.color="rgb({hex >> 16} {(hex >> 8) & 255} {hex & 255})"
