@@ -58,18 +58,8 @@ main:has(.legend) .pool-labels li { background: rgb(30 10 8 / 0.88); }
 .record th, .record td { height: auto; padding: 0.3rem 0 0.3rem 0.5rem; background: #2a100c; }
 .record tr > :first-child { padding-left: 0; text-align: left; }
 
-/* In a narrow window, the card would cover the buttons. */
-@media (max-width: 78rem) { .father { bottom: 6.2rem; } }
-
-/* The heading is one column. The buttons stay in one row, with their names under their icons. */
-@media (max-width: 40rem) {
-  .heading { grid-template-columns: 1fr; }
-  .toolbar, .toolbar .segmented { gap: 0; padding: 0; }
-  .toolbar { padding: 0.2rem; }
-  .toolbar .named { position: relative; flex-direction: column; gap: 0.1rem; width: 2.8rem; min-width: 0; height: 2.6rem; min-height: 0; padding: 0; font-size: 0.68rem; line-height: 1; }
-  .toolbar > .icon { width: 2.4rem; min-width: 0; height: 2.6rem; min-height: 0; }
-  .showers { position: absolute; top: 0.05rem; right: -0.1rem; }
-}
+/* In a narrow window, the card would cover the buttons, and in a short one, the heading. */
+@media (max-width: 82rem) { .father { bottom: 6.2rem; max-height: calc(100dvh - 10.5rem); overflow-y: auto; } }
 
 @media (max-width: 48rem) {
   .heading h1 { font-size: 1.3rem; }
@@ -77,4 +67,18 @@ main:has(.legend) .pool-labels li { background: rgb(30 10 8 / 0.88); }
   .tally, .legend { padding-block: 0.2rem; }
   .tally div { min-width: 0; }
   .tally dd, .legend dd { font-size: 0.85rem; }
+
+  /* The buttons stay in one row, with their names under their icons. */
+  .toolbar { gap: 0; padding: 0.2rem; }
+  .toolbar .segmented { gap: 0; padding: 0; }
+  .toolbar .named { position: relative; flex-direction: column; gap: 0.1rem; width: 2.8rem; min-width: 0; height: 2.6rem; min-height: 0; padding: 0; font-size: 0.68rem; line-height: 1; }
+  .toolbar > .icon { width: 2.4rem; min-width: 0; height: 2.6rem; min-height: 0; }
+  .showers { position: absolute; top: 0.05rem; right: -0.1rem; }
+}
+
+/* The heading is one column, and a message goes under it if it would cover the card. */
+@media (max-width: 40rem) {
+  .heading { grid-template-columns: 1fr; }
+  .father { max-height: calc(100dvh - 16.5rem); }
+  main:has(.father) .toasts { --toasts-inset: 10.2rem 1rem auto auto; }
 }

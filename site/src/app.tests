@@ -327,3 +327,57 @@ test "on a phone, everything fits and nothing overlaps" {
     expect not boxes[..index].any(other => other.overlaps(box))
   }
 }
+
+// Everything that matches is in the window, and none of it covers any other.
+fn check_fit(tab: BrowserTab, target: Str, count: Int, width: Int, height: Int) {
+  boxes = tab.bounding_boxes(css(target))
+  expect boxes.size == count
+  for index, box in boxes {
+    expect 0.0 <= box.x <= F64(width) - box.width and 0.0 <= box.y <= F64(height) - box.height
+    expect not boxes[..index].any(other => other.overlaps(box))
+  }
+}
+
+test "on a phone, the map, a father's card and the record fit, and every button can be reached" {
+  set_time_limit(15m)
+  (width, height) = each((390, 844), (360, 640), (667, 340))
+  tab = open_desert(width: width, height: height, has_touch: true)
+  for button in [
+    "Broods",
+    "Falcon",
+    "Follow",
+    css(".named", text: "Pool 2 showers"),
+    "Pause",
+    "Hurry",
+  ] {
+    tab.tap(button)
+  }
+
+  // As the season ends, the figures are long, he knows several pools, and the notice is up.
+  tab.press("f")
+  wait(97s)
+  check_fit(
+    tab,
+    ".heading hgroup, .tally, .legend, .father, .hint, .toolbar, .toast",
+    7,
+    width,
+    height,
+  )
+  check_fit(tab, ".toolbar button, .father button", 9, width, height)
+  tab.tap("Dismiss")
+
+  tab.tap("Season")
+  check_fit(tab, ".record", 1, width, height)
+  (record, cells) = (tab.bounding_box(css(".record")), tab.bounding_boxes(css("th, td")))
+  expect cells.size == 30 and not tab.overflows_horizontally(css(".record"))
+  expect cells.all(cell => record.x < cell.x < record.x + record.width - 20.0 - cell.width)
+  tab.tap("Close")
+
+  tab.tap("Field guide")
+  check_fit(tab, ".guide", 1, width, height)
+  expect not tab.overflows_horizontally(css(".guide"))
+  tab.tap("Close")
+
+  tab.tap("Stop following")
+  expect tab.count(css(".father")) == 0
+}

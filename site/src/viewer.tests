@@ -13,8 +13,14 @@ const pixels_per_unit = 0.6928
 // A tab that has drawn its first frame, before the desert has moved on from its opening scene.
 // A bird is only a few pixels long, so a test that looks at one asks for a sharper screen.
 // The helpers below only suit a window of the usual size.
-pub fn open_desert(pixel_ratio: F64 = 1.0, width: Int = 960, height: Int = 600) -> BrowserTab {
+pub fn open_desert(
+  pixel_ratio: F64 = 1.0,
+  width: Int = 960,
+  height: Int = 600,
+  has_touch: Bool = false,
+) -> BrowserTab {
   tab = open_blank_tab()
+  if has_touch { tab.add_touch_screen() }
   tab.add_gpu()
   tab.resize(width, height, pixel_ratio)
   tab.visit("/")

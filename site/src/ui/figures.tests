@@ -88,3 +88,17 @@ test "a label doesn't stay behind when its pool is out of sight" {
   expect label_point(camera, vec2(200, 0)).x == 880
   expect label_point(camera, vec2(300, 0)).x > 1100 and label_point(camera, vec2(0, 200)).y > 600
 }
+
+test "a label moves down to clear the legend" {
+  set_time_limit(10m)
+  (width, height) = each((960, 600), (390, 844))
+  tab = open_desert(width: width, height: height)
+  tab.point_at(css("canvas"), F64(width) - 50.0, 2.0)
+  tab.pointer_down()
+  tab.pointer_up()
+  label = tab.bounding_boxes(css(".pool-labels li"))[3]
+  tab.press("b")
+  legend = tab.bounding_box(css(".legend"))
+  expect legend.overlaps(label)
+  expect not tab.bounding_boxes(css(".pool-labels li")).any(moved => legend.overlaps(moved))
+}
