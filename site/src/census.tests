@@ -83,3 +83,18 @@ test "both are 0% once every brood has fledged" {
   counted = Census.of(desert)
   expect counted.thirsty == 0 and counted.pools.all(pool => pool.share == 0)
 }
+
+test "the legend's four counts add up to 1,600, all through a season" {
+  set_time_limit(5m)
+  var desert = Desert.opening_scene(Land(1.6)), seen = Set<Standing>()
+  while desert.ledger.season.number == 1 {
+    for _ in 0..5 { desert.step() }
+    standings = Census.of(desert).standings
+    expect standings.sum(((_, count)) => count) == 1600
+    for (standing, count) in standings {
+      if count > 0 { seen.add(standing) }
+    }
+  }
+
+  expect seen.size == 4
+}

@@ -520,3 +520,140 @@ test "a shower that's spent on a pan just before its burial still fills it" {
   desert.run(2 * shower_ticks)
   expect desert.pools[0].at == west and desert.ledger.pools[0] == 5_000_000
 }
+
+// ## Against a plain model
+
+// The ticket's rules, worked out from nothing but the birds' landings and what came of each tap.
+data Model {
+  stages: List<Int>,
+  water: List<Int>,
+  rows: List<season.Day> = [],
+  best: Int = 0,
+  held: Int = 2,
+  spent: Int = 0,
+  drunk_at_dawn: Int = 0,
+}
+
+fn Model.new(nests: Size) -> Model {
+  Model { stages: List.filled(nests, 0), water: List.filled(nests, 0) }
+}
+
+fn Model.tap(edit self, edit desert: Desert, place: Vec2) {
+  raining = desert.pools.count(pool => pool.rain_ticks > 0)
+  has_fallen = desert.spend_shower(place) is :fell
+  expect desert.pools.count(pool => pool.rain_ticks > 0)
+    == raining + (if has_fallen { 1 } else { 0 })
+  if has_fallen { (@held, @spent) = (@held - 1, @spent + 1) }
+  expect desert.showers.held == @held
+}
+
+fn Model.step(edit self, edit desert: Desert) {
+  was_out = desert.birds.map(bird => bird.activity is not :resting)
+  desert.step()
+  for id, bird in desert.birds {
+    if was_out[id] and bird.activity is :resting { @water[id] += bird.last_delivery }
+    if bird.has_just_set_out() { expect @stages[id] < 4 }
+  }
+
+  if desert.tick % 1600 == 0 { @pass_dawn(desert.ledger.drunk) }
+  now = desert.ledger.season
+  expect now.broods.all(brood => brood.stage < 4 or not brood.is_thirsty())
+  for id, brood in now.broods {
+    expect (brood.stage, brood.water) == (@stages[id], @water[id])
+  }
+
+  expect now.last_days + now.days == @rows[max(@rows.size / 5 - 1, 0) * 5..]
+  expect (now.number, now.most_fledged, desert.showers.held) == (@rows.size / 5 + 1, @best, @held)
+}
+
+fn Model.pass_dawn(edit self, drunk: Int) {
+  expect @water.sum() == drunk - @drunk_at_dawn
+  var grew = 0
+  for id, edit stage in @stages {
+    if stage < 4 and @water[id] >= 1200 { (stage, grew) = (stage + 1, grew + 1) }
+  }
+
+  fledged = @stages.count(stage => stage == 4)
+  @rows.push(season.Day {
+    number: @rows.size % 5 + 1,
+    drunk: @water.sum(),
+    grew,
+    fledged,
+    showers_spent: @spent,
+  })
+
+  (@best, @held, @spent, @drunk_at_dawn) = (max(@best, fledged), min(@held + 1, 3), 0, drunk)
+  @water.fill(0)
+  if @rows.size % 5 == 0 { @stages.fill(0) }
+}
+
+test "the broods, the record and the showers agree with the model, whatever the viewer does" (
+  meddling: List<Meddling>,
+) {
+  set_time_limit(5m)
+  var desert = desert_with([west], 12), model = Model(12)
+  for act in meddling {
+    match act {
+      :rain(x, y) => model.tap(edit desert, vec2(F32(x), F32(y)) * 6)
+      :steer(x, y) => desert.steer_falcon(vec2(F32(x), F32(y)) * 6)
+      :wait(ticks) => for _ in 0..4 * Int(ticks) { model.step(edit desert) }
+    }
+  }
+
+  while model.rows.size < 6 { model.step(edit desert) }
+}
+
+test "they agree too when fathers are still flying home at dawn, through three seasons" {
+  set_time_limit(5m)
+  var desert = Desert(1, Land(2.4), 300), model = Model(300), late_deliveries = 0
+  while model.rows.size < 15 {
+    // The first pool opens in a corner as the morning ends, so the farthest fathers are out all
+    // night.
+    if desert.tick % 1600 == 1000 { model.tap(edit desert, vec2(-840, -350)) }
+    model.step(edit desert)
+
+    // Nobody who set out today could be home yet.
+    if desert.tick % 1600 == 50 { late_deliveries += model.water.count(drops => drops > 0) }
+  }
+
+  expect late_deliveries > 0
+}
+
+// ## Whether tending does any good
+
+// Where a shower would reach the most broods that can still fledge, and are far from water or fell
+// short yesterday.
+fn Desert.neediest_place(self, fell_short: [Bool]) -> Vec2 {
+  wet = @pools.filter(pool => pool.rain_ticks > 0 or pool.radius > 30)
+  needy = @birds
+    .filter(bird => {
+      distance =
+        wet.map(pool => (pool.at - bird.route.nest).length().to_int_clamped()).min() else 999
+      @ledger.season.standing(@ledger.season.broods[bird.id]) is :short
+        and distance > (if fell_short[bird.id] { 150 } else { 250 })
+    })
+    .map(bird => bird.route.nest)
+  needy.max_by(place => needy.count(nest => (nest - place).length() < 200)) else Vec2.zero()
+}
+
+// How many fledge in the first season.
+fn fledged_from(land: Land, is_tended: Bool) -> Int {
+  var desert = Desert.opening_scene(land), fell_short = List.filled(1600, false)
+  while desert.ledger.season.number == 1 {
+    while is_tended and desert.showers.held > 0 {
+      if desert.spend_shower(desert.neediest_place(fell_short)) is not :fell { break }
+    }
+
+    desert.run(ticks_per_day - 1 - desert.tick % ticks_per_day)
+    fell_short = desert.ledger.season.broods.map(brood => brood.water < 1200)
+    desert.step()
+  }
+
+  desert.ledger.season.last_days[4].fledged
+}
+
+test "many more fledge if each shower is spent among the broods that need it" {
+  set_time_limit(5m)
+  land = Land(each(F32(1.6), 0.46))
+  expect fledged_from(land, true) > fledged_from(land, false) + 400
+}
