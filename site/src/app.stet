@@ -5,6 +5,8 @@ import extra/gestures
 import widgets/toasts
 import widgets/tooltips
 import ./rules/ledger { Ledger }
+import ./rules/season { Season }
+import ./rules/showers { Showers }
 import ./sim/bird { Bird }
 import ./sim/desert { Desert }
 import ./sim/pool { Pool }
@@ -43,6 +45,16 @@ claim never uses Ledger.dry_feathers except [Bird.step]
 claim never uses Ledger.bury except [Desert.bury_pan]
 claim never uses Bird.take_place except [Desert.give_out_places]
 claim never uses Ledger.new except [Desert.opening_scene]
+
+// Only a father's arrival feeds a brood, and only dawn makes it grow, replaces it or brings the
+// viewer a shower. Only the opening scene starts the seasons or the showers afresh.
+claim never uses Season.feed except [Ledger.arrive]
+claim never uses Ledger.end_day except [Desert.end_day]
+claim never uses Showers.end_day except [Desert.end_day]
+claim never uses Desert.end_day except [Desert.step]
+claim never uses Ledger.begin_first_season except [Desert.opening_scene]
+claim never uses Showers.new except [Desert.opening_scene]
+claim never uses Showers.spend except [Desert.spend_shower]
 
 // Pools and birds take no extra turns, and only waking puts off a father's departure.
 claim never uses Pool.step except [Desert.step_pools]

@@ -210,6 +210,9 @@ pub fn Ledger.arrive(edit self, father: Size) -> Load {
 pub fn Ledger.end_day(edit self, showers_spent: Int) {
   claim self == Ledger { ..old self, season: @season, drunk_at_dawn: @drunk }
 
+  // The day's row has just what `drunk` rose by.
+  claim @season.latest_day()?.drunk == some(@drunk - old @drunk_at_dawn)
+
   @season.end_day(showers_spent)
   @drunk_at_dawn = @drunk
 }

@@ -78,7 +78,7 @@ test "a father finishes the trip that he's on as his brood fledges, and starts n
     ledger.end_day(0)
   }
 
-  expect ledger.arrive(0) == 20 and ledger.drunk == 4820 and ledger.season.drunk_today() == 20
+  expect ledger.arrive(0) == 20 and ledger.drunk == 4820 and ledger.season.broods[0].water == 20
   expect ledger.season.broods[0].is_fledged() and not ledger.season.broods[0].is_thirsty()
   ledger.set_out(0, each(none, some(1)))
   expect ledger.fathers[0].trip is none

@@ -35,63 +35,84 @@ pub fn Season.new(nest_count: Size) -> Season {
 // A season's first day is number 1.
 pub fn Season.day(self) -> Int { @days.size + 1 }
 
-pub fn Season.drunk_today(self) -> Int { @broods.sum(brood => brood.water) }
+pub spec fn Season.latest_day(self) -> Day? {
+  if @days.is_empty() { @last_days.last() } else { @days.last() }
+}
+
+pub spec fn Season.drunk_today(self) -> Int { @broods.sum(brood => brood.water) }
 
 // How one of its broods is doing, which is the first of the four that fits.
 pub fn Season.standing(self, brood: Brood) -> Standing {
+  // It's too far behind just when it has missed two days, since it has only one to spare.
+  spec missed = @day() - 1 - brood.stage
+  claim (result is :fledged) == (brood.stage == 4)
+  claim (result is :too_far_behind) == (brood.stage < 4 and missed >= 2)
+  claim (result is :watered) == (brood.will_grow() and missed < 2)
+
   days_left = days_per_season - @days.size
   if brood.is_fledged() { return :fledged }
   if brood.stage + days_left < fledging_stage { return :too_far_behind }
   if brood.water >= daily_need { :watered } else { :short }
 }
 
+// Whether it's the same day of the same season, with the same record and as many broods.
+pub spec fn Season.has_same_record(self, before: Season) -> Bool {
+  self == Season { ..before, broods: @broods } and @broods.size == before.broods.size
+}
+
 // Whether one brood has drunk these drops, and nothing else has changed.
 pub spec fn Season.has_fed(self, nest: Size, drops: Int, before: Season) -> Bool {
-  self == Season { ..before, broods: @broods }
-    and @broods.size == before.broods.size
-    and every id, was in before.broods {
-      if id == nest {
-        @broods[id].water == was.water + drops and @broods[id].stage == was.stage
-      } else {
-        @broods[id] == was
-      }
+  @has_same_record(before) and every id, was in before.broods {
+    if id == nest {
+      @broods[id].water == was.water + drops and @broods[id].stage == was.stage
+    } else {
+      @broods[id] == was
     }
+  }
 }
 
 pub fn Season.feed(edit self, nest: Size, drops: Load) {
   require nest < @broods.size
-  claim @has_fed(nest, drops, old self)
+  claim @has_fed(nest, drops, old self) and @drunk_today() == old @drunk_today() + drops
 
   @broods[nest].drink(drops)
 }
 
 // Grows the broods, and writes the day's row. After the fifth, every nest has a new brood.
 pub fn Season.end_day(edit self, showers_spent: Int) {
-  spec row = Day {
-    number: old @day(),
-    drunk: old @drunk_today(),
-    grew: (old @broods).count(brood => brood.will_grow()),
-    fledged: (old @broods).count(brood => brood.next_stage() == 4),
-    showers_spent,
-  }
+  claim @latest_day() is some(row)
+    and row.number == old @day()
+    and row.drunk == old @drunk_today()
+    and row.grew == (old @broods).count(brood => brood.will_grow())
+    and row.fledged == (old @broods).count(brood => brood.next_stage() == 4)
+    and row.showers_spent == showers_spent
+    and @most_fledged == max(old @most_fledged, row.fledged)
 
-  claim @drunk_today() == 0 and @broods.size == old @broods.size
-  claim @most_fledged == max(old @most_fledged, row.fledged)
+  claim @broods.size == old @broods.size and every brood in @broods { brood.water == 0 }
   claim if old @day() < 5 {
     @number == old @number
-      and @days == old @days + [row]
+      and @day() == old @day() + 1
+      and @days[..@days.size - 1] == old @days
       and @last_days == old @last_days
       and every id, was in old @broods { @broods[id].stage == was.next_stage() }
   } else {
     @number == old @number + 1
       and @days.is_empty()
-      and @last_days == old @days + [row]
+      and @last_days.size == 5
+      and @last_days[..4] == old @days
       and every brood in @broods { brood == Brood() }
+  }
+
+  // The map never gives up on a brood that goes on to fledge.
+  claim every id, was in old @broods {
+    if (old self).standing(was) is :too_far_behind {
+      was.next_stage() < 4 and (@day() == 1 or @standing(@broods[id]) is :too_far_behind)
+    }
   }
 
   day = Day {
     number: @day(),
-    drunk: @drunk_today(),
+    drunk: @broods.sum(brood => brood.water),
     grew: @broods.count(brood => brood.will_grow()),
     fledged: @broods.count(brood => brood.next_stage() == fledging_stage),
     showers_spent,

@@ -80,6 +80,11 @@ pub spec fn Bird.has_moved_on(self, before: Bird, period: Period, has_goal: Bool
   }
 }
 
+// The drops that he has brought home, if he has landed at his nest since he was `before`.
+pub spec fn Bird.delivered_since(self, before: Bird) -> Int {
+  if before.activity is :flying_home and @activity is :resting { @last_delivery } else { 0 }
+}
+
 // Fathers wake at different times, or they'd all reach the water together.
 pub fn Bird.wake(edit self, edit rng: Rng) { @rest_ticks = rng.below(11 * ticks_per_second) }
 
@@ -121,7 +126,7 @@ pub fn Bird.step(
   spec has_chicks = not old ledger.season.broods[@id].is_fledged()
   spec has_goal = was.memory.favorite() is not none or (old pools).any(pool => not pool.is_dry())
   claim @has_moved_on(old self, period, has_chicks and has_goal)
-  claim if old @activity is :resting and not has_chicks { @activity is :resting }
+  claim if was.trip is none and not has_chicks { ledger.fathers[@id].trip is none }
   claim if old @is_on_time() { @is_on_time() }
 
   // His chicks drink only as his flight home ends, and no more than he soaked up.
@@ -130,6 +135,9 @@ pub fn Bird.step(
   } else {
     ledger.drunk == old ledger.drunk and @last_delivery == old @last_delivery
   }
+
+  // Only his own brood drinks, and no brood grows.
+  claim ledger.season.has_fed(@id, @delivered_since(old self), old ledger.season)
 
   @was_at = @at
   @ticks += 1

@@ -95,6 +95,27 @@ pub fn Desert.opening_scene(land: Land) -> Desert {
 
 // The viewer's shower, which costs one of theirs if it falls, and otherwise changes nothing.
 pub fn Desert.spend_shower(edit self, place: Vec2) -> ShowerOutcome {
+  claim @ledger == old @ledger
+  claim if result is :fell {
+    @showers.held == old @showers.held - 1
+      and @showers.spent_today == old @showers.spent_today + 1
+      and any id in 0..max_pools { @has_started_one_shower(id, old self) }
+  } else {
+    @showers == old @showers and pool.have_same_showers(@pools, old @pools)
+  }
+
+  // It's only refused for a reason that's true.
+  claim if result is :none_left { old @showers.held == 0 }
+  claim if result is :no_room {
+    every id in 0..max_pools {
+      any pool in @pools { pool.id == id }
+    }
+  }
+
+  claim if result is :already_raining {
+    (old self).pool_near((old @land).confine(place)) is some(id) and (old self).is_raining_on(id)
+  }
+
   if @pool_near(@land.confine(place)) is some(id)
       and @pools.any(pool => pool.id == id and pool.rain_ticks > 0) {
     return :already_raining
@@ -107,6 +128,16 @@ pub fn Desert.spend_shower(edit self, place: Vec2) -> ShowerOutcome {
   :fell
 }
 
+// Whether a whole shower has begun on this pool, which had none, and on no other.
+spec fn Desert.has_started_one_shower(self, id: PoolId, before: Desert) -> Bool {
+  not before.is_raining_on(id)
+    and (any pool in @pools { pool.id == id and pool.rain_ticks == shower_ticks })
+    and every pool in @pools {
+      pool.id == id
+        or any was in before.pools { was.id == pool.id and was.rain_ticks == pool.rain_ticks }
+    }
+}
+
 // Sends a free shower, which opens a pool or refills the one that's there. Returns none if it would
 // have opened one too many.
 pub fn Desert.rain_at(edit self, place: Vec2) -> PoolId? {
@@ -115,7 +146,7 @@ pub fn Desert.rain_at(edit self, place: Vec2) -> PoolId? {
     any pool in @pools { pool.id == id and pool.rain_ticks == shower_ticks }
   }
 
-  claim @has_started_only_whole_showers(old self)
+  claim @has_started_only_whole_showers(old self) and @has_kept_showers(old self, 0)
 
   site = @land.confine(place)
   if @pool_near(site) is some(id) {
@@ -172,6 +203,8 @@ pub fn Desert.steer_falcon(edit self, place: Vec2) {
 }
 
 fn Desert.fly_falcon(edit self) {
+  claim @has_same_homecomers(old self)
+
   is_raid_due = @tick % ticks_per_day == raid_starts_at and not @falcon.is_hunting()
   if is_raid_due and @busiest_pool() is some(pool) { @falcon.send(pool.at, raid_ticks) }
 
@@ -202,6 +235,23 @@ spec fn Desert.has_started_only_whole_showers(self, before: Desert) -> Bool {
   }
 }
 
+// Whether each pool that was under a shower is still there, and has as much of that left, less
+// `ticks`.
+spec fn Desert.has_kept_showers(self, before: Desert, ticks: Int) -> Bool {
+  every was in before.pools {
+    was.rain_ticks == 0 or any pool in @pools {
+      pool.id == was.id and pool.rain_ticks >= was.rain_ticks - ticks
+    }
+  }
+}
+
+// Whether the same birds are flying home.
+spec fn Desert.has_same_homecomers(self, before: Desert) -> Bool {
+  @birds.size == before.birds.size and every id, was in before.birds {
+    (@birds[id].activity is :flying_home) == (was.activity is :flying_home)
+  }
+}
+
 pub fn Desert.step(edit self) {
   // Water enters only by a shower, and only a pool that's under one rises.
   claim if @ledger.supplied != old @ledger.supplied { old @is_raining() or @is_raining() }
@@ -219,6 +269,34 @@ pub fn Desert.step(edit self) {
 
   // It always rains as night falls on a desert that's short of water.
   claim if Period.night.begins(old @tick) and old @is_short_of_water() { @is_raining() }
+
+  // No shower is cut short, even by a burial.
+  claim @has_kept_showers(old self, 1)
+
+  // A brood drinks just what its own father brings home. It grows only at dawn, by one stage if it
+  // has had 60 ml that day and hasn't fledged. After the fifth day, a new one takes its place.
+  claim @birds.size == old @birds.size and every id, was in old @ledger.season.broods {
+    water = was.water + @birds[id].delivered_since((old @birds)[id])
+    brood = @ledger.season.broods[id]
+    if not Period.dawn.begins(@tick) {
+      brood.stage == was.stage and brood.water == water
+    } else if old @ledger.season.day() < 5 {
+      brood.stage == min(was.stage + (if water >= 60 * 20 { 1 } else { 0 }), 4) and brood.water == 0
+    } else {
+      brood.stage == 0 and brood.water == 0
+    }
+  }
+
+  // The day turns at each dawn and at no other time, and that's all that changes the viewer's
+  // showers.
+  claim if Period.dawn.begins(@tick) {
+    @ledger.season.day() == (old @ledger.season.day()) % 5 + 1
+      and @ledger.season.latest_day()?.showers_spent == some(old @showers.spent_today)
+      and @showers.held == min(old @showers.held + 1, 3)
+      and @showers.spent_today == 0
+  } else {
+    @ledger.season.has_same_record(old @ledger.season) and @showers == old @showers
+  }
 
   // The clock goes on, every pool and bird has one turn, and the birds wake only at dawn.
   claim @tick == old @tick + 1
@@ -281,6 +359,13 @@ fn Desert.step_birds(edit self, period: Period) {
     @birds[id].has_moved_on(was, period, has_goal)
   }
 
+  claim @ledger.season.has_same_record(old @ledger.season)
+  claim every id, was in old @ledger.season.broods {
+    brood = @ledger.season.broods[id]
+    brood.stage == was.stage
+      and brood.water == was.water + @birds[id].delivered_since((old @birds)[id])
+  }
+
   for turn, edit bird in @birds {
     invariant every id in turn..@birds.size { @ledger.fathers[id] == (old @ledger).fathers[id] }
 
@@ -289,6 +374,8 @@ fn Desert.step_birds(edit self, period: Period) {
 }
 
 fn Desert.wake_birds(edit self) {
+  claim @has_same_homecomers(old self)
+
   for edit bird in @birds { bird.wake(edit @rng) }
 }
 
@@ -310,7 +397,8 @@ fn Desert.record_flights(edit self) {
 // Sand covers the old pans, and rain keeps a desert that nobody tends from drying out for good.
 fn Desert.pass_night(edit self) {
   claim @ledger.has_gained_nothing(old @ledger)
-  claim @has_started_only_whole_showers(old self)
+  claim @has_started_only_whole_showers(old self) and @has_kept_showers(old self, 0)
+  claim @has_same_homecomers(old self)
   claim if old @is_short_of_water() {
     any pool in @pools { pool.rain_ticks == shower_ticks }
   }
@@ -332,6 +420,7 @@ fn Desert.is_short_of_water(self) -> Bool { @pools.sum(pool => pool.places()) < 
 fn Desert.bury_pan(edit self, index: Size) {
   claim @ledger.has_gained_nothing(old @ledger)
   claim every pool in @pools { pool.rain_ticks == 0 or (old self).is_raining_on(pool.id) }
+  claim if old @pools[index].rain_ticks == 0 { @has_kept_showers(old self, 0) }
 
   id = @pools[index].id
   if not @ledger.bury(id) { return }
@@ -349,6 +438,8 @@ fn Desert.thirstiest_place(edit self) -> Vec2 {
 
 // Each free place at a shore goes to whoever landed there first.
 fn Desert.give_out_places(edit self) {
+  claim @has_same_homecomers(old self)
+
   var free = List.filled(max_pools, 0), queue = List<(Size, PoolId)>()
   for pool in @pools { free[pool.id] = pool.places() }
   for bird in @birds {

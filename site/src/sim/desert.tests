@@ -436,7 +436,7 @@ test "the opening scene is on the first day, and no brood counts the day before"
   season = desert.ledger.season
   expect (season.number, season.day()) == (1, 1)
   expect season.broods.all(brood => brood.stage == 0 and brood.water <= 1000)
-  expect 0 < season.drunk_today() < desert.ledger.drunk / 2
+  expect 0 < season.broods.sum(brood => brood.water) < desert.ledger.drunk / 2
 }
 
 test "a father rests once his brood has fledged, and sets out for the next with what he knew" {

@@ -14,6 +14,8 @@ pub const burial_ticks = 10 * ticks_per_second
 
 const places_per_radius = 3.6
 
+type ShowerTicks = Size where it <= shower_ticks
+
 // `seed` sets its shape. `radius` is the water's, which follows the ledger. `usual_load` is how
 // wet fathers have lately been as they left, which others can see.
 pub type Pool {
@@ -23,7 +25,7 @@ pub type Pool {
   pub readonly radius: F32 = 0,
   pub readonly widest_radius: F32 = 0,
   pub readonly usual_load: F32 = F32(full_load),
-  pub readonly rain_ticks: Size = shower_ticks,
+  pub readonly rain_ticks: ShowerTicks = shower_ticks,
   pub readonly dry_ticks: Int = 0,
 }
 
@@ -66,6 +68,7 @@ pub fn Pool.step(edit self, edit ledger: Ledger, period: Period) {
 
   claim @id == old @id and ledger.has_same_pools_except(@id, old ledger)
   claim ledger.fathers == old ledger.fathers and ledger.drunk == old ledger.drunk
+  claim ledger.season == old ledger.season
 
   if @rain_ticks > 0 {
     // Each tick of a shower brings an even share of what's missing, so the last leaves it full.
