@@ -1,10 +1,12 @@
 # Water Carried in Feathers
 
-A red desert from above, drawn in the browser by WebGPU. Each morning, 1,600 male sandgrouse fly to a few shrinking pools, soak their breast feathers, and race home to their chicks. A queue or a falcon cuts the soak short, and feathers dry all the way home. Each father remembers what reached the nest, and changes his commute. Their latest 4,000 flights draw pale fans, which show how the desert is divided among its waterholes.
+A red desert from above, drawn in the browser by WebGPU. Each morning, 1,600 male sandgrouse fly to a few shrinking pools, soak their breast feathers, and race home to their chicks. A queue or a falcon cuts the soak short, and feathers dry all the way home. Each father remembers what reached the nest, and changes his commute. Their latest 4,000 flights draw pale fans, which show how the desert is divided among its waterholes. You have a few showers, and five days in which to get the chicks fledged.
 
-- **Pool.** Tap the sand to open a pool, or tap a pool to refill it. There's room for nine. Dark rings are thirsty broods, so try one there.
+- **Pool.** Spend a shower: tap the sand to open a pool, or tap on or near a pool to refill it. There's room for nine. Dark rings are thirsty broods, so try one there.
 - **Falcon.** Tap or drag to steer her. Keep her over a shore, and watch its fan thin out.
-- **Follow.** Tap a father to see his route, his water and what he remembers.
+- **Follow.** Tap a father to see his route, his water, his brood and what he remembers.
+- **Broods,** or the key B, dims the fans and marks who needs help.
+- **Season** opens the record of each day.
 
 Scroll or pinch to zoom, and drag or press Shift and an arrow to look around. The toolbar also has a pause, a hurry, and a field guide that lists the keys. A day lasts 80 seconds. Left alone, the falcon raids the busiest pool each morning, sand covers dry pans, and when water is scarce a night shower opens a pool, or refills the lowest if there's no room.
 
@@ -21,39 +23,43 @@ A season is five days, from dawn to dawn, and each gives every nest a new brood.
 - **Who needs help.** The map marks each nest as the first of these that fits: fledged, too far behind to fledge this season, has had its 60 ml today, or still short. A fledged brood never calls, and is left out of the thirsty figure and the pools' shares.
 - **The record** has a row for each finished day of this season and the last, and the most that any season has fledged. A notice gives each season's count as it ends.
 
-Three rules must always hold.
-
-- Until it fledges, a brood grows one stage for each day on which its own father brought it 60 ml, and in no other way.
-- Each day, what the broods drink adds up to just what Drunk rises by. No drop counts for two broods or two days.
-- None of the viewer's showers falls without being spent, and none is spent without falling.
-
 ## Its rules
 
 The spec's rules are **proved** of the ledger in site/src/rules, which counts whole drops. No other module can write its fields.
 
 - **Every drop is in a pool, in feathers, drunk or evaporated.** Those four add up to all that has been poured into pools, and none is ever negative.
-- **Apart from marked scouting trips, a father chooses the pool with his best remembered delivery.** A tie goes to the lower number. When he's sent out, he does go if he knows any pool, and a scout goes to the pool that he was given. What he remembers of a pool is just what his chicks got from his last trip there. He keeps that until his next trip there, or until the pool is buried.
+- **Apart from marked scouting trips, a father chooses the pool with his best remembered delivery.** A tie goes to the lower number. When he's sent out, he does go if he knows any pool and his brood hasn't fledged, and a scout goes to the pool that he was given. What he remembers of a pool is just what his chicks got from his last trip there. He keeps that until his next trip there, or until the pool is buried.
 - **He never arrives with more water than he soaked up.** He sets out dry, and what he soaks up is just what his pool loses. His trip keeps its pool and its mark until he's home, and nothing that he does changes another father's trip or memory.
 
-These are **proved** too, of the ledger and the simulation in site/src/sim.
+So are the three rules of a season, of the ledger and the simulation in site/src/sim.
 
+- **Until it fledges, a brood grows one stage for each day on which its own father brought it 60 ml, and in no other way.** In any tick, its water rises by just what he lands with. Its stage changes only at dawn, when its water goes back to nothing. After the fifth day it's counted, and a new brood takes its place.
+- **Each day, what the broods drink adds up to just what Drunk rises by. No drop counts for two broods or two days.** The day's row in the record has that amount.
+- **None of the viewer's showers falls without being spent, and none is spent without falling.** Asking for one either costs one and starts a whole shower on a pool that had none, or costs nothing and starts nothing. Nothing cuts a shower short, and its last tick leaves the pool full. Otherwise the viewer's showers change only at dawn, by one, up to three, and the day's row has how many were spent.
+
+These are **proved** too.
+
+- **A fledged brood is never thirsty, and its father starts no trip.**
+- **A brood is too far behind just when it has missed two days,** and none that is goes on to fledge.
 - **Water enters only by a shower.** In any tick, only a pool that's under a shower rises. Each shower runs down, and one starts by itself only as night falls. It always rains then if water is scarce.
 - **A pool is buried only if it's already dry, and nobody is on a trip to it.** A burial moves no water. All pooled water, trips, memories and recorded flights belong to pools that are on the map, and no two of those share a number, so a new pool inherits none of them from a buried one.
 - **A bird soaks only while he has a place at the shore, and his chicks drink only as his flight home ends.** He can't take a place for himself, or get one from a fright.
-- **A bird keeps to his commute.** He's out just when the ledger has him on a trip. While it's time to commute, his rest runs down from under eleven seconds, and then he sets out if he remembers a pool or any has water. A flight ends when its time is up, and he's at a pool for less than five seconds, whatever the crowd and the falcon do.
+- **A bird keeps to his commute.** He's out just when the ledger has him on a trip. While it's time to commute, his rest runs down from under eleven seconds, and then, unless his brood has fledged, he sets out if he remembers a pool or any has water. A flight ends when its time is up, and he's at a pool for less than five seconds, whatever the crowd and the falcon do.
 - **The pool that's picked for a scout has water, and isn't his favorite.** One is always picked if his favorite is a dry pan that gave him nothing, and there's water anywhere.
 
-The **compiler checks** who may do what. Only a pool's own step fills or evaporates it, only a bird's own step starts, soaks, dries or ends a trip, only the queue gives out places, and only a burial makes fathers forget. Only the viewer, the night and the opening scene send a shower.
+The **compiler checks** who may do what. Only a pool's own step fills or evaporates it, only a bird's own step starts, soaks, dries or ends a trip, only the queue gives out places, and only a burial makes fathers forget. Only the viewer, the night and the opening scene send a shower, and the viewer only by spending one. Only a father's arrival feeds a brood, only a tick ends a day, and only the opening scene starts the seasons afresh.
 
-The proofs stop at whole numbers and states. They don't say where a bird is, how long a flight takes, what time of day it is, what counts as scarce water or what's drawn. A bird who never got a place at the shore would satisfy them, and so would one who scouted on every trip. They also say nothing of a call that panics. That only a waiting bird is given a place, and that no count overflows, are **checked at run time**.
+The proofs stop at whole numbers and states. They don't say where a bird is, how long a flight takes, what time of day it is, which pool a tap is near, what counts as scarce water or what's drawn. A bird who never got a place at the shore would satisfy them, and so would one who scouted on every trip. They also say nothing of a call that panics. That only a waiting bird is given a place, and that no count overflows, are **checked at run time**.
 
 These are **only tested**.
 
 - That the birds are where the ledger has them: each leaves from his nest, lands at the pool that he chose, soaks only at its shore, and delivers only at his nest. That a pool's size follows its water, and that a queue is first come, first served. All of that is checked at each tick of a 14-day run with 600 nests, which meets queues, the falcon, dry pools, burials and a reused pool number, and in smaller deserts while a viewer meddles at random.
-- How much waiting, flying and the falcon cost, how fast a pool evaporates, when night falls, when water is scarce, and when a father goes scouting.
+- How much waiting, flying and the falcon cost, how fast a pool evaporates, when dawn comes and night falls, when water is scarce, and when a father goes scouting.
 - That sand buries a dry pan within three nights, wherever the viewer keeps water, and that every nest is on dry ground in the desert.
+- That the whole record agrees with a plain model, over seasons in which a viewer meddles and fathers come home after dawn. That the thirsty figure, the shares and the legend count the right broods, and that each brood leaves once.
+- That a viewer who spends each shower among needy broods fledges at least 400 more in the first season. Left alone, about half fledge.
 - That the fans shift toward a new pool and away from a crowd or the falcon, and that an untended desert keeps going for 14 days.
-- What the page shows. Tests look in the picture for sand, pools, showers, a dry pan and the sand that buries it, fans, fathers, scouts' marks, chicks, calls, the falcon, her tree's shadow and a pool's grass. They read the page's figures, and check that a pool's label is in sight. They use a GPU that's drawn in software, so the frame rate on a real one hasn't been measured.
+- What the page shows. Tests look in the picture for sand, pools, showers, a dry pan and the sand that buries it, fans, fathers, scouts' marks, chicks of each size, empty nests, broods that fly or walk away, the map's four marks by day and night, calls, the falcon, her tree's shadow and a pool's grass. They read the page's figures, the record and its notice, and check that a pool's label is in sight and that everything fits a phone. They use a GPU that's drawn in software, so the frame rate on a real one hasn't been measured.
 
 ## Where the spec was silent
 
@@ -61,6 +67,11 @@ These are **only tested**.
 - He makes several trips in a morning, and starts home under four seconds after he lands, or five after a late fright, however little he has. That's how waiting costs water.
 - He scouts more often when others leave a pool wetter than he has been coming home. His first trip is always a scouting trip. If his favorite is a dry pan that gave him nothing, he scouts the nearest water.
 - A buried pan takes its fan with it.
+- The fathers have flown for a day before the page opens, which draws the first fans. That day's water is in the four tallies, but counts for no brood and no row. The page opens 16 seconds after the first season's dawn.
+- A tap on a pool that's under a shower brings no message, even with no showers left. A tap on a full pool does spend one.
+- Water that reaches a nest after its brood has fledged is in that day's row, and grows nothing. If it arrives after the season has ended, the new brood drinks it.
+- The most that any season has fledged includes this one so far.
+- A father's card rounds his brood's water down, so 59.95 ml doesn't read as 60.
 - A brood that a new pool displaces moves at once, even if its father is in the air.
 - A father picks his landing place as he sets out, and wades ashore if the pool has filled meanwhile.
 - The falcon leaves 25 seconds after she was last steered, even if a finger is still down.
@@ -68,10 +79,9 @@ These are **only tested**.
 
 ## The code
 
-It's all in site/src. rules/ has the proved ledger, sim/ moves everything twenty times a second, draw/ has the shaders, and ui/ has the controls. world.stet joins them. Start with rules/father.stet and sim/desert.stet.
+It's all in site/src. rules/ has the proved ledger, sim/ moves everything twenty times a second, draw/ has the shaders, and ui/ has the controls. world.stet joins them. Start with rules/father.stet, rules/season.stet and sim/desert.stet.
 
-The page uses Stet's look, icons, gestures, dialog, toasts, tooltips and shortcuts. It leaves out three parts that might have fitted:
+The page uses Stet's look, icons, gestures, dialog, data table, toasts, tooltips and shortcuts. It leaves out two parts that might have fitted:
 
 - extra/zoomable magnifies its content, where this canvas is redrawn for each view and needs drags for the falcon.
-- extra/data_table isn't needed, since a pool's figures are a label on the map, and a father's memories are a short ranked list.
-- widgets/tabs switches between panels, and the three tools have none.
+- widgets/tabs switches between panels, and the three tools have none. The record's two tables fit one above the other, where they can be compared.
