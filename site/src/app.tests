@@ -58,7 +58,13 @@ test "a pool that dries up leaves a pan of cracked clay, which sand drifts over 
 
   // By the next morning, nothing is left of it.
   hurry_through(tab, 70 * ticks_per_second)
-  expect paleness(tab, site, 14) < drifted - 15 and not ring(tab, site, 14).any(is_clay)
+  expect paleness(tab, site, 14) < drifted - 15
+
+  // Pale threads over the sand can pass for clay, so this dims them. A pan is drawn over them.
+  tab.press("p")
+  tab.press("b")
+  let_pass(tab, 250ms)
+  expect not ring(tab, site, 14).any(is_clay)
 }
 
 test "night turns the sand dark and lights up the nests, and morning brings the sand back" {
