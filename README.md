@@ -3,6 +3,7 @@
 A red desert from above, drawn in the browser by WebGPU. Each morning, 1,600 male sandgrouse fly to a few shrinking pools, soak their breast feathers, and race home to their chicks. A queue or a falcon cuts the soak short, and feathers dry all the way home. Each father remembers what reached the nest, and changes his commute. Their latest 4,000 flights draw pale fans, which show how the desert is divided among its waterholes. You have a few showers, and five days in which to get the chicks fledged.
 
 - **Pool.** Spend a shower: tap the sand to open a pool, or tap on or near a pool to refill it. There's room for nine. Dark rings are thirsty broods, so try one there.
+- **Undo,** or the key U, takes back your latest shower, for five seconds after you spend it.
 - **Falcon.** Tap or drag to steer her. Keep her over a shore, and watch its fan thin out.
 - **Follow.** Tap a father to see his route, his water, his brood and what he remembers.
 - **Broods,** or the key B, dims the fans and marks who needs help.
@@ -20,6 +21,7 @@ A season is five days, from dawn to dawn, and each gives every nest a new brood.
 
 - **Growing.** A delivery counts for the day on which it arrives. At dawn, a brood that drank 60 ml the day before grows a stage, and no surplus carries over. At stage 4 it fledges and flies off. Its father finishes any trip that he's on, and makes no more that season. After the fifth day's growth, the unfledged walk away.
 - **Showers.** The viewer starts with two, gains one each dawn, and holds three at most. Opening or refilling a pool spends one. A tap costs nothing if there's no room, or the pool is already under a shower. Night showers are free.
+- **Taking one back.** The viewer's shower waits as a cloud for five of the desert's seconds, and then falls. Until then, Undo gives it back, and the record doesn't count it. Only the latest can be taken back, and only once, so spending another makes the one before fall at once. A tap that costs nothing leaves Undo as it was. Night showers fall without waiting, and can't be taken back.
 - **Who needs help.** The map marks each nest as the first of these that fits: fledged, too far behind to fledge this season, has had its 60 ml today, or still short. A fledged brood never calls, and is left out of the thirsty figure and the pools' shares.
 - **The record** has a row for each finished day of this season and the last, and the most that any season has fledged. A notice gives each season's count as it ends.
 
@@ -71,6 +73,10 @@ These are **only tested**.
 - A tap on a pool that's under a shower brings no message, even with no showers left. A tap on a full pool does spend one.
 - Water that reaches a nest after its brood has fledged is in that day's row, and grows nothing. If it arrives after the season has ended, the new brood drinks it.
 - The most that any season has fledged includes this one so far.
+- No rain falls while a shower can be taken back, so no father ever flies to a pool that then vanishes, or drinks water that nobody paid for. The cloud shows at once, and so does a new pool's label.
+- A cloud keeps its place, and its share of the room for nine. A tap on it costs nothing, and a night shower falls somewhere else. Sand can still bury a dry pan under it, and then it opens a pool there with the same name.
+- A shower counts for the day on which it's spent. If it's taken back after dawn, it comes off that day's row, and the viewer still holds three at most, just as if it had never been spent.
+- A father's card says that his chicks have drunk well only once they've had their 60 ml today, and until then that they need more. After a delivery of under 7.5 ml it says that they're still thirsty, whatever they've had.
 - A father's card rounds his brood's water down, so 59.95 ml doesn't read as 60.
 - A brood that a new pool displaces moves at once, even if its father is in the air.
 - A father picks his landing place as he sets out, and wades ashore if the pool has filled meanwhile.
