@@ -56,7 +56,8 @@ fn explain(trip: Trip?, brood: Brood) -> Text {
     none if brood.is_fledged() => "His chicks have flown."
     none if brood.last_drink is none => "His new chicks haven't drunk yet."
     none if brood.is_thirsty() => "His chicks are still thirsty."
-    none => "His chicks have drunk well."
+    none if brood.will_grow() => "His chicks have drunk well."
+    none => "His chicks need more today."
   }
 }
 

@@ -15,7 +15,7 @@ test "his story follows him through a scouting trip, and on to an ordinary one" 
     "Landing at Bone Pan. This is a scouting trip.",
     "Soaking at Bone Pan. This is a scouting trip.",
     "Racing home from Bone Pan. This is a scouting trip.",
-    "At the nest. His chicks have drunk well.",
+    "At the nest. His chicks need more today.",
     "Flying to Bone Pan. He remembers no better pool.",
   ]
 }
@@ -40,6 +40,25 @@ test "his card never says that a brood has had 60 ml when it's a drop short" {
   brood.end_day()
   brood.drink(300)
   expect describe_brood(brood) == "Brood at stage 1 of 4 · 15.0 ml today"
+}
+
+fn brood_after(deliveries: [Load]) -> Brood {
+  var brood = Brood()
+  for drops in deliveries { brood.drink(drops) }
+  brood
+}
+
+test "his chicks have drunk well only once they've had 60 ml today" {
+  expect explain(none, brood_after([400, 399, 400])) == "His chicks need more today."
+  var brood = brood_after([400, 400, 400])
+  expect explain(none, brood) == "His chicks have drunk well."
+  brood.end_day()
+  expect explain(none, brood) == "His chicks need more today."
+}
+
+test "they're still thirsty after a delivery of 5 ml, whatever they've had today" {
+  expect explain(none, brood_after([400, 100])) == "His chicks are still thirsty."
+  expect explain(none, brood_after([400, 400, 400, 100])) == "His chicks are still thirsty."
 }
 
 test "his card says when his chicks have flown" {
