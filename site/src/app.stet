@@ -22,15 +22,11 @@ import ./world
 // Water enters only by a shower. Nothing but a pool's own step pours any in, and a shower comes
 // only from the viewer, the night or the opening scene.
 claim never uses Ledger.fill except [Pool.step]
-claim never uses Pool.new except [Desert.rain_at]
-claim never uses Pool.start_shower except [Desert.rain_at, Desert.pass_night]
-
-claim never uses Desert.rain_at except [
-  Desert.spend_shower,
-  Desert.pass_night,
-  Desert.opening_scene,
-]
-
+claim never uses Pool.new except [Desert.rain_on]
+claim never uses Pool.start_shower except [Desert.rain_on, Desert.pass_night]
+claim never uses Desert.rain_on except [Desert.rain_at, Desert.burst_cloud]
+claim never uses Desert.rain_at except [Desert.pass_night, Desert.opening_scene]
+claim never uses Desert.burst_cloud except [Desert.spend_shower, Desert.step_cloud]
 claim never uses Desert.spend_shower except [tools.open_pool]
 
 // Nothing starts a trip, soaks a father or feeds his chicks without his acting it out.
@@ -56,7 +52,8 @@ claim never uses Ledger.begin_first_season except [Desert.opening_scene]
 claim never uses Showers.new except [Desert.opening_scene]
 claim never uses Showers.spend except [Desert.spend_shower]
 
-// Pools and birds take no extra turns, and only waking puts off a father's departure.
+// Clouds, pools and birds take no extra turns, and only waking puts off a father's departure.
+claim never uses Desert.step_cloud except [Desert.step]
 claim never uses Pool.step except [Desert.step_pools]
 claim never uses Bird.step except [Desert.step_birds]
 claim never uses Bird.wake except [Desert.wake_birds, Bird.step]

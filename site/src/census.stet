@@ -2,9 +2,9 @@
 import shading { Vec2 }
 import ./rules/memory { PoolId }
 import ./rules/season { Standing }
+import ./sim/cloud { Site }
 import ./sim/day { Period }
 import ./sim/desert { Desert }
-import ./sim/pool { Pool }
 
 const drops_per_milliliter = 20.0
 
@@ -43,25 +43,26 @@ pub fn Census.of(desert: Desert) -> Census {
       kind => (kind, broods.count(brood => desert.ledger.season.standing(brood) == kind))
     ),
     showers: desert.showers.held,
-    pools: desert.pools.map(pool => count_pool(pool, desert, unfledged)),
+    pools: desert.sites().map(site => count_pool(site, desert, unfledged)),
   }
 }
 
-fn count_pool(pool: Pool, desert: Desert, unfledged: Int) -> PoolCount {
+fn count_pool(site: Site, desert: Desert, unfledged: Int) -> PoolCount {
   (fathers, broods) = (desert.ledger.fathers, desert.ledger.season.broods)
   followers = desert.birds.count(
-    bird => not broods[bird.id].is_fledged() and fathers[bird.id].memory.favorite() == pool.id
+    bird => not broods[bird.id].is_fledged() and fathers[bird.id].memory.favorite() == site.pool
   )
 
   PoolCount {
-    id: pool.id,
-    at: pool.at,
-    drops: desert.ledger.pools[pool.id],
+    id: site.pool,
+    at: site.at,
+    drops: desert.ledger.pools[site.pool],
     share: percent(followers, unfledged),
     waiting: desert.birds.count(
-      bird => bird.is_kept_waiting() and fathers[bird.id].is_visiting(pool.id)
+      bird => bird.is_kept_waiting() and fathers[bird.id].is_visiting(site.pool)
     ),
-    is_dry: pool.is_dry(),
+    is_dry: not desert.has_cloud_over(site.pool)
+      and desert.pools.any(pool => pool.id == site.pool and pool.is_dry()),
   }
 }
 

@@ -39,6 +39,7 @@ pub fn draw(
     water.draw(edit pass, desert.pools, light)
     scrub.draw(edit pass, desert.pools, light)
     rain.draw(edit pass, desert.pools, light)
+    if desert.cloud is some(cloud) { rain.draw_cloud(edit pass, cloud, between, light) }
     if followed is some(id) { spotlight.draw(edit pass, desert.birds[id], between, light) }
     grouse.draw(edit pass, desert, between, light)
     if marks_broods { marks.draw(edit pass, desert, camera.pixel(), light) }

@@ -8,6 +8,7 @@ import ../rules/memory { PoolId, max_pools }
 import ../rules/season { days_per_season }
 import ../rules/showers { Showers }
 import ./bird { Bird }
+import ./cloud { Cloud, Site }
 import ./day { Period, ticks_per_day, ticks_per_second }
 import ./falcon { Falcon }
 import ./land { Land }
@@ -36,7 +37,7 @@ pub data Flight { route: Route, pool: PoolId, is_scouting: Bool, started: Int }
 pub data Departure { nest: Vec2, stage: Stage }
 
 // What came of the viewer's asking for a shower.
-pub type ShowerOutcome = fell | already_raining | none_left | no_room
+pub type ShowerOutcome = spent | already_raining | none_left | no_room
 
 pub type Desert {
   pub readonly land: Land,
@@ -44,6 +45,7 @@ pub type Desert {
   pub readonly birds: List<Bird>,
   pub readonly pools: List<Pool> = [],
   pub readonly showers: Showers = Showers(),
+  pub readonly cloud: Cloud? = none,
   pub readonly falcon: Falcon = Falcon(),
   pub readonly flights: List<Flight> = [],
   pub readonly departures: List<Departure> = [],
@@ -93,49 +95,76 @@ pub fn Desert.opening_scene(land: Land) -> Desert {
 
 // ## Opening pools
 
-// The viewer's shower, which costs one of theirs if it falls, and otherwise changes nothing.
+// The viewer's shower, which waits as a cloud, and makes the one before it fall. If it's refused,
+// nothing changes.
 pub fn Desert.spend_shower(edit self, place: Vec2) -> ShowerOutcome {
-  claim @ledger == old @ledger
-  claim if result is :fell {
+  claim @ledger == old @ledger and @tick == old @tick
+  claim if result is :spent {
     @showers.held == old @showers.held - 1
       and @showers.spent_today == old @showers.spent_today + 1
-      and any id in 0..max_pools { @has_started_one_shower(id, old self) }
+      and @cloud is some(cloud)
+      and cloud.ticks_left == 5 * ticks_per_second
+      and not (old self).is_under_shower(cloud.site.pool)
+      and @has_started_only_its_cloud(old self)
   } else {
-    @showers == old @showers and pool.have_same_showers(@pools, old @pools)
+    identical(self, old self)
   }
 
   // It's only refused for a reason that's true.
   claim if result is :none_left { old @showers.held == 0 }
   claim if result is :no_room {
-    every id in 0..max_pools {
-      any pool in @pools { pool.id == id }
-    }
+    every id in 0..max_pools { @has_pool(id) or @has_cloud_over(id) }
   }
 
   claim if result is :already_raining {
-    (old self).pool_near((old @land).confine(place)) is some(id) and (old self).is_raining_on(id)
+    (old self).site_near((old @land).confine(place)) is some(site)
+      and (old self).is_under_shower(site.pool)
   }
 
-  if @pool_near(@land.confine(place)) is some(id)
-      and @pools.any(pool => pool.id == id and pool.rain_ticks > 0) {
+  if @site_near(@land.confine(place)) is some(near) and @is_under_shower(near.pool) {
     return :already_raining
   }
 
   if @showers.held == 0 { return :none_left }
-  if @rain_at(place) is none { return :no_room }
+  site = @site_for(place) else return :no_room
 
+  @burst_cloud()
   @showers.spend()
-  :fell
+  @cloud = Cloud { site }
+  :spent
 }
 
-// Whether a whole shower has begun on this pool, which had none, and on no other.
+fn Desert.has_pool(self, id: PoolId) -> Bool { @pools.any(pool => pool.id == id) }
+
+pub fn Desert.has_cloud_over(self, id: PoolId) -> Bool { @cloud?.site.pool == id }
+
+fn Desert.is_under_shower(self, id: PoolId) -> Bool {
+  claim result == (@is_raining_on(id) or (@cloud is some(cloud) and cloud.site.pool == id))
+
+  @has_cloud_over(id) or @pools.any(pool => pool.id == id and pool.rain_ticks > 0)
+}
+
+// Whether a whole shower has begun where there was a cloud, if there was one, and nowhere else.
+spec fn Desert.has_started_only_its_cloud(self, before: Desert) -> Bool {
+  if before.cloud is some(cloud) {
+    @has_started_one_shower(cloud.site.pool, before)
+  } else {
+    pool.have_same_showers(@pools, before.pools)
+  }
+}
+
+// Whether a whole shower has begun on this pool, and every other has as much of its own left.
 spec fn Desert.has_started_one_shower(self, id: PoolId, before: Desert) -> Bool {
-  not before.is_raining_on(id)
-    and (any pool in @pools { pool.id == id and pool.rain_ticks == shower_ticks })
+  (any pool in @pools { pool.id == id and pool.rain_ticks == shower_ticks })
     and every pool in @pools {
       pool.id == id
         or any was in before.pools { was.id == pool.id and was.rain_ticks == pool.rain_ticks }
     }
+}
+
+fn Desert.burst_cloud(edit self) {
+  cloud = @cloud.take() else return
+  @rain_on(cloud.site)
 }
 
 // Sends a free shower, which opens a pool or refills the one that's there. Returns none if it would
@@ -148,16 +177,16 @@ pub fn Desert.rain_at(edit self, place: Vec2) -> PoolId? {
 
   claim @has_started_only_whole_showers(old self) and @has_kept_showers(old self, 0)
 
-  site = @land.confine(place)
-  if @pool_near(site) is some(id) {
-    @refill(id)
-    return id
-  }
+  site = try @site_for(place)
+  @rain_on(site)
+  site.pool
+}
 
-  id = try @unused_pool_id()
-  @pools.push(Pool(id, site, F32(@rng.float()) * 100))
+fn Desert.rain_on(edit self, site: Site) {
+  if @has_pool(site.pool) { return @refill(site.pool) }
+
+  @pools.push(Pool(site.pool, site.at, F32(@rng.float()) * 100))
   @move_flooded_nests()
-  id
 }
 
 fn Desert.refill(edit self, id: PoolId) {
@@ -181,14 +210,27 @@ fn Desert.move_flooded_nests(edit self) {
   }
 }
 
-pub fn Desert.pool_near(self, place: Vec2) -> PoolId? {
-  nearest = try @pools.min_by(pool => (pool.at - place).length().to_int_clamped())
-  if (nearest.at - place).length() < pool_spacing { nearest.id } else { none }
+// Where the pools are, including one that the viewer's cloud has yet to open.
+pub fn Desert.sites(self) -> List<Site> {
+  var sites = @pools.map(pool => Site { pool: pool.id, at: pool.at })
+  if @cloud is some(cloud) and not @has_pool(cloud.site.pool) { sites.push(cloud.site) }
+  sites
+}
+
+// Where rain that's asked for at this place would fall, or none if there's no room for it.
+fn Desert.site_for(self, place: Vec2) -> Site? {
+  at = @land.confine(place)
+  @site_near(at) else Site { pool: try @unused_pool_id(), at }
+}
+
+fn Desert.site_near(self, place: Vec2) -> Site? {
+  nearest = try @sites().min_by(site => (site.at - place).length().to_int_clamped())
+  if (nearest.at - place).length() < pool_spacing { nearest } else { none }
 }
 
 fn Desert.unused_pool_id(self) -> PoolId? {
   for id in 0..max_pools {
-    if @pools.all(pool => pool.id != id) { return id }
+    if not @has_pool(id) and not @has_cloud_over(id) { return id }
   }
 
   none
@@ -261,8 +303,32 @@ pub fn Desert.step(edit self) {
     }
   }
 
-  // A shower only starts by itself as night falls. At any other time, each one runs down.
-  claim if not Period.night.begins(old @tick) {
+  // The viewer's cloud stays as it is until its time is up, and then its whole shower falls.
+  spec is_cloud_due = old @cloud?.ticks_left == 1
+  claim if old @cloud is some(was) and not is_cloud_due {
+    @cloud is some(cloud)
+      and identical(cloud.site, was.site)
+      and cloud.ticks_left == was.ticks_left - 1
+  } else {
+    @cloud is none
+  }
+
+  claim if old @cloud is some(was) and is_cloud_due {
+    any pool in @pools {
+      pool.id == was.site.pool and pool.rain_ticks == shower_ticks - 1
+    }
+  }
+
+  // No other shower starts, unless night is falling. Each one runs down.
+  claim if not Period.night.begins(old @tick) and is_cloud_due {
+    every pool in @pools {
+      (old self).has_cloud_over(pool.id) or any was in old @pools {
+        was.id == pool.id and pool.rain_ticks == max(was.rain_ticks - 1, 0)
+      }
+    }
+  }
+
+  claim if not Period.night.begins(old @tick) and not is_cloud_due {
     @pools.size == old @pools.size
       and every index, was in old @pools { @pools[index].rain_ticks == max(was.rain_ticks - 1, 0) }
   }
@@ -307,6 +373,7 @@ pub fn Desert.step(edit self) {
   if Period.night.begins(@tick) { @pass_night() }
   if Period.dawn.begins(@tick) { @wake_birds() }
 
+  @step_cloud()
   @step_pools(period)
   @fly_falcon()
   @give_out_places()
@@ -335,6 +402,13 @@ fn Desert.broods_due_to_leave(self) -> List<Departure> {
       none
     }
   })
+}
+
+fn Desert.step_cloud(edit self) {
+  cloud = @cloud else return
+  if cloud.ticks_left == 1 { return @burst_cloud() }
+
+  @cloud = Cloud { ..cloud, ticks_left: cloud.ticks_left - 1 }
 }
 
 fn Desert.step_pools(edit self, period: Period) {
@@ -394,7 +468,8 @@ fn Desert.record_flights(edit self) {
   @flights.remove_range(0, max(@flights.size - kept_flights, 0))
 }
 
-// Sand covers the old pans, and rain keeps a desert that nobody tends from drying out for good.
+// Sand covers the old pans, and rain keeps a desert that nobody tends from drying out for good. It
+// keeps clear of the viewer's cloud, whose shower would otherwise be wasted.
 fn Desert.pass_night(edit self) {
   claim @ledger.has_gained_nothing(old @ledger)
   claim @has_started_only_whole_showers(old self) and @has_kept_showers(old self, 0)
@@ -409,7 +484,8 @@ fn Desert.pass_night(edit self) {
   }
 
   if needs_rain and @rain_at(@thirstiest_place()) is none {
-    lowest = @pools.min_by(pool => @ledger.pools[pool.id]) else panic("the desert is full of pools")
+    lowest = @pools.min_by(pool => (@has_cloud_over(pool.id), @ledger.pools[pool.id]))
+      else panic("the desert is full of pools")
     @refill(lowest.id)
   }
 }
@@ -428,12 +504,18 @@ fn Desert.bury_pan(edit self, index: Size) {
   @flights.retain(flight => flight.pool != id)
 }
 
-// Of a few places that are picked at random, the one that's farthest from any pool.
+// Of a few places that are picked at random, the one that's farthest from any pool. If rain there
+// would fall under the viewer's cloud, they're picked again.
 fn Desert.thirstiest_place(edit self) -> Vec2 {
-  places = List.filled_by(12, _ => @land.random_place(edit @rng) * 0.68)
-  places.max_by(
-    place => @pools.map(pool => (pool.at - place).length().to_int_clamped()).min() else 0
-  ) else panic("there are twelve places")
+  sites = @sites()
+  loop {
+    places = List.filled_by(12, _ => @land.random_place(edit @rng) * 0.68)
+    farthest = places.max_by(
+      place => sites.map(site => (site.at - place).length().to_int_clamped()).min() else 0
+    ) else panic("there are twelve places")
+    near = @site_near(farthest) else return farthest
+    if not @has_cloud_over(near.pool) { return farthest }
+  }
 }
 
 // Each free place at a shore goes to whoever landed there first.

@@ -1,5 +1,6 @@
 import shading { vec2 }
 import ../rules/father { Trip }
+import ./cloud { cloud_ticks }
 import ./day { ticks_per_day }
 
 const west = vec2(-300, 0)
@@ -477,7 +478,7 @@ test "the viewer has two showers, and then one more each dawn, up to three" {
   var idle = copy busy
   outcomes =
     [vec2(-120, -250), vec2(-100, 280), vec2(550, -50)].map(site => busy.spend_shower(site))
-  expect outcomes == [:fell, :fell, :none_left] and busy.pools.size == 5
+  expect outcomes == [:spent, :spent, :none_left] and busy.sites().size == 5
   busy.run(2 * ticks_per_day - busy.tick - 1)
   expect busy.showers.held == 0
   busy.step()
@@ -494,8 +495,13 @@ test "a pool that's under a shower takes no other until that has ended" {
   desert.run(shower_ticks - 1)
   expect desert.spend_shower(west + 70) == :already_raining and desert.pools[0].rain_ticks == 1
   desert.step()
-  expect desert.spend_shower(west + 70) == :fell and desert.pools[0].rain_ticks == shower_ticks
-  expect desert.spend_shower(west) == :already_raining
+  expect desert.spend_shower(west + 70) == :spent
+  for _ in 1..cloud_ticks + shower_ticks {
+    expect desert.spend_shower(west) == :already_raining
+    desert.step()
+  }
+
+  expect desert.ledger.pools[0] == 5_000_000
   expect desert.showers.held == 1 and desert.pools.size == 1
 }
 
@@ -516,9 +522,67 @@ test "a shower that's spent on a pan just before its burial still fills it" {
   desert.run(100)
   desert.parch(0)
   desert.run(nightfall - 100)
-  expect desert.pools[0].is_covered() and desert.spend_shower(west) == :fell
-  desert.run(2 * shower_ticks)
-  expect desert.pools[0].at == west and desert.ledger.pools[0] == 5_000_000
+  expect desert.pools[0].is_covered() and desert.spend_shower(west) == :spent
+  desert.run(cloud_ticks + 2 * shower_ticks)
+  expect desert.pools.any(pool => pool.id == 0 and pool.at == west)
+  expect desert.ledger.pools[0] == 5_000_000
+}
+
+test "the viewer's shower waits five seconds, and then opens its pool" {
+  var desert = desert_with([], 0)
+  _ = desert.spend_shower(east)
+  desert.run(99)
+  expect desert.spend_shower(east + 70) == :already_raining
+  expect desert.pools.is_empty() and desert.sites() == [Site { pool: 0, at: east }]
+  desert.step()
+  expect desert.cloud is none and desert.ledger.pools[0] > 0
+  expect desert.pools.map(pool => pool.at) == [east]
+}
+
+test "spending another makes the one before fall at once" {
+  var desert = desert_with([], 0)
+  for site in [west, east] { _ = desert.spend_shower(site) }
+  desert.run(shower_ticks)
+  expect desert.ledger.pools[..2] == [5_000_000, 0]
+  expect desert.cloud?.site == Site { pool: 1, at: east }
+}
+
+// Puddles along the north edge, on the last tick before a night that will bring a shower. The
+// lower a puddle's number, the less it has.
+fn puddles_at_dusk(count: Size) -> Desert {
+  var desert = desert_with(List.filled_by(count, k => vec2(F32(k) * 150 - 600, -400)), 0)
+  desert.run(nightfall - 1)
+  for id in 0..count { desert.parch(5000 + 1000 * id, pool: id) }
+  desert.step()
+  desert
+}
+
+test "a cloud keeps the last of the room for nine from another tap, and from the night" {
+  var desert = puddles_at_dusk(8)
+  expect desert.spend_shower(east) == :spent and desert.spend_shower(west) == :no_room
+  desert.run_checked_until(ticks_per_day)
+  expect desert.pools.filter(pool => pool.radius == full_radius).map(pool => pool.id) == [0, 8]
+  expect desert.pools[8].at == east
+}
+
+test "the night doesn't refill the pool that the viewer is about to" {
+  var desert = puddles_at_dusk(9)
+  _ = desert.spend_shower(desert.pools[0].at)
+  desert.run_checked_until(ticks_per_day)
+  expect desert.pools.filter(pool => pool.radius == full_radius).map(pool => pool.id) == [0, 1]
+}
+
+test "a night shower never picks a place under the viewer's cloud, even in a crowded desert" {
+  // Between them, these nine cover nearly all the ground that the night picks from.
+  var desert = Desert(1, Land { size: vec2(760, 760) }, 0)
+  for k in 0..8 {
+    _ = desert.rain_at(vec2(F32(k / 3 - 1), F32(k % 3 - 1)) * 170)
+  }
+
+  expect desert.spend_shower(vec2(170, 170)) == :spent
+  picked = List.filled_by(300, _ => desert.thirstiest_place())
+  hit = Set.of(picked.filter_map(place => desert.site_near(place)?.pool))
+  expect hit.size == 8 and not hit.has(8)
 }
 
 // ## Against a plain model
@@ -538,12 +602,16 @@ fn Model.new(nests: Size) -> Model {
   Model { stages: List.filled(nests, 0), water: List.filled(nests, 0) }
 }
 
+// The showers that are falling, or waiting to.
+fn Desert.showers_in_sight(self) -> Int {
+  @pools.count(pool => pool.rain_ticks > 0) + (if @cloud is none { 0 } else { 1 })
+}
+
 fn Model.tap(edit self, edit desert: Desert, place: Vec2) {
-  raining = desert.pools.count(pool => pool.rain_ticks > 0)
-  has_fallen = desert.spend_shower(place) is :fell
-  expect desert.pools.count(pool => pool.rain_ticks > 0)
-    == raining + (if has_fallen { 1 } else { 0 })
-  if has_fallen { (@held, @spent) = (@held - 1, @spent + 1) }
+  in_sight = desert.showers_in_sight()
+  is_spent = desert.spend_shower(place) is :spent
+  expect desert.showers_in_sight() == in_sight + (if is_spent { 1 } else { 0 })
+  if is_spent { (@held, @spent) = (@held - 1, @spent + 1) }
   expect desert.showers.held == @held
 }
 
@@ -609,7 +677,7 @@ test "they agree too when fathers are still flying home at dawn, through three s
   while model.rows.size < 15 {
     // The first pool opens in a corner as the morning ends, so the farthest fathers are out all
     // night.
-    if desert.tick % 1600 == 1000 { model.tap(edit desert, vec2(-840, -350)) }
+    if desert.tick % 1600 == 1000 - cloud_ticks { model.tap(edit desert, vec2(-840, -350)) }
     model.step(edit desert)
 
     // Nobody who set out today could be home yet.
@@ -624,11 +692,14 @@ test "they agree too when fathers are still flying home at dawn, through three s
 // Where a shower would reach the most broods that can still fledge, and are far from water or fell
 // short yesterday.
 fn Desert.neediest_place(self, fell_short: [Bool]) -> Vec2 {
-  wet = @pools.filter(pool => pool.rain_ticks > 0 or pool.radius > 30)
+  wet = @sites().filter(
+    site => @is_under_shower(site.pool)
+      or @pools.any(pool => pool.id == site.pool and pool.radius > 30)
+  )
   needy = @birds
     .filter(bird => {
       distance =
-        wet.map(pool => (pool.at - bird.route.nest).length().to_int_clamped()).min() else 999
+        wet.map(site => (site.at - bird.route.nest).length().to_int_clamped()).min() else 999
       @ledger.season.standing(@ledger.season.broods[bird.id]) is :short
         and distance > (if fell_short[bird.id] { 150 } else { 250 })
     })
@@ -641,7 +712,7 @@ fn fledged_from(land: Land, is_tended: Bool) -> Int {
   var desert = Desert.opening_scene(land), fell_short = List.filled(1600, false)
   while desert.ledger.season.number == 1 {
     while is_tended and desert.showers.held > 0 {
-      if desert.spend_shower(desert.neediest_place(fell_short)) is not :fell { break }
+      if desert.spend_shower(desert.neediest_place(fell_short)) is not :spent { break }
     }
 
     desert.run(ticks_per_day - 1 - desert.tick % ticks_per_day)

@@ -27,7 +27,7 @@ test "keys alone can steer the falcon, open a pool, zoom and follow a father" {
     tab.press(key)
   }
 
-  let_pass(tab, 4s)
+  let_pass(tab, 9s)
   expect shows_pool(tab, vec2(-80, -160) * 1.5)
 
   tab.press("f")

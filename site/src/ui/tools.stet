@@ -51,7 +51,7 @@ fn use_at(place: Vec2) {
 
 pub fn open_pool(place: Vec2) {
   match world.spend_shower(place) {
-    :fell | :already_raining => {}
+    :spent | :already_raining => {}
     :none_left => toasts.show("You have no showers left. The next comes at dawn.")
     :no_room =>
       toasts.show("There's no room for another pool. Refill one, or wait for one to dry up.")
