@@ -52,6 +52,10 @@ claim never uses Ledger.begin_first_season except [Desert.opening_scene]
 claim never uses Showers.new except [Desert.opening_scene]
 claim never uses Showers.spend except [Desert.spend_shower]
 
+// A shower is given back, or comes off the record, only when it's taken back.
+claim never uses Showers.take_back except [Desert.take_back_shower]
+claim never uses Ledger.strike_shower except [Desert.take_back_shower]
+
 // Clouds, pools and birds take no extra turns, and only waking puts off a father's departure.
 claim never uses Desert.step_cloud except [Desert.step]
 claim never uses Pool.step except [Desert.step_pools]

@@ -59,6 +59,10 @@ pub spec fn Ledger.has_same_fathers_except(self, changed: Size, before: Ledger) 
     and every id in 0..@fathers.size { id == changed or @fathers[id] == before.fathers[id] }
 }
 
+pub spec fn Ledger.differs_only_in_season(self, before: Ledger) -> Bool {
+  self == Ledger { ..before, season: @season }
+}
+
 // Whether no water has entered the desert, and no pool has risen.
 pub spec fn Ledger.has_gained_nothing(self, before: Ledger) -> Bool {
   @supplied == before.supplied and every pool in 0..max_pools { @pools[pool] <= before.pools[pool] }
@@ -215,6 +219,13 @@ pub fn Ledger.end_day(edit self, showers_spent: Int) {
 
   @season.end_day(showers_spent)
   @drunk_at_dawn = @drunk
+}
+
+pub fn Ledger.strike_shower(edit self) {
+  proved require @season.latest_day() is some(row) and row.showers_spent > 0
+  claim @differs_only_in_season(old self) and @season.has_struck_one_shower(old @season)
+
+  @season.strike_shower()
 }
 
 // Makes this the first season's first dawn, so that no brood counts what has been drunk so far.

@@ -78,6 +78,31 @@ pub fn Season.feed(edit self, nest: Size, drops: Load) {
   @broods[nest].drink(drops)
 }
 
+// Whether the latest row has one shower fewer, and nothing else has changed.
+pub spec fn Season.has_struck_one_shower(self, before: Season) -> Bool {
+  if before.days.is_empty() {
+    self == Season { ..before, last_days: @last_days } and ends_one_shower_short(@last_days, before.last_days)
+  } else {
+    self == Season { ..before, days: @days } and ends_one_shower_short(@days, before.days)
+  }
+}
+
+spec fn ends_one_shower_short(rows: [Day], before: [Day]) -> Bool {
+  rows.size == before.size and every index, was in before {
+    rows[index] == Day { ..was, showers_spent: rows[index].showers_spent }
+      and rows[index].showers_spent == was.showers_spent - (if index == before.size - 1 { 1 } else { 0 })
+  }
+}
+
+// Takes a shower off yesterday's row, which may be the last season's.
+pub fn Season.strike_shower(edit self) {
+  proved require @latest_day() is some(row) and row.showers_spent > 0
+  claim @has_struck_one_shower(old self)
+
+  edit rows = if @days.is_empty() { @last_days } else { @days }
+  rows[rows.size - 1].showers_spent -= 1
+}
+
 // Grows the broods, and writes the day's row. After the fifth, every nest has a new brood.
 pub fn Season.end_day(edit self, showers_spent: Int) {
   claim @latest_day() is some(row)

@@ -20,9 +20,34 @@ pub fn Showers.spend(edit self) {
   @spent_today += 1
 }
 
+// Gives back the latest shower. If none has been spent today, a dawn has come since, and may have
+// brought the viewer up to three already.
+pub fn Showers.take_back(edit self) {
+  claim @held == min(old @held + 1, 3) and @spent_today == max(old @spent_today - 1, 0)
+
+  @held = min(@held + 1, most_showers)
+  @spent_today = max(@spent_today - 1, 0)
+}
+
 pub fn Showers.end_day(edit self) {
   claim @held == min(old @held + 1, 3) and @spent_today == 0
 
   @held = min(@held + 1, most_showers)
   @spent_today = 0
+}
+
+// A shower that's taken back costs nothing, whether or not a dawn came between.
+pub proof fn taking_back_is_free(before: Showers, has_dawned: Bool) {
+  require before.held > 0 and before.spent_today >= 0
+  claim played_out(before, true, has_dawned) == played_out(before, false, has_dawned)
+}
+
+spec fn played_out(before: Showers, has_stray_tap: Bool, has_dawned: Bool) -> Showers {
+  require before.held > 0
+
+  var showers = before
+  if has_stray_tap { showers.spend() }
+  if has_dawned { showers.end_day() }
+  if has_stray_tap { showers.take_back() }
+  showers
 }

@@ -8,7 +8,7 @@ import ../rules/memory { PoolId, max_pools }
 import ../rules/season { days_per_season }
 import ../rules/showers { Showers }
 import ./bird { Bird }
-import ./cloud { Cloud, Site }
+import ./cloud { Cloud, Site, cloud_ticks }
 import ./day { Period, ticks_per_day, ticks_per_second }
 import ./falcon { Falcon }
 import ./land { Land }
@@ -132,6 +132,32 @@ pub fn Desert.spend_shower(edit self, place: Vec2) -> ShowerOutcome {
   @showers.spend()
   @cloud = Cloud { site }
   :spent
+}
+
+// Takes back the viewer's latest shower, if it's still waiting.
+pub fn Desert.take_back_shower(edit self) {
+  claim @cloud is none
+  claim if old @cloud is none { identical(self, old self) }
+
+  // The viewer has it again, and it comes off the count for the day on which it was spent.
+  claim if old @cloud is some(cloud) {
+    was_spent_today = cloud_ticks - cloud.ticks_left <= @tick % ticks_per_day
+    @showers.held == min(old @showers.held + 1, 3)
+      and if was_spent_today {
+        @showers.spent_today == old @showers.spent_today - 1 and @ledger == old @ledger
+      } else {
+        @showers.spent_today == old @showers.spent_today
+          and @ledger.season.has_struck_one_shower(old @ledger.season)
+      }
+  }
+
+  // No water moves, no father is turned back, no pool or fan changes, and the clock stays as it is.
+  claim identical(self, Desert { ..old self, cloud: none, showers: @showers, ledger: @ledger })
+  claim @ledger.differs_only_in_season(old @ledger)
+
+  if @cloud.take() is none { return }
+  if @showers.spent_today == 0 { @ledger.strike_shower() }
+  @showers.take_back()
 }
 
 fn Desert.has_pool(self, id: PoolId) -> Bool { @pools.any(pool => pool.id == id) }

@@ -316,13 +316,20 @@ test "a new pool doesn't inherit the fan of a buried one that had its number" {
 
 // ## Whatever the viewer does
 
-type Meddling = rain(x: i8, y: i8) | steer(x: i8, y: i8) | wait(ticks: u8)
+type Meddling =
+  | rain(x: i8, y: i8)
+  | spend(x: i8, y: i8)
+  | undo
+  | steer(x: i8, y: i8)
+  | wait(ticks: u8)
 
 // The viewer's touches fall on a grid round `center`, whose points are `spacing` apart.
 fn Desert.suffer(edit self, meddling: [Meddling], center: Vec2, spacing: F32) {
   for act in meddling {
     match act {
       :rain(x, y) => _ = @rain_at(center + vec2(F32(x), F32(y)) * spacing)
+      :spend(x, y) => _ = @spend_shower(center + vec2(F32(x), F32(y)) * spacing)
+      :undo => @take_back_shower()
       :steer(x, y) => @steer_falcon(center + vec2(F32(x), F32(y)) * spacing)
       :wait(ticks) => for _ in 0..ticks { @step_and_check() }
     }
@@ -585,9 +592,94 @@ test "a night shower never picks a place under the viewer's cloud, even in a cro
   expect hit.size == 8 and not hit.has(8)
 }
 
+// ## Taking one back
+
+fn Desert.is_same_as(self, other: Desert) -> Bool {
+  (@tick, @showers, @cloud, @falcon) == (other.tick, other.showers, other.cloud, other.falcon)
+    and @ledger == other.ledger
+    and @pools == other.pools
+    and @birds == other.birds
+    and @flights == other.flights
+}
+
+test "a shower can be taken back for just under five seconds, and only once" {
+  ticks = each(0, 1, 99, 100, 101)
+  var desert = desert_with([], 0)
+  _ = desert.spend_shower(east)
+  desert.run(ticks)
+  for _ in 0..2 { desert.take_back_shower() }
+  desert.run(200)
+  expect (desert.showers.held, desert.showers.spent_today, desert.pools.size)
+    == if ticks < 100 { (2, 0, 0) } else { (1, 1, 1) }
+}
+
+test "only the latest is taken back, and a tap that costs nothing doesn't change which that is" {
+  var desert = desert_with([], 0)
+  for site in [west, east] { _ = desert.spend_shower(site) }
+  desert.run(30)
+  expect [west, east, far_away].map(site => desert.spend_shower(site))
+    == [:already_raining, :already_raining, :none_left]
+  expect desert.cloud?.ticks_left == 70
+
+  for _ in 0..2 { desert.take_back_shower() }
+  desert.run(200)
+  expect desert.showers.held == 1 and desert.pools.map(pool => pool.at) == [west]
+}
+
+test "the desert goes on just as if a shower that's taken back had never been spent" {
+  set_time_limit(2m)
+
+  // These are a busy morning, and just before three dawns: one that finds the viewer with two
+  // showers, one with three, and one that ends the season.
+  tick = each(400, 1599, 3150, 7950)
+  (site, ticks) = (each(west, east), each(1, 99))
+  var untapped = desert_with([west], 50)
+  untapped.run(tick)
+  var tapped = copy untapped
+  expect tapped.spend_shower(site) == :spent
+  tapped.run(ticks)
+  untapped.run(ticks)
+  tapped.take_back_shower()
+  expect tapped.is_same_as(untapped)
+
+  tapped.run(200)
+  untapped.run(200)
+  expect tapped.is_same_as(untapped)
+}
+
+test "taking one back after dawn leaves yesterday's other showers in its row" {
+  var desert = desert_with([], 0)
+  desert.run(ticks_per_day - 10)
+  for site in [vec2(-690, 430), vec2(690, 430)] { _ = desert.spend_shower(site) }
+  desert.run(20)
+  expect desert.ledger.season.days.map(day => day.showers_spent) == [2]
+  desert.take_back_shower()
+  expect desert.ledger.season.days.map(day => day.showers_spent) == [1]
+  expect (desert.showers.held, desert.showers.spent_today) == (2, 0)
+}
+
+test "taking one back frees its room, and leaves a night shower that began meanwhile" {
+  var desert = puddles_at_dusk(8)
+  _ = desert.spend_shower(east)
+  desert.run(10)
+  desert.take_back_shower()
+  desert.run(cloud_ticks + shower_ticks)
+  expect desert.pools.size == 8 and desert.ledger.pools[0] == 5_000_000
+  expect desert.spend_shower(west) == :spent
+}
+
+test "a night shower can't be taken back" {
+  var desert = desert_with([], 0)
+  desert.run(nightfall + 1)
+  before = copy desert
+  desert.take_back_shower()
+  expect desert.pools[0].rain_ticks > 0 and desert.is_same_as(before)
+}
+
 // ## Against a plain model
 
 // The ticket's rules, worked out from nothing but the birds' landings and what came of each tap.
+// `latest` is the viewer's latest shower, until it's taken back.
 data Model {
   stages: List<Int>,
   water: List<Int>,
@@ -596,7 +688,11 @@ data Model {
   held: Int = 2,
   spent: Int = 0,
   drunk_at_dawn: Int = 0,
+  latest: Spending? = none,
 }
+
+// `held_without` is how many showers the viewer would have now, if it had never been spent.
+data Spending { tick: Int, held_without: Int }
 
 fn Model.new(nests: Size) -> Model {
   Model { stages: List.filled(nests, 0), water: List.filled(nests, 0) }
@@ -611,8 +707,24 @@ fn Model.tap(edit self, edit desert: Desert, place: Vec2) {
   in_sight = desert.showers_in_sight()
   is_spent = desert.spend_shower(place) is :spent
   expect desert.showers_in_sight() == in_sight + (if is_spent { 1 } else { 0 })
-  if is_spent { (@held, @spent) = (@held - 1, @spent + 1) }
+  if is_spent {
+    @latest = Spending { tick: desert.tick, held_without: @held }
+    (@held, @spent) = (@held - 1, @spent + 1)
+  }
+
   expect desert.showers.held == @held
+}
+
+fn Model.undo(edit self, edit desert: Desert) {
+  var in_sight = desert.showers_in_sight()
+  desert.take_back_shower()
+  if @latest.take() is some(latest) and desert.tick < latest.tick + 100 {
+    (@held, in_sight) = (latest.held_without, in_sight - 1)
+    day = latest.tick / 1600
+    if day < @rows.size { @rows[day].showers_spent -= 1 } else { @spent -= 1 }
+  }
+
+  expect desert.showers.held == @held and desert.showers_in_sight() == in_sight
 }
 
 fn Model.step(edit self, edit desert: Desert) {
@@ -651,6 +763,7 @@ fn Model.pass_dawn(edit self, drunk: Int) {
   })
 
   (@best, @held, @spent, @drunk_at_dawn) = (max(@best, fledged), min(@held + 1, 3), 0, drunk)
+  if edit @latest is some(latest) { latest.held_without = min(latest.held_without + 1, 3) }
   @water.fill(0)
   if @rows.size % 5 == 0 { @stages.fill(0) }
 }
@@ -662,13 +775,35 @@ test "the broods, the record and the showers agree with the model, whatever the 
   var desert = desert_with([west], 12), model = Model(12)
   for act in meddling {
     match act {
-      :rain(x, y) => model.tap(edit desert, vec2(F32(x), F32(y)) * 6)
+      :rain(x, y) | :spend(x, y) => model.tap(edit desert, vec2(F32(x), F32(y)) * 6)
       :steer(x, y) => desert.steer_falcon(vec2(F32(x), F32(y)) * 6)
+      :undo => model.undo(edit desert)
       :wait(ticks) => for _ in 0..4 * Int(ticks) { model.step(edit desert) }
     }
   }
 
   while model.rows.size < 6 { model.step(edit desert) }
+}
+
+// Each day, the viewer taps shortly before nightfall or dawn, and presses Undo a little later.
+data Regret { is_at_dawn: Bool, lead: u8, delay: u8, sites: [(i8, i8); 2] }
+
+test "they agree when showers are taken back across nightfall and dawn, and no pools overlap" (
+  regrets: [Regret; 6],
+) {
+  set_time_limit(5m)
+  var desert = desert_with([west], 3), model = Model(3)
+  for day, regret in regrets {
+    turn = day * ticks_per_day + (if regret.is_at_dawn { ticks_per_day } else { nightfall })
+    while desert.tick < turn - Int(regret.lead) / 2 { model.step(edit desert) }
+    for (x, y) in regret.sites { model.tap(edit desert, vec2(F32(x), F32(y)) * 6) }
+    for _ in 0..regret.delay / 2 { model.step(edit desert) }
+    model.undo(edit desert)
+    model.step(edit desert)
+    for later, pool in desert.pools {
+      expect desert.pools[..later].all(other => (other.at - pool.at).length() > 118)
+    }
+  }
 }
 
 test "they agree too when fathers are still flying home at dawn, through three seasons" {
