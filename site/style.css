@@ -9,9 +9,15 @@ canvas { position: fixed; inset: 0; width: 100%; height: 100%; touch-action: non
 .glass { background: rgb(30 10 8 / 0.78); border: 1px solid rgb(255 230 200 / 0.14); border-radius: 12px; color: #fbeedd; }
 
 .controls { position: fixed; inset: auto 0 0.75rem; display: grid; justify-items: center; gap: 0.4rem; pointer-events: none; }
-.hint { margin: 0 0.5rem; padding: 0.15rem 0.7rem; border: 0; font-size: 0.8rem; text-align: center; }
+.over-toolbar { display: flex; align-items: end; gap: 0.4rem; margin: 0 0.5rem; }
+.hint { margin: 0; padding: 0.15rem 0.7rem; border: 0; font-size: 0.8rem; text-align: center; }
 .toolbar { display: flex; align-items: center; gap: 0.25rem; padding: 0.3rem; pointer-events: auto; }
-.toasts { --toasts-inset: auto 1rem 6.2rem auto; }
+.undo { flex: none; height: 2.75rem; pointer-events: auto; }
+
+/* Undo is taller than the hint, so the messages and a father's card make way for it. */
+main { --lift: 0rem; }
+main:has(.undo) { --lift: 1.2rem; }
+.toasts { --toasts-inset: auto 1rem calc(6.2rem + var(--lift)) auto; }
 .toolbar .segmented { background: none; }
 .showers { min-width: 1.15rem; border-radius: 1rem; background: #0c3a48; color: #9cf4ff; font-size: 0.75rem; font-weight: bold; line-height: 1.15rem; text-align: center; }
 .toolbar [aria-pressed=true] { background: #f6dcb0; color: #38120c; }
@@ -59,7 +65,7 @@ main:has(.legend) .pool-labels li { background: rgb(30 10 8 / 0.88); }
 .record tr > :first-child { padding-left: 0; text-align: left; }
 
 /* In a narrow window, the card would cover the buttons, and in a short one, the heading. */
-@media (max-width: 82rem) { .father { bottom: 6.2rem; max-height: calc(100dvh - 10.5rem); overflow-y: auto; } }
+@media (max-width: 82rem) { .father { bottom: calc(6.2rem + var(--lift)); max-height: calc(100dvh - 10.5rem - var(--lift)); overflow-y: auto; } }
 
 @media (max-width: 48rem) {
   .heading h1 { font-size: 1.3rem; }
@@ -79,6 +85,6 @@ main:has(.legend) .pool-labels li { background: rgb(30 10 8 / 0.88); }
 /* The heading is one column, and a message goes under it if it would cover the card. */
 @media (max-width: 40rem) {
   .heading { grid-template-columns: 1fr; }
-  .father { max-height: calc(100dvh - 16.5rem); }
+  .father { max-height: calc(100dvh - 16.5rem - var(--lift)); }
   main:has(.father) .toasts { --toasts-inset: 10.2rem 1rem auto auto; }
 }

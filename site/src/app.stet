@@ -101,6 +101,8 @@ view Page() {
       on.pointermove={tools.move(event)}
       on.pointerup={tools.lift(event)}
       on.pointercancel={tools.cancel(event)}
+      // A touch is followed by a click, which would press Undo if that had just appeared under it.
+      on.touchend={event.prevent_default()}
       on.wheel.prevent={world.move_camera(gestures.wheel(event, always_zooms: true))}
     ></canvas>
     if @has_gpu == false {
@@ -112,7 +114,7 @@ view Page() {
         <FatherCard story={story} on.close={world.stop_following()}/>
       }
       <footer class="controls">
-        <tools.Hint/>
+        <div class="over-toolbar"><tools.Hint/><commands.UndoButton/></div>
         <div class="toolbar glass">
           <tools.Buttons/>
           <BroodsButton/>

@@ -372,6 +372,33 @@ fn check_fit(tab: BrowserTab, target: Str, count: Int, width: Int, height: Int) 
   }
 }
 
+test "on a phone, Undo is large enough for a thumb, and covers and moves none of the controls" {
+  set_time_limit(15m)
+  (width, height) = each((390, 844), (360, 640), (667, 340), (800, 1100))
+  tab = open_desert(width: width, height: height, has_touch: true)
+  for key in ["b", "f", "p"] { tab.press(key) }
+  toolbar = tab.bounding_box(css(".toolbar"))
+
+  // The third tap brings a message, which has to keep clear too.
+  for key in ["up", "down", "down"] {
+    for _ in 0..4 { tab.press(key) }
+    tab.press("o")
+  }
+
+  check_fit(
+    tab,
+    ".heading hgroup, .tally, .legend, .father, .hint, .undo, .toolbar, .toast",
+    8,
+    width,
+    height,
+  )
+  undo = tab.bounding_box("Undo")
+  expect undo.width >= 44.0 and undo.height >= 44.0 and tab.bounding_box(css(".toolbar")) == toolbar
+
+  tab.tap("Undo")
+  expect tab.texts(css(".showers")) == ["1 shower"] and not tab.is_visible("Undo")
+}
+
 test "on a phone, the map, a father's card and the record fit, and every button can be reached" {
   set_time_limit(15m)
   (width, height) = each((390, 844), (360, 640), (667, 340))

@@ -53,6 +53,13 @@ pub fn spend_shower(place: Vec2) -> ShowerOutcome {
   outcome
 }
 
+pub live can_take_back = @desert.cloud is not none
+
+pub fn take_back_shower() {
+  @desert.take_back_shower()
+  @figures = Census.of(@desert)
+}
+
 pub fn steer_falcon(place: Vec2) { @desert.steer_falcon(place) }
 
 pub fn follow_nearest(place: Vec2) {

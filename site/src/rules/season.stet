@@ -81,7 +81,8 @@ pub fn Season.feed(edit self, nest: Size, drops: Load) {
 // Whether the latest row has one shower fewer, and nothing else has changed.
 pub spec fn Season.has_struck_one_shower(self, before: Season) -> Bool {
   if before.days.is_empty() {
-    self == Season { ..before, last_days: @last_days } and ends_one_shower_short(@last_days, before.last_days)
+    self == Season { ..before, last_days: @last_days }
+      and ends_one_shower_short(@last_days, before.last_days)
   } else {
     self == Season { ..before, days: @days } and ends_one_shower_short(@days, before.days)
   }
@@ -90,7 +91,8 @@ pub spec fn Season.has_struck_one_shower(self, before: Season) -> Bool {
 spec fn ends_one_shower_short(rows: [Day], before: [Day]) -> Bool {
   rows.size == before.size and every index, was in before {
     rows[index] == Day { ..was, showers_spent: rows[index].showers_spent }
-      and rows[index].showers_spent == was.showers_spent - (if index == before.size - 1 { 1 } else { 0 })
+      and rows[index].showers_spent
+        == was.showers_spent - (if index == before.size - 1 { 1 } else { 0 })
   }
 }
 

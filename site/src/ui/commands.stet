@@ -1,4 +1,4 @@
-// The keys, and the buttons that set the pace.
+// The keys, Undo, and the buttons that set the pace.
 import icons { Icon }
 import shading { vec2 }
 import widgets/shortcuts { Command }
@@ -11,6 +11,7 @@ pub table Action | label: Str                               | keys: Str {
   west           | "Steer the falcon west"                  | "left"
   east           | "Steer the falcon east"                  | "right"
   open_pool      | "Open a pool where she's circling"       | "o"
+  undo           | "Take back your latest shower"           | "u"
   follow         | "Follow the father who's nearest to her" | "f"
   broods         | "Show or hide the map of broods"         | "b"
   zoom_in        | "Zoom in"                                | "z"
@@ -46,6 +47,7 @@ fn run(action: Action) {
     :west => world.steer_falcon(goal - vec2(nudge, 0))
     :east => world.steer_falcon(goal + vec2(nudge, 0))
     :open_pool => tools.open_pool(goal)
+    :undo => world.take_back_shower()
     :follow => world.follow_nearest(goal)
     :broods => world.toggle_marks()
     :zoom_in => world.zoom(1.5)
@@ -56,6 +58,12 @@ fn run(action: Action) {
     :look_east => world.pan(vec2(glance, 0))
     :pause => world.toggle_pace(:paused)
     :hurry => world.toggle_pace(:hurried)
+  }
+}
+
+pub view UndoButton() {
+  if world.can_take_back {
+    <button class="undo primary" on.click={run(:undo)}><Icon name={icons.undo_2}/>"Undo"</button>
   }
 }
 

@@ -1,6 +1,6 @@
 import shading { vec2 }
-import test_tabs { BrowserTab, css }
-import ../viewer { let_pass, open_desert, shows_pool }
+import test_tabs { BrowserTab, css, wait }
+import ../viewer { let_pass, open_desert, opening_scene, shows_pool, tap }
 
 with test_tabs
 
@@ -67,4 +67,156 @@ test "keys take the view as far as a drag does, in every direction" {
     drag_by(tab, F64(x) * 200.0, F64(y) * 200.0)
     expect by_keys == label_places(tab) and by_keys != before
   }
+}
+
+// ## Undo
+
+const far_sand = [vec2(-120, -250), vec2(-100, 280), vec2(550, -50)]
+
+fn held(tab: BrowserTab) -> Text { tab.texts(css(".showers"))[0] }
+
+fn labels(tab: BrowserTab) -> List<Text> { tab.texts(css(".pool-labels li")) }
+
+fn liters_in(tab: BrowserTab, label: Size) -> F64 {
+  labels(tab)[label].words().list()[2].to_float() else panic("a pool's name has two words")
+}
+
+// Hurries past the first dawn, and reads the showers spent from the record's first row.
+fn spent_on_first_day(tab: BrowserTab) -> Text {
+  tab.click("Hurry")
+  wait(15s)
+  tab.click("Season")
+  tab.texts(css(".record tbody tr > *"))[4]
+}
+
+test "Undo takes back a tap on the sand, which leaves no pool and isn't recorded" {
+  set_time_limit(10m)
+  tab = open_desert()
+  tab.click("Pause")
+  expect not tab.is_visible("Undo")
+  tap(tab, far_sand[0])
+  expect held(tab) == "1 shower" and tab.is_visible("Undo") and labels(tab).size == 4
+
+  tab.click("Undo")
+  expect held(tab) == "2 showers" and not tab.is_visible("Undo") and labels(tab).size == 3
+
+  // The keys still work, though the button that had the focus has gone.
+  tab.press("p")
+  let_pass(tab, 10s)
+  expect labels(tab).size == 3 and not shows_pool(tab, far_sand[0])
+  expect spent_on_first_day(tab) == "0"
+}
+
+test "U takes back a tap on a pool, whose liters then only fall" {
+  set_time_limit(10m)
+  tab = open_desert()
+  tab.click("Pause")
+  expect labels(tab)[1].starts_with("Sky Mirror")
+  var liters = liters_in(tab, 1)
+  tap(tab, opening_scene().pools[1].at)
+  expect held(tab) == "1 shower"
+  tab.press("u")
+  expect held(tab) == "2 showers"
+
+  tab.click("Pause")
+  for _ in 0..20 {
+    wait(500ms)
+    expect liters_in(tab, 1) < liters
+    liters = liters_in(tab, 1)
+  }
+}
+
+test "after five seconds a shower is final, and fills its pool" {
+  set_time_limit(10m)
+  tab = open_desert()
+  tap(tab, far_sand[0])
+  wait(4500ms)
+  expect tab.is_visible("Undo")
+  wait(1500ms)
+  expect not tab.is_visible("Undo")
+  tab.press("u")
+  expect held(tab) == "1 shower"
+
+  wait(4s)
+  expect labels(tab).size == 4 and liters_in(tab, 3) > 200.0
+  expect spent_on_first_day(tab) == "1"
+}
+
+test "a tap with no showers left leaves Undo, which takes back only the latest" {
+  set_time_limit(10m)
+  tab = open_desert()
+  tab.click("Pause")
+  for site in far_sand { tap(tab, site) }
+  expect tab.has_text(css(".toast"), "You have no showers left.")
+  expect not tab.bounding_box(css(".toast")).overlaps(tab.bounding_box("Undo"))
+
+  tab.click("Undo")
+  expect held(tab) == "1 shower" and not tab.is_visible("Undo")
+  tab.press("u")
+  expect held(tab) == "1 shower"
+
+  tab.click("Pause")
+  let_pass(tab, 10s)
+  expect labels(tab).size == 4 and shows_pool(tab, far_sand[0])
+}
+
+test "a pause holds Undo's five seconds, and a hurry shortens them" {
+  set_time_limit(10m)
+  tab = open_desert()
+  tab.click("Pause")
+  tab.press("o")
+  wait(1m)
+  expect held(tab) == "1 shower"
+  tab.click("Undo")
+  expect held(tab) == "2 showers"
+
+  tab.click("Hurry")
+  tab.press("o")
+  wait(1s)
+  expect tab.is_visible("Undo")
+  wait(500ms)
+  expect not tab.is_visible("Undo")
+}
+
+test "a night shower brings no Undo, and U leaves it falling" {
+  set_time_limit(10m)
+  tab = open_desert()
+  wait(54s)
+  tab.press("p")
+  expect labels(tab).size == 4 and liters_in(tab, 3) < 200.0 and not tab.is_visible("Undo")
+  before = tab.screen()
+  tab.press("u")
+  expect tab.screen() == before
+
+  tab.press("p")
+  wait(3s)
+  expect liters_in(tab, 3) == 250.0 and held(tab) == "2 showers"
+}
+
+test "a shower that's taken back just after dawn comes off the row that the record shows" {
+  set_time_limit(10m)
+  tab = open_desert()
+  wait(62s)
+  tap(tab, opening_scene().pools[1].at)
+  wait(3s)
+  tab.click("Pause")
+  for (spent, showers) in [("1", "2 showers"), ("0", "3 showers")] {
+    tab.click("Season")
+    expect tab.texts(css(".record tbody tr > *"))[4] == spent and held(tab) == showers
+    tab.click("Close")
+    tab.press("u")
+  }
+}
+
+test "a touch on the sand just where Undo then appears doesn't press it" {
+  set_time_limit(10m)
+  tab = open_desert(width: 390, height: 844, has_touch: true)
+  tab.press("o")
+  undo = tab.bounding_box("Undo")
+  tab.press("u")
+
+  tab.finger_down(css("canvas"), undo.x + undo.width / 2.0, undo.y + undo.height / 2.0)
+  tab.finger_up()
+  wait(1s)
+  expect held(tab) == "1 shower" and tab.is_visible("Undo")
 }

@@ -16,6 +16,9 @@ const bottom_right_margin = vec2(80, 126)
 // The legend makes the heading this much taller.
 const legend_height = 50.0
 
+// Undo makes the controls this much taller.
+const undo_height = 26.0
+
 const label_height = 33.0
 
 pub view Heading() {
@@ -43,7 +46,12 @@ pub view Heading() {
 pub view PoolLabels() {
   <ul class="pool-labels" aria-label="Pools">
     for pool in world.figures.pools {
-      point = label_point(world.camera, pool.at, has_legend: world.marks_broods)
+      point = label_point(
+        world.camera,
+        pool.at,
+        has_legend: world.marks_broods,
+        has_undo: world.can_take_back,
+      )
       <li class="glass" style.left="{F64(point.x).round()}px" style.top="{F64(point.y).round()}px">
         <span><PoolName pool={pool.id}/>" {liters(pool.drops)}"</span>
         <small>{pool.summary()}</small>
@@ -53,7 +61,12 @@ pub view PoolLabels() {
 }
 
 // A label goes under its pool, or else over it, and stays in sight for as long as the pool does.
-fn label_point(camera: Camera, pool: Vec2, has_legend: Bool = false) -> Vec2 {
+fn label_point(
+  camera: Camera,
+  pool: Vec2,
+  has_legend: Bool = false,
+  has_undo: Bool = false,
+) -> Vec2 {
   reach: F32 = pan_radius + 10
   (first, last) = (camera.point_over(pool - reach), camera.point_over(pool + reach))
   under = vec2(camera.point_over(pool).x, last.y)
@@ -63,7 +76,8 @@ fn label_point(camera: Camera, pool: Vec2, has_legend: Bool = false) -> Vec2 {
 
   limit = camera.window - bottom_right_margin
   wanted = if under.y <= limit.y { under } else { vec2(under.x, first.y - label_height) }
-  wanted.min(limit).max(top_left_margin + vec2(0, if has_legend { legend_height } else { 0 }))
+  wanted.min(limit - vec2(0, if has_undo { undo_height } else { 0 }))
+    .max(top_left_margin + vec2(0, if has_legend { legend_height } else { 0 }))
 }
 
 // A pool's name, in the color of its fan.

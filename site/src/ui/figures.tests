@@ -1,5 +1,5 @@
 import shading { vec2 }
-import test_tabs { css }
+import test_tabs { BrowserTab, css, wait }
 import ../census { liters }
 import ../sim/land { Land }
 import ../viewer { let_pass, open_desert, opening_scene, pixel_of, tap }
@@ -53,6 +53,16 @@ test "a pool at the bottom of the window has its label in sight" {
   expect label.y + label.height <= 600.0
 }
 
+fn check_labels_are_clear(tab: BrowserTab, right: F64, bottom: F64) {
+  labels = tab.bounding_boxes(css(".pool-labels li"))
+  controls = tab.bounding_boxes(css(".heading hgroup, .tally, .hint, .undo, .toolbar"))
+  expect labels.size == 5
+  for label in labels {
+    expect 0.0 <= label.x <= right - label.width and 0.0 <= label.y <= bottom - label.height
+    expect not controls.any(control => control.overlaps(label))
+  }
+}
+
 test "wherever a pool is opened, its label is near it, in the window, and clear of the controls" {
   set_time_limit(10m)
   (width, height) = each((960, 600), (360, 700), (700, 340))
@@ -68,14 +78,12 @@ test "wherever a pool is opened, its label is near it, in the window, and clear 
     tab.pointer_up()
   }
 
-  labels = tab.bounding_boxes(css(".pool-labels li"))
-  controls = tab.bounding_boxes(css(".heading hgroup, .tally, .hint, .toolbar"))
-  expect labels.size == 5
-  for label in labels {
-    expect 0.0 <= label.x <= right - label.width and 0.0 <= label.y <= bottom - label.height
-    expect not controls.any(control => control.overlaps(label))
-  }
+  expect tab.is_visible("Undo")
+  check_labels_are_clear(tab, right, bottom)
+  wait(6s)
+  check_labels_are_clear(tab, right, bottom)
 
+  labels = tab.bounding_boxes(css(".pool-labels li"))
   for index, (x, y) in points {
     label = labels[3 + index]
     expect (label.x + label.width / 2.0 - x).abs() < 90.0 and (label.y - y).abs() < 140.0

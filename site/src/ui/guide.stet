@@ -69,6 +69,12 @@ view Guide(on.close) {
           "A tap on sand close to a pool refills that pool. A tap costs nothing if the pool is already "
           "under a shower, or there's no room for another. Each pool's label gives its water in liters."
         </p>
+        <p>
+          "Your shower waits as a cloud for five of the desert's seconds before it falls. Until then, "
+          <b>"Undo"</b>
+          " or the key U takes it back, and it costs you nothing. Spending another makes "
+          "the one before fall at once. Night showers can't be taken back."
+        </p>
       </div>
       <div class="stack">
         <h3>"Who needs help"</h3>

@@ -14,6 +14,8 @@ test "the field guide explains the marks, and lists the keys" {
     "A tap on sand close to a pool refills that pool",
     "A season is five days",
     "Opening or refilling a pool spends a shower",
+    "Undo or the key U takes it back",
+    "Take back your latest shower",
     "too far behind to fledge this season",
     "Season opens the record",
     "Show or hide the map of broods",
