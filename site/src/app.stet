@@ -53,6 +53,7 @@ claim never uses Showers.new except [Desert.opening_scene]
 claim never uses Showers.spend except [Desert.spend_shower]
 
 // A shower is given back, or comes off the record, only when it's taken back.
+claim never uses Desert.take_back_shower except [world.take_back_shower]
 claim never uses Showers.take_back except [Desert.take_back_shower]
 claim never uses Ledger.strike_shower except [Desert.take_back_shower]
 

@@ -38,12 +38,12 @@ pub fn Showers.end_day(edit self) {
 
 // A shower that's taken back costs nothing, whether or not a dawn came between.
 pub proof fn taking_back_is_free(before: Showers, has_dawned: Bool) {
-  require before.held > 0 and before.spent_today >= 0
+  require before.spent_today >= 0
   claim played_out(before, true, has_dawned) == played_out(before, false, has_dawned)
 }
 
-spec fn played_out(before: Showers, has_stray_tap: Bool, has_dawned: Bool) -> Showers {
-  require before.held > 0
+fn played_out(before: Showers, has_stray_tap: Bool, has_dawned: Bool) -> Showers? {
+  if before.held == 0 { return none }
 
   var showers = before
   if has_stray_tap { showers.spend() }

@@ -68,6 +68,14 @@ pub type Desert {
   claim every later in 0..@pools.size {
     every earlier in 0..later { @pools[earlier].id != @pools[later].id }
   }
+  // A cloud is in today's count of showers, or else it was spent just before this dawn, and is in
+  // yesterday's row.
+  claim @showers.spent_today >= 0
+  claim if @cloud is some(cloud) and @showers.spent_today == 0 {
+    @tick.floor_mod(ticks_per_day) + cloud.ticks_left <= cloud_ticks
+      and @ledger.season.latest_day() is some(row)
+      and row.showers_spent > 0
+  }
 
 // A desert at its first dawn, with no water yet.
 pub fn Desert.new(seed: Int, land: Land, nest_count: Size = usual_nest_count) -> Desert {
@@ -139,11 +147,11 @@ pub fn Desert.take_back_shower(edit self) {
   claim @cloud is none
   claim if old @cloud is none { identical(self, old self) }
 
-  // The viewer has it again, and it comes off the count for the day on which it was spent.
-  claim if old @cloud is some(cloud) {
-    was_spent_today = cloud_ticks - cloud.ticks_left <= @tick % ticks_per_day
+  // The viewer has it again. It's the latest, so it comes off today's count if that has any, and
+  // otherwise off yesterday's row.
+  claim if old @cloud is not none {
     @showers.held == min(old @showers.held + 1, 3)
-      and if was_spent_today {
+      and if old @showers.spent_today > 0 {
         @showers.spent_today == old @showers.spent_today - 1 and @ledger == old @ledger
       } else {
         @showers.spent_today == old @showers.spent_today
@@ -229,6 +237,8 @@ fn Desert.refill(edit self, id: PoolId) {
 
 // Sandgrouse chicks can walk from the day they hatch, so a brood wanders off to dry ground.
 fn Desert.move_flooded_nests(edit self) {
+  claim @has_same_homecomers(old self)
+
   for edit bird in @birds {
     while @pools.any(pool => pool.pan_covers(bird.route.nest)) {
       bird.move_nest(@land.confine(bird.route.nest + direction(F32(@rng.float()) * tau) * 40))
@@ -404,6 +414,13 @@ pub fn Desert.step(edit self) {
   @fly_falcon()
   @give_out_places()
   @step_birds(period)
+
+  // A cloud from yesterday has counted this tick already, so it will be gone long before dawn.
+  prove if @cloud is some(cloud) and @showers.spent_today == 0 {
+    @tick.floor_mod(ticks_per_day) + cloud.ticks_left < cloud_ticks
+  }
+
+  prove (@tick + 1).floor_mod(ticks_per_day) <= @tick.floor_mod(ticks_per_day) + 1
   @tick += 1
   @record_flights()
 
@@ -412,6 +429,14 @@ pub fn Desert.step(edit self) {
 }
 
 fn Desert.end_day(edit self) {
+  proved require @tick.floor_mod(ticks_per_day) == 0
+  proved require @cloud is none or @showers.spent_today > 0
+  claim every id, was in old @ledger.season.broods {
+    brood = @ledger.season.broods[id]
+    brood.water == 0
+      and brood.stage == if old @ledger.season.day() < 5 { was.next_stage() } else { 0 }
+  }
+
   @departures = @broods_due_to_leave()
   @ledger.end_day(@showers.spent_today)
   @showers.end_day()
@@ -431,6 +456,14 @@ fn Desert.broods_due_to_leave(self) -> List<Departure> {
 }
 
 fn Desert.step_cloud(edit self) {
+  claim @ledger == old @ledger and @has_same_homecomers(old self)
+  claim @has_started_only_whole_showers(old self) and @has_kept_showers(old self, 0)
+  claim if old @cloud?.ticks_left == 1 {
+    @has_started_only_its_cloud(old self)
+  } else {
+    pool.have_same_showers(@pools, old @pools)
+  }
+
   cloud = @cloud else return
   if cloud.ticks_left == 1 { return @burst_cloud() }
 
