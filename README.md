@@ -37,19 +37,24 @@ So are the three rules of a season, of the ledger and the simulation in site/src
 
 - **Until it fledges, a brood grows one stage for each day on which its own father brought it 60 ml, and in no other way.** In any tick, its water rises by just what he lands with. Its stage changes only at dawn, when its water goes back to nothing. After the fifth day it's counted, and a new brood takes its place.
 - **Each day, what the broods drink adds up to just what Drunk rises by. No drop counts for two broods or two days.** The day's row in the record has that amount.
-- **None of the viewer's showers falls without being spent, and none is spent without falling.** Asking for one either costs one and starts a whole shower on a pool that had none, or costs nothing and starts nothing. Nothing cuts a shower short, and its last tick leaves the pool full. Otherwise the viewer's showers change only at dawn, by one, up to three, and the day's row has how many were spent.
+- **None of the viewer's showers falls without being spent, and none is spent without falling, unless it's taken back.** Asking for one either costs one and puts a cloud where there was no shower, or changes nothing. A cloud starts a whole shower on its pool after five seconds, or as soon as another is spent. Nothing cuts a shower short, and its last tick leaves the pool full. Apart from that and Undo, the viewer's showers change only at dawn, by one, up to three, and the day's row has how many were spent.
+
+So are the two rules of Undo.
+
+- **Only the viewer's latest shower can be taken back, only once, and only within its five seconds.** There's one cloud at most, which is the latest shower's. It counts down by a tick at each of the desert's, and no tick brings one. Undo removes it, and with no cloud, changes nothing.
+- **A shower that's taken back costs the viewer nothing.** The viewer holds as many as if it had never been spent, even if a dawn came between, and it comes off the count for the day on which it was spent. Undo changes no pool, father, brood or fan, and not the clock. That the cloud left no mark while it waited is only tested.
 
 These are **proved** too.
 
 - **A fledged brood is never thirsty, and its father starts no trip.**
 - **A brood is too far behind just when it has missed two days,** and none that is goes on to fledge.
-- **Water enters only by a shower.** In any tick, only a pool that's under a shower rises. Each shower runs down, and one starts by itself only as night falls. It always rains then if water is scarce.
+- **Water enters only by a shower.** In any tick, only a pool that's under a shower rises. Each shower runs down, and apart from a cloud's, one starts by itself only as night falls. It always rains then if water is scarce.
 - **A pool is buried only if it's already dry, and nobody is on a trip to it.** A burial moves no water. All pooled water, trips, memories and recorded flights belong to pools that are on the map, and no two of those share a number, so a new pool inherits none of them from a buried one.
 - **A bird soaks only while he has a place at the shore, and his chicks drink only as his flight home ends.** He can't take a place for himself, or get one from a fright.
 - **A bird keeps to his commute.** He's out just when the ledger has him on a trip. While it's time to commute, his rest runs down from under eleven seconds, and then, unless his brood has fledged, he sets out if he remembers a pool or any has water. A flight ends when its time is up, and he's at a pool for less than five seconds, whatever the crowd and the falcon do.
 - **The pool that's picked for a scout has water, and isn't his favorite.** One is always picked if his favorite is a dry pan that gave him nothing, and there's water anywhere.
 
-The **compiler checks** who may do what. Only a pool's own step fills or evaporates it, only a bird's own step starts, soaks, dries or ends a trip, only the queue gives out places, and only a burial makes fathers forget. Only the viewer, the night and the opening scene send a shower, and the viewer only by spending one. Only a father's arrival feeds a brood, only a tick ends a day, and only the opening scene starts the seasons afresh.
+The **compiler checks** who may do what. Only a pool's own step fills or evaporates it, only a bird's own step starts, soaks, dries or ends a trip, only the queue gives out places, and only a burial makes fathers forget. Only the viewer, the night and the opening scene send a shower, and the viewer only by spending one. Only Undo gives a shower back, or takes one off the record. Only a father's arrival feeds a brood, only a tick ends a day, and only the opening scene starts the seasons afresh.
 
 The proofs stop at whole numbers and states. They don't say where a bird is, how long a flight takes, what time of day it is, which pool a tap is near, what counts as scarce water or what's drawn. A bird who never got a place at the shore would satisfy them, and so would one who scouted on every trip. They also say nothing of a call that panics. That only a waiting bird is given a place, and that no count overflows, are **checked at run time**.
 
@@ -58,10 +63,11 @@ These are **only tested**.
 - That the birds are where the ledger has them: each leaves from his nest, lands at the pool that he chose, soaks only at its shore, and delivers only at his nest. That a pool's size follows its water, and that a queue is first come, first served. All of that is checked at each tick of a 14-day run with 600 nests, which meets queues, the falcon, dry pools, burials and a reused pool number, and in smaller deserts while a viewer meddles at random.
 - How much waiting, flying and the falcon cost, how fast a pool evaporates, when dawn comes and night falls, when water is scarce, and when a father goes scouting.
 - That sand buries a dry pan within three nights, wherever the viewer keeps water, and that every nest is on dry ground in the desert.
-- That the whole record agrees with a plain model, over seasons in which a viewer meddles and fathers come home after dawn. That the thirsty figure, the shares and the legend count the right broods, and that each brood leaves once.
+- That the whole record agrees with a plain model, over seasons in which a viewer meddles, showers are taken back across nightfall and dawn, and fathers come home after dawn. That the thirsty figure, the shares and the legend count the right broods, and that each brood leaves once.
+- That after Undo the desert goes on just as if there had been no tap, unless a night shower had to keep clear of the cloud. That the night does keep clear, and that a cloud keeps its room.
 - That a viewer who spends each shower among needy broods fledges at least 400 more in the first season. Left alone, about half fledge.
 - That the fans shift toward a new pool and away from a crowd or the falcon, and that an untended desert keeps going for 14 days.
-- What the page shows. Tests look in the picture for sand, pools, showers, a dry pan and the sand that buries it, fans, fathers, scouts' marks, chicks of each size, empty nests, broods that fly or walk away, the map's four marks by day and night, calls, the falcon, her tree's shadow and a pool's grass. They read the page's figures, the record and its notice, and check that a pool's label is in sight and that everything fits a phone. They use a GPU that's drawn in software, so the frame rate on a real one hasn't been measured.
+- What the page shows. Tests look in the picture for sand, pools, showers, a cloud and its dial, a dry pan and the sand that buries it, fans, fathers, scouts' marks, chicks of each size, empty nests, broods that fly or walk away, the map's four marks by day and night, calls, the falcon, her tree's shadow and a pool's grass. They read the page's figures, a father's card, the record and its notice, press Undo, and check that a pool's label is in sight and that everything fits a phone. They use a GPU that's drawn in software, so the frame rate on a real one hasn't been measured.
 
 ## Where the spec was silent
 
@@ -73,7 +79,7 @@ These are **only tested**.
 - A tap on a pool that's under a shower brings no message, even with no showers left. A tap on a full pool does spend one.
 - Water that reaches a nest after its brood has fledged is in that day's row, and grows nothing. If it arrives after the season has ended, the new brood drinks it.
 - The most that any season has fledged includes this one so far.
-- No rain falls while a shower can be taken back, so no father ever flies to a pool that then vanishes, or drinks water that nobody paid for. The cloud shows at once, and so does a new pool's label.
+- No rain falls while a shower can be taken back, so no father ever flies to a pool that then vanishes, or drinks water that nobody paid for. The cloud shows at once, with a dial that runs down, and so does a new pool's label.
 - A cloud keeps its place, and its share of the room for nine. A tap on it costs nothing, and a night shower falls somewhere else. Sand can still bury a dry pan under it, and then it opens a pool there with the same name.
 - A shower counts for the day on which it's spent. If it's taken back after dawn, it comes off that day's row, and the viewer still holds three at most, just as if it had never been spent.
 - A father's card says that his chicks have drunk well only once they've had their 60 ml today, and until then that they need more. After a delivery of under 7.5 ml it says that they're still thirsty, whatever they've had.
@@ -87,7 +93,8 @@ These are **only tested**.
 
 It's all in site/src. rules/ has the proved ledger, sim/ moves everything twenty times a second, draw/ has the shaders, and ui/ has the controls. world.stet joins them. Start with rules/father.stet, rules/season.stet and sim/desert.stet.
 
-The page uses Stet's look, icons, gestures, dialog, data table, toasts, tooltips and shortcuts. It leaves out two parts that might have fitted:
+The page uses Stet's look, icons, gestures, dialog, data table, toasts, tooltips and shortcuts. It leaves out three parts that might have fitted:
 
 - extra/zoomable magnifies its content, where this canvas is redrawn for each view and needs drags for the falcon.
+- A toast's own button could have been Undo, but a toast runs on the wall's clock, which Pause doesn't hold.
 - widgets/tabs switches between panels, and the three tools have none. The record's two tables fit one above the other, where they can be compared.
