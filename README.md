@@ -27,36 +27,45 @@ A season is five days, from dawn to dawn, and each gives every nest a new brood.
 
 ## Its rules
 
-The spec's rules are **proved** of the ledger in site/src/rules, which counts whole drops. No other module can write its fields.
+The desert moves in *ticks*, twenty to a second. A *ledger*, in site/src/rules, counts its water in whole drops, and keeps each father's trip and memory. The proofs are about that ledger and the simulation in site/src/sim, and not about what the page draws or what a press does.
 
-- **Every drop is in a pool, in feathers, drunk or evaporated.** Those four add up to all that has been poured into pools, and none is ever negative.
-- **Apart from marked scouting trips, a father chooses the pool with his best remembered delivery.** A tie goes to the lower number. When he's sent out, he does go if he knows any pool and his brood hasn't fledged, and a scout goes to the pool that he was given. What he remembers of a pool is just what his chicks got from his last trip there. He keeps that until his next trip there, or until the pool is buried.
-- **He never arrives with more water than he soaked up.** He sets out dry, and what he soaks up is just what his pool loses. His trip keeps its pool and its mark until he's home, and nothing that he does changes another father's trip or memory.
+The spec's three rules are **proved**.
 
-So are the three rules of a season, of the ledger and the simulation in site/src/sim.
+- **Every drop is in a pool, in feathers, drunk or evaporated.** Those four add up to all the rain that has fallen, and none is ever negative.
+- **Apart from marked scouting trips, a father chooses the pool with his best remembered delivery.** A tie goes to the lower number. What he remembers of a pool is just what his chicks got from his last trip there, until the pool is buried.
+- **He never arrives with more water than he soaked up.** He sets out dry, and what he soaks up is just what his pool loses. He doesn't change pools or stop being a scout on the way, and nothing that he does changes another father's trip or memory.
 
-- **Until it fledges, a brood grows one stage for each day on which its own father brought it 60 ml, and in no other way.** In any tick, its water rises by just what he lands with. Its stage changes only at dawn, when its water goes back to nothing. After the fifth day it's counted, and a new brood takes its place.
+So are the three rules of a season.
+
+- **Until it fledges, a brood grows one stage for each day on which its own father brought it 60 ml, and in no other way.** It grows at dawn, and starts the new day with no water. After the fifth day it's counted, and a new brood takes its place.
 - **Each day, what the broods drink adds up to just what Drunk rises by. No drop counts for two broods or two days.** The day's row in the record has that amount.
-- **None of the viewer's showers falls without being spent, and none is spent without falling, unless it's taken back.** Asking for one either costs one and puts a cloud where there was no shower, or changes nothing. A cloud starts a whole shower on its pool after five seconds, or as soon as another is spent. Nothing cuts a shower short, and its last tick leaves the pool full. Apart from that and Undo, the viewer's showers change only at dawn, by one, up to three, and the day's row has how many were spent.
+- **None of the viewer's showers falls without being spent, and none is spent without falling, unless it's taken back.** Asking for one either costs one and brings a cloud, or changes nothing. The cloud rains after five seconds, or as soon as another is spent, and goes on until its pool is full. The viewer gains one each dawn, up to three, and the day's row has how many were spent.
 
-So are the two rules of Undo.
+Of Undo's two rules, the first is **proved**, and so is part of the second.
 
-- **Only the viewer's latest shower can be taken back, only once, and only within its five seconds.** There's one cloud at most, which is the latest shower's. It counts down by a tick at each of the desert's, and no tick brings one. Undo removes it, and with no cloud, changes nothing.
-- **A shower that's taken back costs the viewer nothing.** The viewer holds as many as if it had never been spent, even if a dawn came between, and it comes off the count for the day on which it was spent. Undo changes no pool, father, brood or fan, and not the clock. That the cloud left no mark while it waited is only tested.
+- **Only the viewer's latest shower can be taken back, only once, and only within its five seconds.** With nothing to take back, Undo leaves the desert as it was.
+- **A shower that's taken back costs the viewer nothing.** It's proved that the viewer holds as many as if it had never been spent, even if a dawn came between, and that the record doesn't count it. Undo itself changes no pool, father, brood or fan, and not the clock. But it doesn't reverse two things that the tap may have done: the shower before has fallen early and is final, and a night shower that kept clear of the cloud stays where it fell. That the tap leaves no other trace is only tested.
 
 These are **proved** too.
 
 - **A fledged brood is never thirsty, and its father starts no trip.**
-- **A brood is too far behind just when it has missed two days,** and none that is goes on to fledge.
-- **Water enters only by a shower.** In any tick, only a pool that's under a shower rises. Each shower runs down, and apart from a cloud's, one starts by itself only as night falls. It always rains then if water is scarce.
-- **A pool is buried only if it's already dry, and nobody is on a trip to it.** A burial moves no water. All pooled water, trips, memories and recorded flights belong to pools that are on the map, and no two of those share a number, so a new pool inherits none of them from a buried one.
-- **A bird soaks only while he has a place at the shore, and his chicks drink only as his flight home ends.** He can't take a place for himself, or get one from a fright.
-- **A bird keeps to his commute.** He's out just when the ledger has him on a trip. While it's time to commute, his rest runs down from under eleven seconds, and then, unless his brood has fledged, he sets out if he remembers a pool or any has water. A flight ends when its time is up, and he's at a pool for less than five seconds, whatever the crowd and the falcon do.
-- **The pool that's picked for a scout has water, and isn't his favorite.** One is always picked if his favorite is a dry pan that gave him nothing, and there's water anywhere.
+- **A brood is too far behind just when it has missed two days or more,** and then it never fledges.
+- **A pool rises only under a shower.** Every shower ends. Apart from the viewer's, one starts only as night falls, and it always rains then if water is scarce.
+- **A pool is buried only if it's empty, and nobody is on a trip to it.** Its fan and the fathers' memories of it go too, so a new pool inherits neither.
+- **A father soaks only once he has been given a place at the shore, and his chicks drink only as his flight home ends.**
+- **A father keeps to his commute.** At dawn and in the morning, he rests for under eleven seconds at a time. Then, unless his brood has fledged, he sets out if he remembers a pool or any has water. Each flight ends when its time is up, and he's at a pool for less than five seconds, whatever the crowd and the falcon do.
+- **The pool that's picked for a scout has water, and isn't his favorite.** One is always picked if his favorite is a dry pan that gave him nothing, and there's water anywhere. That he then sets out for the pool that was picked is only tested.
 
-The **compiler checks** who may do what. Only a pool's own step fills or evaporates it, only a bird's own step starts, soaks, dries or ends a trip, only the queue gives out places, and only a burial makes fathers forget. Only the viewer, the night and the opening scene send a shower, and the viewer only by spending one. Only Undo gives a shower back, or takes one off the record. Only a father's arrival feeds a brood, only a tick ends a day, and only the opening scene starts the seasons afresh.
+The **compiler checks** that there's no back door. Only a pool's own turn in a tick fills or evaporates it, and only a father's own turn starts, soaks, dries or ends his trip. Only the queue gives out places, only a burial makes fathers forget, and only a father's arrival feeds a brood. Only the viewer, the night and the opening scene send a shower, and only Undo gives one back or takes one off the record. Only a tick ends a day, and only the opening scene starts the seasons afresh.
 
-The proofs stop at whole numbers and states. They don't say where a bird is, how long a flight takes, what time of day it is, which pool a tap is near, what counts as scarce water or what's drawn. A bird who never got a place at the shore would satisfy them, and so would one who scouted on every trip. They also say nothing of a call that panics. That only a waiting bird is given a place, and that no count overflows, are **checked at run time**.
+The proofs **leave these out**.
+
+- **Places.** They don't say where a bird is, how long a flight takes, or where a tap's shower falls.
+- **Time.** Their seconds are counted in ticks. They don't say that the ticks keep pace with a real clock, Pause and Hurry, or when dawn and night come.
+- **Wet and scarce.** Where a father looks for water, a pool "has water" if it has any width or is under rain. They don't tie that width to its liters, or say what counts as scarce.
+- **Fair shares.** They don't say how many places a shore has. A father who never got one would satisfy them, and so would one who scouted on every trip.
+- **Steering the falcon.** It's proved to move no water and to change no trip, memory or brood. That it leaves clouds and showers alone is only tested.
+- **Panics.** They say nothing of a call that panics. That only a waiting bird is given a place, and that no count overflows, are **checked at run time**.
 
 These are **only tested**.
 
@@ -64,10 +73,10 @@ These are **only tested**.
 - How much waiting, flying and the falcon cost, how fast a pool evaporates, when dawn comes and night falls, when water is scarce, and when a father goes scouting.
 - That sand buries a dry pan within three nights, wherever the viewer keeps water, and that every nest is on dry ground in the desert.
 - That the whole record agrees with a plain model, over seasons in which a viewer meddles, showers are taken back across nightfall and dawn, and fathers come home after dawn. That the thirsty figure, the shares and the legend count the right broods, and that each brood leaves once.
-- That after Undo the desert goes on just as if there had been no tap, unless a night shower had to keep clear of the cloud. That the night does keep clear, and that a cloud keeps its room.
+- That after Undo the desert goes on just as if there had been no tap, unless the tap made an earlier shower fall, or a night shower had to keep clear of the cloud. That the night does keep clear, and that a cloud keeps its room.
 - That a viewer who spends each shower among needy broods fledges at least 400 more in the first season. Left alone, about half fledge.
 - That the fans shift toward a new pool and away from a crowd or the falcon, and that an untended desert keeps going for 14 days.
-- What the page shows. Tests look in the picture for sand, pools, showers, a cloud and its dial, a dry pan and the sand that buries it, fans, fathers, scouts' marks, chicks of each size, empty nests, broods that fly or walk away, the map's four marks by day and night, calls, the falcon, her tree's shadow and a pool's grass. They read the page's figures, a father's card, the record and its notice, press Undo, and check that a pool's label is in sight and that everything fits a phone. They use a GPU that's drawn in software, so the frame rate on a real one hasn't been measured.
+- What the page shows. Tests look in the picture for sand, pools, showers, a cloud and its dial, a dry pan and the sand that buries it, fans, fathers, scouts' marks, chicks of each size, empty nests, broods that fly or walk away, the map's four marks by day and night, calls, the falcon, her tree's shadow and a pool's grass. They read the page's figures, a father's card, the record and its notice, press Undo, and check that a pool's label is in the window and clear of the controls, though not of other labels, and that everything fits a phone that's 360 pixels wide or more. They use a GPU that's drawn in software, so the frame rate on a real one hasn't been measured.
 
 ## Where the spec was silent
 
