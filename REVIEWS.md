@@ -40,3 +40,56 @@ README.md gives the first three as choices.
 - **Scouting has no proved limit.** Left alone, about one trip in five is a scout's, and so is excused from choosing the best pool.
 - **A tap on the legend goes through to the sand.** At 390 by 844 with Broods on, a tap on the legend spends a shower. The legend and the tallies hide its cloud and dial, and its label appears just above Honey Well. The ticket asks that a tap show at once where its shower is.
 - **A turned phone shows sand that isn't in the desert.** Open the page at 390 by 844, and turn it. The desert is now a strip 180 wide, with no edge drawn. A tap at (60, 200) spends a shower at (332, 200).
+
+## 2027-01-08, a second review, of commit fedc15c
+
+Seven more bugs: six in the page, and one in the burial of dry pans. The program hasn't changed since the review above, so its findings stand, and aren't repeated.
+
+**What I tried.** In Chromium, with a mouse, keys and emulated touch: pinches on the panels and with Falcon chosen, Follow at full zoom, short windows and phones opened on their side, tooltips, held keys, Caps Lock, taps on labels and outside dialogs, a GPU lost while a cloud waits, nine pools, and seven seasons in a hurry. In the simulation, with all 1,600 nests and left alone: 40 seasons in each of three shapes of desert, with no panic or stall, and 20 in each of eight, counting the nights that each dry pan lasts. I didn't try a real GPU or a real phone.
+
+### Bugs, worst first
+
+1. **On a phone, a pinch on the record can leave the page magnified, with no control in reach.**
+   - Input: at 390 by 844, tap Season. Spread two fingers on the record, about (195, 440), from 80 pixels apart to 160. Tap above the record to close it.
+   - Right: a pinch zooms out again, or a drag brings the toolbar back. README.md says "Scroll or pinch to zoom", and the ticket asks that Undo be easy to reach on a phone.
+   - Seen: the whole page stays 2.6 times its size, and shows only sand and labels. Pinches, drags, a double tap and turning the phone all leave it so. The double tap spent a shower, with Undo off the screen. I found no way back on the page, and a reload loses the seasons.
+   - A pinch on a father's card or the field guide magnifies the page in the same way.
+
+2. **Follow can pick a different father from the one that's tapped.**
+   - Input: at 960 by 600, pause before the desert has moved, and choose Follow. Scroll all the way in at (388, 110), and click there, on the blue breast of a father in flight.
+   - Right: his card, which says "Racing home from Honey Well".
+   - Seen: the card of a dry father 50 pixels away, which says "Flying to Honey Well" and "His feathers are dry".
+   - In the simulation, at that moment, a tap on the very middle of a flying father picks another for 153 of the 672. It depends on when the pause comes, and averages about one in fourteen.
+
+3. **A dry pan can outlast the three nights that README.md gives it.**
+   - Input: open the page at 1366 by 650, and leave it alone, or in a hurry.
+   - Right: "sand buries a dry pan within three nights". Until then, it takes up some of the room for nine.
+   - Seen: Honey Well is Dry by dusk on day 5, and isn't buried until the fourth night, on day 3 of season 2. Sky Mirror is Dry from the first morning of season 7, and is still there five nights later, as season 8 begins.
+   - In the simulation, 14 of 627 pans took four nights or more, in seven of the eight shapes.
+
+4. **With Falcon chosen, a pinch to zoom also sends the falcon.**
+   - Input: at 390 by 844, choose Falcon. Spread two fingers from (150, 500) and (250, 600), by 15 pixels each way. Lift the first, let the second slip by one pixel, and lift it.
+   - Right: the view zooms, and she stays in her tree, since nobody tapped or dragged.
+   - Seen: four seconds later she's circling at Bone Pan's shore, where the second finger was. Without the pinch, she's still in her tree.
+
+5. **On a small phone that's on its side, a father's card shrinks to a strip.**
+   - Input: open the page at 640 by 280, which is a 360 by 640 phone on its side, less the browser's bars. Follow any father.
+   - Right: his card can be read. README.md says that everything fits a phone that's 360 pixels wide or more.
+   - Seen: the card is 21 pixels tall, for 144 of content, and even its title is cut through. With Broods on and Undo showing, it also covers two of the legend's counts. At 568 by 320 it's 56 tall, or 37 while Undo shows. At 667 by 331 it's fine.
+
+6. **Pause's tooltip covers a corner of Undo, and takes the click.**
+   - Input: at 960 by 600, click the sand at (400, 130). Rest the mouse on Pause until its tooltip shows, move up to (659, 526), which is within Undo, and click.
+   - Right: two showers, as the same click gives when there's no tooltip.
+   - Seen: nothing happens, and the viewer still has one.
+
+7. **Holding P turns Pause on and off at each repeat of the key.**
+   - Input: hold P until it has repeated five times.
+   - Right: the desert is paused, by one press.
+   - Seen: Pause flips six times, and the desert is left running.
+
+### For the owner to decide
+
+- **A father can be hidden by his own card.** At 375 by 553, press F, press Z three times, and wait 100 seconds. He now remembers three pools, and his card covers the middle of the window, which is where the camera keeps him.
+- **The message about room asks for what has already happened.** With nine pools, at dusk on day 5, two were labeled Dry, and a tap on the sand brought "Refill one, or wait for one to dry up." Room only comes when a pan is buried, at night.
+- **While the falcon flies home, an arrow steers from her tree, and not from her.** At 960 by 600, press Up eight times, wait just over 25 seconds, and press Up again. "Steer the falcon north" takes her 200 pixels south.
+- **A double click on the record's Close spends a shower.** The second click lands on the sand, as in the first review's bug 1. Here Undo can take it back.
