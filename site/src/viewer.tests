@@ -1,7 +1,7 @@
 // Helpers for the tests that open the page, and look at its picture.
 import math { tau }
 import shading { Vec2, direction, vec2 }
-import test_tabs { BrowserTab, TestColor, css, open_blank_tab, wait }
+import test_tabs { BoundingBox, BrowserTab, TestColor, css, open_blank_tab, wait }
 import ./sim/bird { Bird }
 import ./sim/desert { Desert }
 import ./sim/land { Land }
@@ -63,6 +63,22 @@ pub fn tap(tab: BrowserTab, place: Vec2) {
   point_at(tab, place)
   tab.pointer_down()
   tab.pointer_up()
+}
+
+// These two take a point of the window, and press whatever is there.
+pub fn click_at(tab: BrowserTab, point: (F64, F64)) {
+  tab.point_at(css("body"), point.0, point.1)
+  tab.pointer_down()
+  tab.pointer_up()
+}
+
+pub fn touch_at(tab: BrowserTab, point: (F64, F64)) {
+  tab.finger_down(css("body"), point.0, point.1)
+  tab.finger_up()
+}
+
+pub fn middle_of(box: BoundingBox) -> (F64, F64) {
+  (box.x + box.width / 2.0, box.y + box.height / 2.0)
 }
 
 // The colors of twelve places in a ring.

@@ -1,5 +1,5 @@
-import test_tabs { css }
-import ../viewer { open_desert, opening_scene, point_at, tap }
+import test_tabs { BrowserTab, css, wait }
+import ../viewer { click_at, middle_of, open_desert, opening_scene, point_at, tap, touch_at }
 
 with test_tabs
 
@@ -33,4 +33,88 @@ test "two taps on one pool cost one shower" {
   tab.click("Pause")
   for _ in 0..2 { tap(tab, sky_mirror) }
   expect tab.texts(css(".showers")) == ["1 shower"] and tab.count(css(".toast")) == 0
+}
+
+// ## Where a button has just been
+
+fn held(tab: BrowserTab) -> Text { tab.texts(css(".showers"))[0] }
+
+fn pool_count(tab: BrowserTab) -> Int { tab.count(css(".pool-labels li")) }
+
+test "a double click on Undo costs no shower, even in a pause" {
+  set_time_limit(10m)
+  tab = open_desert()
+  if each(false, true) { tab.press("p") }
+  click_at(tab, (400.0, 130.0))
+  wait(1s)
+  undo = middle_of(tab.bounding_box("Undo"))
+  click_at(tab, undo)
+  wait(150ms)
+  click_at(tab, undo)
+  wait(10s)
+  expect pool_count(tab) == 3 and held(tab) == "2 showers" and not tab.is_visible("Undo")
+}
+
+test "a double tap on Undo costs no shower" {
+  set_time_limit(10m)
+  tab = open_desert(width: 390, height: 844, has_touch: true)
+  touch_at(tab, (100.0, 450.0))
+  wait(1s)
+  undo = middle_of(tab.bounding_box("Undo"))
+  touch_at(tab, undo)
+  wait(150ms)
+  touch_at(tab, undo)
+  wait(10s)
+  expect pool_count(tab) == 3 and held(tab) == "2 showers" and not tab.is_visible("Undo")
+}
+
+test "a tap that's just too late for Undo costs no second shower" {
+  set_time_limit(10m)
+  tab = open_desert(width: 390, height: 844, has_touch: true)
+  touch_at(tab, (100.0, 450.0))
+  undo = middle_of(tab.bounding_box("Undo"))
+  wait(5250ms)
+  expect not tab.is_visible("Undo")
+  touch_at(tab, undo)
+  wait(10s)
+  expect pool_count(tab) == 3 and held(tab) == "1 shower"
+}
+
+test "after Undo, a click elsewhere works at once, and one where it was works a little later" {
+  set_time_limit(10m)
+  tab = open_desert()
+  tab.press("p")
+  click_at(tab, (400.0, 130.0))
+  undo = middle_of(tab.bounding_box("Undo"))
+  click_at(tab, undo)
+  wait(150ms)
+  click_at(tab, (400.0, 130.0))
+  expect held(tab) == "1 shower"
+
+  click_at(tab, undo)
+  expect held(tab) == "2 showers"
+  wait(1500ms)
+  click_at(tab, undo)
+  expect held(tab) == "1 shower"
+}
+
+fn double_click_on(tab: BrowserTab, button: Str) {
+  point = middle_of(tab.bounding_box(button))
+  tab.click(button)
+  wait(150ms)
+  click_at(tab, point)
+}
+
+test "a double click closes the record, the field guide or a father's card, and costs no shower" {
+  set_time_limit(10m)
+  tab = open_desert()
+  for opener in ["Season", "Field guide"] {
+    tab.click(opener)
+    double_click_on(tab, "Close")
+    expect tab.count(css("dialog")) == 0 and held(tab) == "2 showers"
+  }
+
+  tab.press("f")
+  double_click_on(tab, "Stop following")
+  expect tab.count(css(".father")) == 0 and held(tab) == "2 showers"
 }
