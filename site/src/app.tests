@@ -7,8 +7,8 @@ import ./sim/desert { Desert }
 import ./sim/pool { Pool, outline }
 import ./sim/route { Route }
 import ./viewer {
-  color_of, hurry_through, is_sand, is_water, let_pass, open_desert, opening_scene, paleness,
-  pixel_of, point_at, ring, shows_pool, tap,
+  color_of, hurry_through, is_sand, is_slate, is_water, let_pass, open_desert, opening_scene,
+  paleness, pixel_of, point_at, ring, shows_pool, tap,
 }
 
 with test_tabs
@@ -289,8 +289,6 @@ test "the viewer is told when there's no room for another pool, and keeps the sh
   expect tab.has_text(css(".toast"), "There's no room for another pool.")
   expect tab.texts(css(".showers")) == ["1 shower"]
 }
-
-fn is_slate(color: TestColor) -> Bool { color.r < 90 and color.r < color.b < 125 }
 
 // She circles about 34 from her goal, and may be anywhere on that circle.
 fn shows_falcon_circling(tab: BrowserTab, goal: Vec2) -> Bool {

@@ -100,6 +100,14 @@ pub fn is_water(color: TestColor) -> Bool { color.b > color.r + 30 and color.g >
 
 pub fn is_sand(color: TestColor) -> Bool { color.r > color.g + 40 and color.r > color.b + 40 }
 
+pub fn is_slate(color: TestColor) -> Bool { color.r < 90 and color.r < color.b < 125 }
+
+// Her tree is in the middle of the desert, so this suits any window that's looking there.
+pub fn is_falcon_in_tree(tab: BrowserTab) -> Bool {
+  (x, y) = middle_of(tab.bounding_box(css("canvas")))
+  is_slate(tab.color_at(css("canvas"), x, y))
+}
+
 pub fn is_chick(color: TestColor) -> Bool {
   color.r > 205 and 125 < color.g < 190 and color.b < 115
 }
