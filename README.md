@@ -25,9 +25,13 @@ A season is five days, from dawn to dawn, and each gives every nest a new brood.
 - **Who needs help.** The map marks each nest as the first of these that fits: fledged, too far behind to fledge this season, has had its 60 ml today, or still short. A fledged brood never calls, and is left out of the thirsty figure and the pools' shares.
 - **The record** has a row for each finished day of this season and the last, and the most that any season has fledged. A notice gives each season's count as it ends.
 
+## Presses and labels
+
+- **For one second of real time after a button leaves the screen, a press where it was does nothing to the desert.** It spends no shower, steers no falcon and picks no father, however long it's held. Presses elsewhere work at once, and so do the keys. That goes for every button, including a message's, and one that moves has left its old place.
+
 ## Its rules
 
-The desert moves in *ticks*, twenty to a second. A *ledger*, in site/src/rules, counts its water in whole drops, and keeps each father's trip and memory. The proofs are about that ledger and the simulation in site/src/sim, and not about what the page draws or what a press does.
+The desert moves in *ticks*, twenty to a second. A *ledger*, in site/src/rules, counts its water in whole drops, and keeps each father's trip and memory. Most of the proofs are about that ledger and the simulation in site/src/sim. None is about what the page draws or what the browser does.
 
 The spec's three rules are **proved**.
 
@@ -56,7 +60,11 @@ These are **proved** too.
 - **A father keeps to his commute.** At dawn and in the morning, he rests for under eleven seconds at a time. Then, unless his brood has fledged, he sets out if he remembers a pool or any has water. Each flight ends when its time is up, and he's at a pool for less than five seconds, whatever the crowd and the falcon do.
 - **The pool that's picked for a scout has water, and isn't his favorite.** One is always picked if his favorite is a dry pan that gave him nothing, and there's water anywhere. That he then sets out for the pool that was picked is only tested.
 
-The **compiler checks** that there's no back door. Only a pool's own turn in a tick fills or evaporates it, and only a father's own turn starts, soaks, dries or ends his trip. Only the queue gives out places, only a burial makes fathers forget, and only a father's arrival feeds a brood. Only the viewer, the night and the opening scene send a shower, and only Undo gives one back or takes one off the record. Only a tick ends a day, and only the opening scene starts the seasons afresh.
+These are **proved** of the sums behind a press or a label. That the page gives them the right figures, and acts on their answers, is only tested.
+
+- **Once a button is seen to have gone, its place is out of use for one second, and no other place is.** That holds for any press that the page hears of within ten seconds.
+
+The **compiler checks** that there's no back door. Only a pool's own turn in a tick fills or evaporates it, and only a father's own turn starts, soaks, dries or ends his trip. Only the queue gives out places, only a burial makes fathers forget, and only a father's arrival feeds a brood. Only the viewer, the night and the opening scene send a shower, and only Undo gives one back or takes one off the record. Only a tick ends a day, and only the opening scene starts the seasons afresh. Apart from the keys, only one function spends a shower, steers the falcon or picks a father for the viewer, and it's the one that turns stray presses away.
 
 The proofs **leave these out**.
 
@@ -76,6 +84,7 @@ These are **only tested**.
 - That after Undo the desert goes on just as if there had been no tap, unless the tap made an earlier shower fall, or a night shower had to keep clear of the cloud. That the night does keep clear, and that a cloud keeps its room.
 - That a viewer who spends each shower among needy broods fledges at least 400 more in the first season. Left alone, about half fledge.
 - That the fans shift toward a new pool and away from a crowd or the falcon, and that an untended desert keeps going for 14 days.
+- That no tool works where a button has just been, by mouse or finger, whether the button was pressed, closed by a key or ran out.
 - What the page shows. Tests look in the picture for sand, pools, showers, a cloud and its dial, a dry pan and the sand that buries it, fans, fathers, scouts' marks, chicks of each size, empty nests, broods that fly or walk away, the map's four marks by day and night, calls, the falcon, her tree's shadow and a pool's grass. They read the page's figures, a father's card, the record and its notice, press Undo, and check that a pool's label is in the window and clear of the controls, though not of other labels, and that everything fits a phone that's 360 pixels wide or more. They use a GPU that's drawn in software, so the frame rate on a real one hasn't been measured.
 
 ## Where the spec was silent

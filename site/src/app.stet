@@ -63,6 +63,11 @@ claim never uses Pool.step except [Desert.step_pools]
 claim never uses Bird.step except [Desert.step_birds]
 claim never uses Bird.wake except [Desert.wake_birds, Bird.step]
 
+// Apart from the keys, the viewer reaches the desert only where a stray press is turned away.
+claim never uses world.spend_shower except [tools.use_at, commands.run]
+claim never uses world.steer_falcon except [tools.use_at, commands.run]
+claim never uses world.follow_nearest except [tools.use_at, commands.run]
+
 var screen: HTMLCanvasElement? = none
 var has_gpu: Bool? = none
 

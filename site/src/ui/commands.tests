@@ -214,6 +214,7 @@ test "a touch on the sand just where Undo then appears doesn't press it" {
   tab.press("o")
   undo = tab.bounding_box("Undo")
   tab.press("u")
+  wait(1s)
 
   tab.finger_down(css("canvas"), undo.x + undo.width / 2.0, undo.y + undo.height / 2.0)
   tab.finger_up()

@@ -4,6 +4,7 @@ import shading { Vec2, vec2 }
 import extra/gestures
 import widgets/toasts
 import ../world
+import ./lookout
 
 pub table Tool | label: Str | hint: Str {
   pool         | "Pool"     | "Tap the sand to open a pool, or tap a pool to refill it."
@@ -14,6 +15,10 @@ pub table Tool | label: Str | hint: Str {
 var tool = Tool.pool
 var pointers = gestures.Pointers.new()
 
+// Whether the press that's under way was surely meant for the desert. If not, it can still move the
+// camera, but the tool does nothing.
+var is_meant = true
+
 pub fn choose(chosen: Tool) { @tool = chosen }
 
 fn place_under(event: PointerEvent) -> Vec2 {
@@ -22,14 +27,17 @@ fn place_under(event: PointerEvent) -> Vec2 {
 
 // A mouse's other buttons are left to the browser.
 pub fn press(event: PointerEvent) {
-  if event.button == 0 { @pointers.press(event) }
+  if event.button != 0 { return }
+
+  @is_meant = not lookout.is_where_button_was(event)
+  @pointers.press(event)
 }
 
 // One finger steers the falcon while she's chosen. Otherwise a drag moves the camera.
 pub fn move(event: PointerEvent) {
   motion = @pointers.move(event) else return
   if @tool is :falcon and motion.pointer_count == 1 {
-    world.steer_falcon(place_under(event))
+    use_at(place_under(event))
   } else {
     world.move_camera(motion)
   }
@@ -42,6 +50,8 @@ pub fn lift(event: PointerEvent) {
 pub fn cancel(event: PointerEvent) { @pointers.cancel(event) }
 
 fn use_at(place: Vec2) {
+  if not @is_meant { return }
+
   match @tool {
     :pool => open_pool(place)
     :falcon => world.steer_falcon(place)

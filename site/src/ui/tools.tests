@@ -138,12 +138,13 @@ const pool_button = css(".segmented button:first-child")
 // Brings up a button on a paused page, and sends it away. Returns where it was.
 fn send_away(tab: BrowserTab, exit: Exit) -> BoundingBox {
   match exit {
-    :undo_runs_out | :undo_clicked | :undo_by_key => click_at(tab, (400.0, 130.0))
+    :undo_runs_out => click_at(tab, (100.0, 250.0))
+    :undo_clicked | :undo_by_key => click_at(tab, (400.0, 130.0))
     :record_closed => tab.click("Season")
     :guide_escaped => tab.click("Field guide")
     :card_closed => tab.press("f")
     :message_dismissed | :message_runs_out => {
-      for x in [150.0, 850.0] { click_at(tab, (x, 130.0)) }
+      for x in [400.0, 850.0] { click_at(tab, (x, 130.0)) }
       tab.press("u")
     }
   }

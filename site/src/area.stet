@@ -1,0 +1,16 @@
+// A rectangle of the window, in whole CSS pixels from its top left corner.
+
+pub data Area { left: Int, top: Int, right: Int, bottom: Int }
+
+// Its edges count.
+pub fn Area.has(self, x: Int, y: Int) -> Bool { @left <= x <= @right and @top <= y <= @bottom }
+
+// The part that's also in the other. If there's none, the result has no point in it.
+pub fn Area.within(self, other: Area) -> Area {
+  Area {
+    left: max(@left, other.left),
+    top: max(@top, other.top),
+    right: min(@right, other.right),
+    bottom: min(@bottom, other.bottom),
+  }
+}
