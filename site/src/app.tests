@@ -440,3 +440,47 @@ test "on a phone, the map, a father's card and the record fit, and every button 
   tab.tap("Stop following")
   expect tab.count(css(".father")) == 0
 }
+
+// ## Pinches
+
+// Spreads two fingers about a point of the target, and returns whether that magnified the page. A
+// test's tab goes back to its own size as they lift, though a phone doesn't.
+fn pinch_magnifies_page(tab: BrowserTab, target: Str, x: F64, y: F64) -> Bool {
+  toolbar = tab.bounding_box(css(".toolbar"))
+  for (finger, side) in [(1, -1.0), (2, 1.0)] {
+    tab.finger_down(target, x + side * 10.0, y, finger: finger)
+  }
+
+  for (finger, side) in [(1, -1.0), (2, 1.0)] {
+    tab.finger_move(target, x + side * 80.0, y, finger: finger)
+  }
+
+  is_magnified = tab.bounding_box(css(".toolbar")) != toolbar
+  for finger in 1..=2 { tab.finger_up(finger) }
+  is_magnified
+}
+
+test "a pinch on the record, a father's card or the field guide leaves the page its own size" {
+  set_time_limit(10m)
+  tab = open_desert(width: 390, height: 844, has_touch: true)
+  tab.tap("Season")
+  expect not pinch_magnifies_page(tab, css(".record"), 187.0, 97.0)
+  tab.tap("Close")
+
+  tab.press("f")
+  expect not pinch_magnifies_page(tab, css(".father"), 150.0, 80.0)
+  tab.tap("Stop following")
+
+  tab.tap("Field guide")
+  expect not pinch_magnifies_page(tab, css(".guide"), 180.0, 300.0)
+
+  // One finger still scrolls it to its end.
+  (guide, last_key) = (tab.bounding_box(css(".guide")), css(".guide kbd.shortcut"))
+  for _ in 0..4 {
+    tab.finger_down(css(".guide"), 180.0, 700.0)
+    tab.finger_move(css(".guide"), 180.0, 50.0)
+    tab.finger_up()
+  }
+
+  expect tab.bounding_boxes(last_key).all(key => key.y + key.height < guide.y + guide.height)
+}
