@@ -7,8 +7,8 @@ import ./sim/desert { Desert }
 import ./sim/pool { Pool, outline }
 import ./sim/route { Route }
 import ./viewer {
-  color_of, hurry_through, is_sand, is_slate, is_water, let_pass, open_desert, opening_scene,
-  paleness, pixel_of, point_at, ring, shows_pool, tap,
+  color_of, hurry_through, is_sand, is_slate, is_water, let_pass, middle_of, open_desert,
+  opening_scene, paleness, pixel_of, point_at, ring, shows_pool, tap,
 }
 
 with test_tabs
@@ -447,14 +447,10 @@ test "on a phone, the map, a father's card and the record fit, and every button 
 // test's tab goes back to its own size as they lift, though a phone doesn't.
 fn pinch_magnifies_page(tab: BrowserTab, target: Str, x: F64, y: F64) -> Bool {
   toolbar = tab.bounding_box(css(".toolbar"))
-  for (finger, side) in [(1, -1.0), (2, 1.0)] {
-    tab.finger_down(target, x + side * 10.0, y, finger: finger)
-  }
-
-  for (finger, side) in [(1, -1.0), (2, 1.0)] {
-    tab.finger_move(target, x + side * 80.0, y, finger: finger)
-  }
-
+  tab.finger_down(target, x - 10.0, y, finger: 1)
+  tab.finger_down(target, x + 10.0, y, finger: 2)
+  tab.finger_move(target, x - 120.0, y, finger: 1)
+  tab.finger_move(target, x + 40.0, y, finger: 2)
   is_magnified = tab.bounding_box(css(".toolbar")) != toolbar
   for finger in 1..=2 { tab.finger_up(finger) }
   is_magnified
@@ -483,4 +479,30 @@ test "a pinch on the record, a father's card or the field guide leaves the page 
   }
 
   expect tab.bounding_boxes(last_key).all(key => key.y + key.height < guide.y + guide.height)
+}
+
+test "wherever a pinch lands, it leaves the page its own size" {
+  set_time_limit(15m)
+  tab = open_desert(width: 390, height: 844, has_touch: true)
+  tab.press("p")
+
+  // These bring up a card, the legend, Undo and a message.
+  for key in ["f", "b", "o", "up", "up", "up", "up", "o", "up", "up", "up", "up", "o"] {
+    tab.press(key)
+  }
+
+  parts = tab.bounding_boxes(css(".tally, .legend, .father, .hint, .undo, .toolbar, .toast"))
+  expect parts.size == 7
+  for (x, y) in parts.map(middle_of) { expect not pinch_magnifies_page(tab, css("body"), x, y) }
+
+  // The first and last of these rows are outside either dialog.
+  for opener in ["Season", "Field guide"] {
+    for y in [5.0, 60.0, 390.0, 470.0, 839.0] {
+      if tab.count(css("dialog")) == 0 { tab.tap(opener) }
+      dialog = tab.bounding_box(css("dialog"))
+      expect not pinch_magnifies_page(tab, css("dialog"), 195.0 - dialog.x, y - dialog.y)
+    }
+
+    tab.press("escape")
+  }
 }
