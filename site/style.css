@@ -1,6 +1,10 @@
 @import "stet/look";
 @palette { color: #f0c48a; gray: warm }
 
+/* A finger may scroll a panel, but no pinch magnifies the page, since one on the sand couldn't
+   bring it back. */
+*, ::backdrop { touch-action: pan-x pan-y; }
+
 html, body { margin: 0; height: 100%; overflow: hidden; background: #3a140e; }
 canvas { position: fixed; inset: 0; width: 100%; height: 100%; touch-action: none; }
 .no-gpu { position: fixed; inset: 45% 1rem auto; text-align: center; }

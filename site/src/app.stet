@@ -98,7 +98,12 @@ task play {
 }
 
 view Page() {
-  <main class="dark" on.keydown={commands.press(event)}>
+  <main
+    class="dark"
+    on.keydown={commands.press(event)}
+    // This is a trackpad's pinch, which mustn't magnify the page any more than a finger's may.
+    on.wheel={if event.ctrl { event.prevent_default() }}
+  >
     <canvas
       role="img"
       aria-label="A red desert from above, where sandgrouse fly between their nests and a few pools."
