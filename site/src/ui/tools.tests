@@ -207,3 +207,28 @@ test "however a button leaves, no tool works where it was for a second, and then
   let_pass(tab, 2s)
   expect is_falcon_in_tree(tab)
 }
+
+// ## Two fingers
+
+test "a pinch zooms the view and leaves the falcon in her tree, and a fresh tap then steers her" {
+  set_time_limit(10m)
+  (tab, canvas) = (open_desert(width: 390, height: 844, has_touch: true), css("canvas"))
+  tab.tap("Falcon")
+  label = tab.bounding_boxes(css(".pool-labels li"))[2]
+  tab.finger_down(canvas, 150.0, 500.0, finger: 1)
+  tab.finger_down(canvas, 250.0, 600.0, finger: 2)
+  tab.finger_move(canvas, 135.0, 485.0, finger: 1)
+  tab.finger_move(canvas, 265.0, 615.0, finger: 2)
+  tab.finger_up(1)
+  tab.finger_move(canvas, 266.0, 615.0, finger: 2)
+  tab.finger_up(2)
+  expect tab.bounding_boxes(css(".pool-labels li"))[2].y < label.y - 50.0
+
+  for _ in 0..2 { tab.press("x") }
+  let_pass(tab, 4s)
+  expect is_falcon_in_tree(tab)
+
+  touch_at(tab, (100.0, 200.0))
+  let_pass(tab, 2s)
+  expect not is_falcon_in_tree(tab)
+}
