@@ -232,3 +232,49 @@ test "a pinch zooms the view and leaves the falcon in her tree, and a fresh tap 
   let_pass(tab, 2s)
   expect not is_falcon_in_tree(tab)
 }
+
+// What a touch does with its finger on the sand, after its other finger has lifted.
+type Ending = lift | slip | drag | tap_beside
+
+fn end_touch(tab: BrowserTab, ending: Ending) {
+  match ending {
+    :lift => {}
+    :slip => tab.finger_move(css("body"), 151.0, 300.0, finger: 2)
+    :drag => tab.finger_move(css("body"), 100.0, 200.0, finger: 2)
+    :tap_beside => touch_at(tab, (300.0, 200.0))
+  }
+
+  tab.finger_up(2)
+}
+
+test "wherever the other finger lands, no tool works once a touch has had two" {
+  set_time_limit(15m)
+  tab = open_desert(width: 390, height: 844, has_touch: true)
+  for key in ["p", "f"] { tab.press(key) }
+  others = [(250.0, 400.0)] + tab.bounding_boxes(css(".father, .toolbar")).map(middle_of)
+  for tool in [pool_button, "Follow", "Falcon"] {
+    tab.tap(tool)
+    before = tab.texts(css(".father, .showers"))
+    for (x, y) in others {
+      for ending in Ending.all {
+        // Finger 2 is the one on the sand, and it's sometimes the first to land.
+        var fingers = [(1, (x, y)), (2, (150.0, 300.0))]
+        if ending is :lift | :drag { fingers.reverse() }
+        for (finger, at) in fingers { tab.finger_down(css("body"), at.0, at.1, finger: finger) }
+        tab.finger_up(1)
+        end_touch(tab, ending)
+        expect tab.texts(css(".father, .showers")) == before
+      }
+    }
+  }
+
+  tab.press("p")
+  let_pass(tab, 2s)
+  expect is_falcon_in_tree(tab)
+
+  // A fresh drag steers her.
+  tab.finger_down(css("body"), 150.0, 300.0, finger: 2)
+  end_touch(tab, :drag)
+  let_pass(tab, 2s)
+  expect not is_falcon_in_tree(tab)
+}
