@@ -28,6 +28,7 @@ A season is five days, from dawn to dawn, and each gives every nest a new brood.
 ## Presses and labels
 
 - **For one second of real time after a button leaves the screen, a press where it was does nothing to the desert.** It spends no shower, steers no falcon and picks no father, however long it's held. Presses elsewhere work at once, and so do the keys. That goes for every button, including a message's, and one that moves has left its old place.
+- **Once a touch has had two fingers, it does nothing to the desert until all have lifted,** even if one of them is on a panel or a button. It can still move the view.
 - **No pinch magnifies the page.** One on the sand zooms the desert, and one on a panel or a button does nothing. A finger still scrolls a long panel. The browser's own zoom, from its menu or keys, still enlarges the text.
 
 ## Its rules
@@ -85,7 +86,7 @@ These are **only tested**.
 - That after Undo the desert goes on just as if there had been no tap, unless the tap made an earlier shower fall, or a night shower had to keep clear of the cloud. That the night does keep clear, and that a cloud keeps its room.
 - That a viewer who spends each shower among needy broods fledges at least 400 more in the first season. Left alone, about half fledge.
 - That the fans shift toward a new pool and away from a crowd or the falcon, and that an untended desert keeps going for 14 days.
-- That no tool works where a button has just been, by mouse or finger, whether the button was pressed, closed by a key or ran out.
+- That no tool works where a button has just been, by mouse or finger, whether the button was pressed, closed by a key or ran out. That none works in a touch that has had two fingers.
 - That a pinch with two fingers leaves the page its own size, wherever it lands. Touch is emulated in Chromium. A test can't pinch a trackpad, so that was only tried by hand, in the same browser.
 - What the page shows. Tests look in the picture for sand, pools, showers, a cloud and its dial, a dry pan and the sand that buries it, fans, fathers, scouts' marks, chicks of each size, empty nests, broods that fly or walk away, the map's four marks by day and night, calls, the falcon, her tree's shadow and a pool's grass. They read the page's figures, a father's card, the record and its notice, press Undo, and check that a pool's label is in the window and clear of the controls, though not of other labels, and that everything fits a phone that's 360 pixels wide or more. They use a GPU that's drawn in software, so the frame rate on a real one hasn't been measured.
 

@@ -101,6 +101,7 @@ view Page() {
   <main
     class="dark"
     on.keydown={commands.press(event)}
+    on.pointerdown={tools.notice_second_finger(event)}
     // This is a trackpad's pinch, which mustn't magnify the page any more than a finger's may.
     on.wheel={if event.ctrl { event.prevent_default() }}
   >

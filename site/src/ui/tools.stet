@@ -1,4 +1,5 @@
 // What a touch does to the desert, and the buttons that choose that.
+import browser
 import icons { Icon }
 import shading { Vec2, vec2 }
 import extra/gestures
@@ -29,8 +30,15 @@ fn place_under(event: PointerEvent) -> Vec2 {
 pub fn press(event: PointerEvent) {
   if event.button != 0 { return }
 
-  @is_meant = not lookout.is_where_button_was(event)
   @pointers.press(event)
+  @is_meant = @pointers.count() == 1 and not lookout.is_where_button_was(event)
+}
+
+// This hears every press on the page, after `press` does, since a pinch may have a finger on a
+// panel. To the browser, a finger is primary if no other was down as it landed.
+pub fn notice_second_finger(event: PointerEvent) {
+  pointer = browser.event_of(event.handle)?.as<browser.PointerEvent>()
+  if pointer?.is_primary == false { @is_meant = false }
 }
 
 // One finger steers the falcon while she's chosen. Otherwise a drag moves the camera.
