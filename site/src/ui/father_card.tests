@@ -1,6 +1,6 @@
 import test_tabs { css }
 import ../census { milliliters }
-import ../viewer { let_pass, open_desert, opening_scene, paleness, tap }
+import ../viewer { click_at, is_water, let_pass, open_desert, opening_scene, paleness, tap }
 
 with test_tabs
 
@@ -44,4 +44,29 @@ test "the father who's followed has a bright circle round him" {
   tap(tab, bird.at)
   let_pass(tab, 250ms)
   expect paleness(tab, bird.at, 11.5) > 200
+}
+
+test "a click on a flying father picks him, though another is about to be nearer" {
+  set_time_limit(10m)
+  tab = open_desert()
+  tab.press("p")
+  tab.click("Follow")
+
+  // The wheel zooms in nine times on the middle, and a drag brings back what was at (388, 110).
+  for _ in 0..10 { tab.scroll_by(css("canvas"), 0.0, -200.0) }
+  for _ in 0..8 {
+    tab.point_at(css("canvas"), 400.0, 200.0)
+    tab.pointer_down()
+    tab.point_at(css("canvas"), 400.0 + 92.0, 200.0 + 190.0)
+    tab.pointer_up()
+  }
+
+  let_pass(tab, 250ms)
+
+  // A test's first frame has already taken him two units west, so the click is just behind his
+  // breast.
+  expect is_water(tab.color_at(css("canvas"), 376.0, 106.0))
+  click_at(tab, (388.0, 110.0))
+  expect tab.texts(css(".father h2")) == ["Racing home from Honey Well"]
+  expect tab.texts(css(".father .load"))[0].starts_with("Carrying")
 }
