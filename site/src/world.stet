@@ -6,6 +6,7 @@ import extra/gestures { Motion }
 import ./camera { Camera }
 import ./census { Census }
 import ./draw/scene
+import ./sim/bird
 import ./sim/day { ticks_per_second }
 import ./sim/desert { Desert, ShowerOutcome }
 import ./sim/land { Land }
@@ -63,7 +64,7 @@ pub fn take_back_shower() {
 pub fn steer_falcon(place: Vec2) { @desert.steer_falcon(place) }
 
 pub fn follow_nearest(place: Vec2) {
-  @followed = @desert.birds.min_by(bird => (bird.at - place).length_squared().to_int_clamped())?.id
+  @followed = bird.nearest(@desert.birds, place, F32(@between))
   @is_tracking = true
 }
 

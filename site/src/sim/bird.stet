@@ -187,6 +187,21 @@ fn Bird.progress(self) -> F32 { @route.progress(F32(@ticks)) }
 // Where he is when the clock is `between` the last tick and this one.
 pub fn Bird.position(self, between: F32) -> Vec2 { @was_at.mix(@at, between) }
 
+// The one who's drawn nearest to a place then.
+pub fn nearest(birds: [Bird], place: Vec2, between: F32) -> Size? {
+  claim (result is none) == birds.is_empty()
+  claim if result is some(id) {
+    any picked in birds {
+      picked.id == id and every other in birds {
+        not ((other.position(between) - place).length_squared()
+          < (picked.position(between) - place).length_squared())
+      }
+    }
+  }
+
+  birds.min_by(bird => (bird.at - place).length_squared().to_int_clamped())?.id
+}
+
 // How high he is then, from 0 to 1.
 pub fn Bird.height(self, between: F32) -> F32 {
   if @activity is :resting | :waiting | :soaking { return 0 }

@@ -863,3 +863,18 @@ test "many more fledge if each shower is spent among the broods that need it" {
   land = Land(each(F32(1.6), 0.46))
   expect fledged_from(land, true) > fledged_from(land, false) + 400
 }
+
+test "whenever the pause comes, a tap on the very middle of a father picks him" {
+  set_time_limit(2m)
+  var desert = Desert.opening_scene(Land(1.6))
+  for between in [F32(0), 0.33, 0.5, 0.99] {
+    for tapped in desert.birds {
+      middle = tapped.position(between)
+      picked = bird.nearest(desert.birds, middle, between) else panic("there are fathers")
+      expect desert.birds[picked].position(between) == middle
+    }
+
+    // The last of these is in the falcon's raid, when some are fleeing.
+    for _ in 0..80 { desert.step() }
+  }
+}
