@@ -65,6 +65,7 @@ These are **proved** too.
 These are **proved** of the sums behind a press or a label. That the page gives them the right figures, and acts on their answers, is only tested.
 
 - **Once a button is seen to have gone, its place is out of use for one second, and no other place is.** That holds for any press that the page hears of within ten seconds.
+- **Follow picks the father who's nearest to the tap, going by where each is between two ticks.** That he's drawn there is only tested.
 
 The **compiler checks** that there's no back door. Only a pool's own turn in a tick fills or evaporates it, and only a father's own turn starts, soaks, dries or ends his trip. Only the queue gives out places, only a burial makes fathers forget, and only a father's arrival feeds a brood. Only the viewer, the night and the opening scene send a shower, and only Undo gives one back or takes one off the record. Only a tick ends a day, and only the opening scene starts the seasons afresh. Apart from the keys, only one function spends a shower, steers the falcon or picks a father for the viewer, and it's the one that turns stray presses away.
 

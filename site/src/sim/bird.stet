@@ -199,7 +199,7 @@ pub fn nearest(birds: [Bird], place: Vec2, between: F32) -> Size? {
     }
   }
 
-  birds.min_by(bird => (bird.at - place).length_squared().to_int_clamped())?.id
+  birds.min_by(bird => (bird.position(between) - place).length_squared())?.id
 }
 
 // How high he is then, from 0 to 1.
