@@ -2,7 +2,7 @@ import shading { vec2 }
 import test_tabs { BrowserTab, css, wait }
 import ../census { liters }
 import ../sim/land { Land }
-import ../viewer { let_pass, open_desert, opening_scene, pixel_of, tap }
+import ../viewer { click_at, let_pass, open_desert, opening_scene, pixel_of, tap }
 
 with test_tabs
 
@@ -109,4 +109,29 @@ test "a label moves down to clear the legend" {
   legend = tab.bounding_box(css(".legend"))
   expect legend.overlaps(label)
   expect not tab.bounding_boxes(css(".pool-labels li")).any(moved => legend.overlaps(moved))
+}
+
+fn check_labels_are_apart(tab: BrowserTab, count: Int) {
+  labels = tab.bounding_boxes(css(".pool-labels li"))
+  expect labels.size == count
+  for index, label in labels {
+    expect not labels[..index].any(other => other.overlaps(label))
+  }
+}
+
+test "the label of a pool just south of Bone Pan doesn't cover Bone Pan's" {
+  set_time_limit(10m)
+  tab = open_desert()
+  click_at(tab, (670.0, 515.0))
+  wait(15s)
+  check_labels_are_apart(tab, 4)
+}
+
+test "on a short phone that's left alone, the six labels of day 5 are apart" {
+  set_time_limit(15m)
+  tab = open_desert(width: 390, height: 664, has_touch: true)
+  tab.press("h")
+  wait(80s)
+  expect tab.texts(css(".clock")) == ["Morning of day 5"]
+  check_labels_are_apart(tab, 6)
 }
