@@ -1,5 +1,6 @@
+import random
 import shading { vec2 }
-import test_tabs { BrowserTab, css, wait }
+import test_tabs { BoundingBox, BrowserTab, css, wait }
 import ../census { liters }
 import ../sim/land { Land }
 import ../viewer { click_at, let_pass, open_desert, opening_scene, pixel_of, tap }
@@ -134,4 +135,58 @@ test "on a short phone that's left alone, the six labels of day 5 are apart" {
   wait(80s)
   expect tab.texts(css(".clock")) == ["Morning of day 5"]
   check_labels_are_apart(tab, 6)
+}
+
+// The labels that are in the window, once it's checked that each is wholly so, and covers nothing.
+fn labels_in_sight(tab: BrowserTab) -> List<BoundingBox> {
+  window = tab.bounding_box(css("canvas"))
+  labels = tab.bounding_boxes(css(".pool-labels li")).filter(label => label.overlaps(window))
+  controls = tab.bounding_boxes(css(".heading hgroup, .tally, .legend, .hint, .undo, .toolbar"))
+  for index, label in labels {
+    expect 0.0 <= label.x <= window.width - label.width
+    expect 0.0 <= label.y <= window.height - label.height
+    expect not (controls + labels[..index]).any(other => other.overlaps(label))
+  }
+
+  expect not tab.overflows_horizontally(css(".pool-labels li"))
+  labels
+}
+
+test "nine labels stay apart, clear of the controls and still, in any window and any view" {
+  set_time_limit(20m)
+  tab = open_desert(width: 390, height: 664, has_touch: true)
+  tab.press("h")
+
+  // The first night opens a fourth pool, and the viewer crowds the rest into the south.
+  for k, point in [(40.0, 590.0), (105.0, 555.0), (170.0, 555.0), (290.0, 555.0), (370.0, 590.0)] {
+    if k is 0 | 3 | 4 { wait(20s) }
+    click_at(tab, point)
+  }
+
+  // The figures change all morning, and no label moves.
+  wait(1500ms)
+  before = labels_in_sight(tab)
+  for _ in 0..8 {
+    wait(500ms)
+    expect labels_in_sight(tab) == before
+  }
+
+  tab.press("p")
+  var rng = random.new(1)
+  for (width, height) in [(390, 664), (320, 568), (360, 640), (667, 331), (960, 600)] {
+    tab.resize(width, height)
+    wait(250ms)
+    for _ in 0..2 {
+      tab.press("b")
+      expect labels_in_sight(tab).size == 9
+    }
+
+    keys = ["z", "z", "b", "shift+up", "shift+down", "shift+down", "shift+left", "shift+right"]
+    for _ in 0..10 {
+      tab.press(keys[rng.below(keys.size)])
+      _ = labels_in_sight(tab)
+    }
+
+    for _ in 0..6 { tab.press("x") }
+  }
 }
