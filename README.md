@@ -30,6 +30,8 @@ A season is five days, from dawn to dawn, and each gives every nest a new brood.
 - **For one second of real time after a button leaves the screen, a press where it was does nothing to the desert.** It spends no shower, steers no falcon and picks no father, however long it's held. Presses elsewhere work at once, and so do the keys. That goes for every button, including a message's, and one that moves has left its old place.
 - **Once a touch has had two fingers, it does nothing to the desert until all have lifted,** even if one of them is on a panel or a button. It can still move the view.
 - **No pinch magnifies the page.** One on the sand zooms the desert, and one on a panel or a button does nothing. A finger still scrolls a long panel. The browser's own zoom, from its menu or keys, still enlarges the text.
+- **No pool's label covers another's,** and a line in the pool's color joins each to its pool. A label goes under its pool, unless another side is clearer, and stays between the heading and the controls. All are one size, so none moves as its figures change. A father's card or a message can lie over a label, as it can over a pool.
+- **If there's no room for every label, the newest pools go without.** The space between the heading and the controls holds as many as fit in rows and columns, at 152 by 36 pixels each with text of the usual size. Only pools in sight count, so zooming in brings a label back. All nine fit at 320 by 568 or 667 by 331, and eight at 640 by 280.
 
 ## Its rules
 
@@ -66,6 +68,7 @@ These are **proved** of the sums behind a press or a label. That the page gives 
 
 - **Once a button is seen to have gone, its place is out of use for one second, and no other place is.** That holds for any press that the page hears of within ten seconds.
 - **Follow picks the father who's nearest to the tap, going by where each is between two ticks.** That he's drawn there is only tested.
+- **No two labels in the window overlap, and each is wholly in the space that it's given.** That a pool gets a label whenever there's room, and that it's plain which is whose, are only tested.
 
 The **compiler checks** that there's no back door. Only a pool's own turn in a tick fills or evaporates it, and only a father's own turn starts, soaks, dries or ends his trip. Only the queue gives out places, only a burial makes fathers forget, and only a father's arrival feeds a brood. Only the viewer, the night and the opening scene send a shower, and only Undo gives one back or takes one off the record. Only a tick ends a day, and only the opening scene starts the seasons afresh. Apart from the keys, only one function spends a shower, steers the falcon or picks a father for the viewer, and it's the one that turns stray presses away.
 
@@ -89,7 +92,7 @@ These are **only tested**.
 - That the fans shift toward a new pool and away from a crowd or the falcon, and that an untended desert keeps going for 14 days.
 - That no tool works where a button has just been, by mouse or finger, whether the button was pressed, closed by a key or ran out. That none works in a touch that has had two fingers.
 - That a pinch with two fingers leaves the page its own size, wherever it lands. Touch is emulated in Chromium. A test can't pinch a trackpad, so that was only tried by hand, in the same browser.
-- What the page shows. Tests look in the picture for sand, pools, showers, a cloud and its dial, a dry pan and the sand that buries it, fans, fathers, scouts' marks, chicks of each size, empty nests, broods that fly or walk away, the map's four marks by day and night, calls, the falcon, her tree's shadow and a pool's grass. They read the page's figures, a father's card, the record and its notice, press Undo, and check that a pool's label is in the window and clear of the controls, though not of other labels, and that everything fits a phone that's 360 pixels wide or more. They use a GPU that's drawn in software, so the frame rate on a real one hasn't been measured.
+- What the page shows. Tests look in the picture for sand, pools, showers, a cloud and its dial, a dry pan and the sand that buries it, fans, fathers, scouts' marks, chicks of each size, empty nests, broods that fly or walk away, the map's four marks by day and night, calls, the falcon, her tree's shadow and a pool's grass. They read the page's figures, a father's card, the record and its notice, press Undo, and check that a pool's label is in the window and clear of the controls and of other labels, and that everything fits a phone that's 360 pixels wide or more. They use a GPU that's drawn in software, so the frame rate on a real one hasn't been measured.
 
 ## Where the spec was silent
 
@@ -113,10 +116,11 @@ These are **only tested**.
 
 ## The code
 
-It's all in site/src. rules/ has the proved ledger, sim/ moves everything twenty times a second, draw/ has the shaders, and ui/ has the controls. world.stet joins them. Start with rules/father.stet, rules/season.stet and sim/desert.stet.
+It's all in site/src. rules/ has the proved ledger, sim/ moves everything twenty times a second, draw/ has the shaders, and ui/ has the controls. world.stet joins them. ui/lookout.stet measures the page, for the rules in footprints.stet and labels.stet. Start with rules/father.stet, rules/season.stet and sim/desert.stet.
 
-The page uses Stet's look, icons, gestures, dialog, data table, toasts, tooltips and shortcuts. It leaves out three parts that might have fitted:
+The page uses Stet's look, icons, gestures, dialog, data table, toasts, tooltips and shortcuts. It leaves out four parts that might have fitted:
 
+- widgets/floating keeps one popup in the window, where the labels also have to keep clear of each other and of the controls.
 - extra/zoomable magnifies its content, where this canvas is redrawn for each view and needs drags for the falcon.
 - A toast's own button could have been Undo, but a toast runs on the wall's clock, which Pause doesn't hold.
 - widgets/tabs switches between panels, and the three tools have none. The record's two tables fit one above the other, where they can be compared.

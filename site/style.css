@@ -41,9 +41,12 @@ main:has(.undo) { --lift: 1.2rem; }
 .mark path { fill: none; stroke: currentColor; stroke-width: 4.5; stroke-linecap: round; stroke-linejoin: round; }
 .wet { color: #7cf0ff; }
 
+.leaders { position: fixed; inset: 0; width: 100%; height: 100%; pointer-events: none; }
+.leaders line { stroke: currentColor; stroke-width: 1.5; }
+.leaders circle { fill: currentColor; stroke: #200; }
 .pool-labels { position: fixed; inset: 0; margin: 0; padding: 0; overflow: hidden; list-style: none; pointer-events: none; }
-.pool-labels li { position: absolute; display: grid; translate: -50%; margin: 0; padding: 0.15rem 0.5rem; border: 0; border-radius: 8px; background: rgb(30 10 8 / 0.6); font-size: 0.75rem; line-height: 1.2; text-align: center; white-space: nowrap; font-variant-numeric: tabular-nums; }
-main:has(.legend) .pool-labels li { background: rgb(30 10 8 / 0.88); }
+.pool-labels li { position: absolute; display: grid; align-content: center; margin: 0; padding: 0; border: 1px solid transparent; border-radius: 8px; background: rgb(30 10 8 / 0.6) padding-box; font-size: 0.75rem; line-height: 1.2; text-align: center; white-space: nowrap; font-variant-numeric: tabular-nums; }
+main:has(.legend) .pool-labels li { background-color: rgb(30 10 8 / 0.88); }
 .pool-labels small { color: #f0d8c0; font-size: 0.68rem; }
 
 .father { position: fixed; left: 1rem; bottom: 0.75rem; width: 18.5rem; background: rgb(30 10 8 / 0.94); padding: 0.6rem 0.8rem; font-size: 0.82rem; font-variant-numeric: tabular-nums; }

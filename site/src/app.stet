@@ -15,6 +15,7 @@ import ./ui/commands
 import ./ui/father_card { FatherCard }
 import ./ui/figures
 import ./ui/guide { GuideButton }
+import ./ui/lookout
 import ./ui/record { SeasonButton }
 import ./ui/tools
 import ./world
@@ -120,7 +121,7 @@ view Page() {
     if @has_gpu == false {
       <p class="no-gpu" role="alert">"This page needs a browser that has WebGPU."</p>
     } else {
-      <figures.PoolLabels/>
+      if lookout.sheet is some(sheet) { <figures.PoolLabels sheet={sheet}/> }
       <figures.Heading/>
       if world.followed_story is some(story) {
         <FatherCard story={story} on.close={world.stop_following()}/>

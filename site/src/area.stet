@@ -14,3 +14,12 @@ pub fn Area.within(self, other: Area) -> Area {
     bottom: min(@bottom, other.bottom),
   }
 }
+
+// Two that only touch don't overlap.
+pub fn Area.overlaps(self, other: Area) -> Bool {
+  @left < other.right and other.left < @right and @top < other.bottom and other.top < @bottom
+}
+
+pub fn Area.holds(self, other: Area) -> Bool {
+  @has(other.left, other.top) and @has(other.right, other.bottom)
+}

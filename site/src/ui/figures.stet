@@ -1,25 +1,13 @@
-// The title, the tally of water, and a label under each pool.
-import shading { Vec2, vec2 }
+// The title, the tally of water, and each pool's label.
+import shading { Vec2 }
 import ../camera { Camera }
 import ../census { liters }
+import ../labels { Disk, Leader, Sheet }
 import ../rules/memory { PoolId }
 import ../sim/pool { pan_radius }
 import ../waterholes { Waterhole }
 import ../world
 import ./broods { Legend }
-
-// The middle of a label's top edge stays this far from the window's top left and bottom right
-// corners. That leaves room for the label, the heading and the toolbar, as style.css sizes them.
-const top_left_margin = vec2(80, 116)
-const bottom_right_margin = vec2(80, 126)
-
-// The legend makes the heading this much taller.
-const legend_height = 50.0
-
-// Undo makes the controls this much taller.
-const undo_height = 26.0
-
-const label_height = 33.0
 
 pub view Heading() {
   <header class="heading">
@@ -43,41 +31,48 @@ pub view Heading() {
   </header>
 }
 
-pub view PoolLabels() {
+pub view PoolLabels(sheet: Sheet) {
+  live disks = world.figures.pools.map(pool => disk_of(world.camera, pool.at))
+  live labels = sheet.lay_out(@disks)
+
   <ul class="pool-labels" aria-label="Pools">
-    for pool in world.figures.pools {
-      point = label_point(
-        world.camera,
-        pool.at,
-        has_legend: world.marks_broods,
-        has_undo: world.can_take_back,
-      )
-      <li class="glass" style.left="{F64(point.x).round()}px" style.top="{F64(point.y).round()}px">
+    for index, pool in world.figures.pools {
+      label = @labels[index] else continue
+      <li
+        class="glass"
+        style.left="{label.left}px"
+        style.top="{label.top}px"
+        style.width="{sheet.label_width}px"
+        style.height="{sheet.label_height}px"
+      >
         <span><PoolName pool={pool.id}/>" {liters(pool.drops)}"</span>
         <small>{pool.summary()}</small>
       </li>
     }
   </ul>
+
+  // A line goes over any label that it crosses, or it would seem to come from that one.
+  <svg class="leaders" aria-hidden="true">
+    for index, pool in world.figures.pools {
+      label = @labels[index] else continue
+      if not label.overlaps(sheet.window) { continue }
+      Leader { from, to } = @disks[index].leader_from(label)
+      hex = Waterhole.of(pool.id).hex
+      <g style.color="rgb({hex >> 16} {(hex >> 8) & 255} {hex & 255})">
+        <line x1={from.0} y1={from.1} x2={to.0} y2={to.1}/>
+        <circle cx={to.0} cy={to.1} r="2.5"/>
+      </g>
+    }
+  </svg>
 }
 
-// A label goes under its pool, or else over it, and stays in sight for as long as the pool does.
-fn label_point(
-  camera: Camera,
-  pool: Vec2,
-  has_legend: Bool = false,
-  has_undo: Bool = false,
-) -> Vec2 {
-  reach: F32 = pan_radius + 10
-  (first, last) = (camera.point_over(pool - reach), camera.point_over(pool + reach))
-  under = vec2(camera.point_over(pool).x, last.y)
-  is_in_sight =
-    last.x > 0 and last.y > 0 and first.x < camera.window.x and first.y < camera.window.y
-  if not is_in_sight { return under }
-
-  limit = camera.window - bottom_right_margin
-  wanted = if under.y <= limit.y { under } else { vec2(under.x, first.y - label_height) }
-  wanted.min(limit - vec2(0, if has_undo { undo_height } else { 0 }))
-    .max(top_left_margin + vec2(0, if has_legend { legend_height } else { 0 }))
+fn disk_of(camera: Camera, pool: Vec2) -> Disk {
+  point = camera.point_over(pool)
+  Disk {
+    x: point.x.round().to_int_clamped(),
+    y: point.y.round().to_int_clamped(),
+    radius: ((pan_radius + 10) / camera.pixel()).round().to_int_clamped(),
+  }
 }
 
 // A pool's name, in the color of its fan.

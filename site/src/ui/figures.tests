@@ -1,9 +1,10 @@
 import random
 import shading { vec2 }
 import test_tabs { BoundingBox, BrowserTab, css, wait }
+import ../area { Area }
 import ../census { liters }
 import ../sim/land { Land }
-import ../viewer { click_at, let_pass, open_desert, opening_scene, pixel_of, tap }
+import ../viewer { click_at, let_pass, middle_of, open_desert, opening_scene, pixel_of, tap }
 
 with test_tabs
 
@@ -87,15 +88,22 @@ test "wherever a pool is opened, its label is near it, in the window, and clear 
   labels = tab.bounding_boxes(css(".pool-labels li"))
   for index, (x, y) in points {
     label = labels[3 + index]
-    expect (label.x + label.width / 2.0 - x).abs() < 90.0 and (label.y - y).abs() < 140.0
+    expect (label.y - y).abs() < 140.0
+
+    // A label goes beside its pool if it would otherwise seem to be a neighbor's.
+    is_beside = (x - x.clamp(label.x, label.x + label.width)).abs() <= 42.0
+    expect (label.x + label.width / 2.0 - x).abs() < 90.0 or is_beside
   }
 }
 
 test "a label doesn't stay behind when its pool is out of sight" {
   var camera = Camera(Land(1.6), vec2(960, 600))
   camera.drag(vec2(480, 300), vec2(480, 300), 4)
-  expect label_point(camera, vec2(200, 0)).x == 880
-  expect label_point(camera, vec2(300, 0)).x > 1100 and label_point(camera, vec2(0, 200)).y > 600
+  window = Area { left: 0, top: 0, right: 960, bottom: 600 }
+  sheet = Sheet { window, room: window, label_width: 160, label_height: 36 }
+  pools = [vec2(200, 0), vec2(300, 0), vec2(0, 200)].map(pool => disk_of(camera, pool))
+  [some(at_edge), some(east), some(south)] = sheet.lay_out(pools) else panic("there's room")
+  expect at_edge.right == 960 and east.left > 1020 and south.top > 600
 }
 
 test "a label moves down to clear the legend" {
@@ -126,6 +134,19 @@ test "the label of a pool just south of Bone Pan doesn't cover Bone Pan's" {
   click_at(tab, (670.0, 515.0))
   wait(15s)
   check_labels_are_apart(tab, 4)
+
+  // Bone Pan's is on the side that's away from the new pool, and a line joins each to its own.
+  (labels, lines) =
+    (tab.bounding_boxes(css(".pool-labels li")), tab.bounding_boxes(css(".leaders g")))
+  dots = tab.bounding_boxes(css(".leaders circle")).map(middle_of)
+  bone_pan = pixel_of(opening_scene().pools[0].at)
+  expect labels[0].y + labels[0].height < bone_pan.1
+  for (index, (x, y)) in [(0, bone_pan), (3, (670.0, 515.0))] {
+    BoundingBox { x: left, y: top, width, height } = labels[index]
+    rim = BoundingBox { x: left - 1.0, y: top - 1.0, width: width + 2.0, height: height + 2.0 }
+    expect lines[index].overlaps(rim)
+    expect (dots[index].0 - x).abs() < 16.0 and (dots[index].1 - y).abs() < 16.0
+  }
 }
 
 test "on a short phone that's left alone, the six labels of day 5 are apart" {
@@ -189,4 +210,11 @@ test "nine labels stay apart, clear of the controls and still, in any window and
 
     for _ in 0..6 { tab.press("x") }
   }
+
+  // This window has room for two rows of four, so the newest pool goes without.
+  if tab.count(css(".legend")) == 1 { tab.press("b") }
+  oldest = tab.texts(css(".pool-labels b"))[..8].list()
+  tab.resize(640, 280)
+  wait(250ms)
+  expect labels_in_sight(tab).size == 8 and tab.texts(css(".pool-labels b")) == oldest
 }
