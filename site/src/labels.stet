@@ -137,23 +137,24 @@ fn Disk.area(self) -> Area {
   Area { left: @x - @radius, top: @y - @radius, right: @x + @radius, bottom: @y + @radius }
 }
 
-fn Disk.nearest_point(self, area: Area) -> (Int, Int) {
-  (@x.clamp(area.left, area.right), @y.clamp(area.top, area.bottom))
+// These two measure from its middle.
+fn Disk.distance_to(self, area: Area) -> Int {
+  @distance_to_point(@x.clamp(area.left, area.right), @y.clamp(area.top, area.bottom))
 }
 
-// This is from its middle.
-fn Disk.distance_to(self, area: Area) -> Int {
-  (x, y) = @nearest_point(area)
+fn Disk.distance_to_point(self, x: Int, y: Int) -> Int {
   F64((x - @x).pow(2) + (y - @y).pow(2)).sqrt().to_int_clamped()
 }
 
 // The line that joins a label to its pool.
 pub data Leader { from: (Int, Int), to: (Int, Int) }
 
-// It ends well inside the pan, or has no length if the label is there already.
+// It ends well inside the pan, or has no length if the label is there already. From a label's side
+// it starts halfway up, since a corner may be another label's too.
 pub fn Disk.leader_from(self, label: Area) -> Leader {
-  (x, y) = @nearest_point(label)
-  (distance, short) = (@distance_to(label), @radius / 3)
+  x = @x.clamp(label.left, label.right)
+  y = if x == @x { @y.clamp(label.top, label.bottom) } else { (label.top + label.bottom) / 2 }
+  (distance, short) = (@distance_to_point(x, y), @radius / 3)
   if distance <= short { return Leader { from: (x, y), to: (x, y) } }
 
   Leader { from: (x, y), to: (@x + (x - @x) * short / distance, @y + (y - @y) * short / distance) }

@@ -43,10 +43,10 @@ fn measure_sheet() {
   controls = document.query_selector(".controls") else return
   heading = document.query_selector_all(".heading > *")
   var top = heading.map(part => area_of(part).bottom).max() else return
-
-  // A long figure can wrap the heading. Labels that have made way for that don't hop back.
   (width, height) = Window.size()
   whole = Area { left: 0, top: 0, right: width, bottom: height }
+
+  // A long figure can wrap the heading. Labels that have made way for that don't hop back.
   had_legend = replace(edit @has_legend, document.query_selector(".legend") is not none)
   if @sheet is some(last) and last.window == whole and had_legend == @has_legend {
     top = max(top, last.room.top)
