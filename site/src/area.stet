@@ -15,11 +15,21 @@ pub fn Area.within(self, other: Area) -> Area {
   }
 }
 
+spec fn Area.has_pixel(self, x: Int, y: Int) -> Bool { @left <= x < @right and @top <= y < @bottom }
+
 // Two that only touch don't overlap.
 pub fn Area.overlaps(self, other: Area) -> Bool {
+  claim every x: Int, y: Int {
+    if @has_pixel(x, y) and other.has_pixel(x, y) { result }
+  }
+
   @left < other.right and other.left < @right and @top < other.bottom and other.top < @bottom
 }
 
 pub fn Area.holds(self, other: Area) -> Bool {
+  claim every x: Int, y: Int {
+    if result and other.has_pixel(x, y) { @has_pixel(x, y) }
+  }
+
   @has(other.left, other.top) and @has(other.right, other.bottom)
 }
