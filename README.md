@@ -5,7 +5,7 @@ A red desert from above, drawn in the browser by WebGPU. Each morning, 1,600 mal
 - **Pool.** Spend a shower: tap the sand to open a pool, or tap on or near a pool to refill it. There's room for nine. Dark rings are thirsty broods, so try one there.
 - **Undo,** or the key U, takes back your latest shower, for five seconds after you spend it.
 - **Falcon.** Tap or drag to steer her. Keep her over a shore, and watch its fan thin out.
-- **Follow.** Tap a father to see his route, his water, his brood and what he remembers.
+- **Follow.** Tap a father to see his route, his water, his brood and what he remembers. It picks the one who's drawn nearest to the tap.
 - **Broods,** or the key B, dims the fans and marks who needs help.
 - **Season** opens the record of each day.
 
@@ -85,14 +85,14 @@ These are **only tested**.
 
 - That the birds are where the ledger has them: each leaves from his nest, lands at the pool that he chose, soaks only at its shore, and delivers only at his nest. That a pool's size follows its water, and that a queue is first come, first served. All of that is checked at each tick of a 14-day run with 600 nests, which meets queues, the falcon, dry pools, burials and a reused pool number, and in smaller deserts while a viewer meddles at random.
 - How much waiting, flying and the falcon cost, how fast a pool evaporates, when dawn comes and night falls, when water is scarce, and when a father goes scouting.
-- That sand buries a dry pan within three nights, wherever the viewer keeps water, and that every nest is on dry ground in the desert.
+- That sand buries a dry pan within three nights, wherever the viewer keeps water, and that every nest is on dry ground in the desert. In longer runs, about one pan in 45 has lasted four nights or more (REVIEWS.md).
 - That the whole record agrees with a plain model, over seasons in which a viewer meddles, showers are taken back across nightfall and dawn, and fathers come home after dawn. That the thirsty figure, the shares and the legend count the right broods, and that each brood leaves once.
 - That after Undo the desert goes on just as if there had been no tap, unless the tap made an earlier shower fall, or a night shower had to keep clear of the cloud. That the night does keep clear, and that a cloud keeps its room.
 - That a viewer who spends each shower among needy broods fledges at least 400 more in the first season. Left alone, about half fledge.
 - That the fans shift toward a new pool and away from a crowd or the falcon, and that an untended desert keeps going for 14 days.
 - That no tool works where a button has just been, by mouse or finger, whether the button was pressed, closed by a key or ran out. That none works in a touch that has had two fingers.
 - That a pinch with two fingers leaves the page its own size, wherever it lands. Touch is emulated in Chromium. A test can't pinch a trackpad, so that was only tried by hand, in the same browser.
-- What the page shows. Tests look in the picture for sand, pools, showers, a cloud and its dial, a dry pan and the sand that buries it, fans, fathers, scouts' marks, chicks of each size, empty nests, broods that fly or walk away, the map's four marks by day and night, calls, the falcon, her tree's shadow and a pool's grass. They read the page's figures, a father's card, the record and its notice, press Undo, and check that a pool's label is in the window and clear of the controls and of other labels, and that everything fits a phone that's 360 pixels wide or more. They use a GPU that's drawn in software, so the frame rate on a real one hasn't been measured.
+- What the page shows. Tests look in the picture for sand, pools, showers, a cloud and its dial, a dry pan and the sand that buries it, fans, fathers, scouts' marks, chicks of each size, empty nests, broods that fly or walk away, the map's four marks by day and night, calls, the falcon, her tree's shadow and a pool's grass. They read the page's figures, a father's card, the record and its notice, press Undo, and check that a pool's label is in the window and clear of the controls and of other labels, and that everything fits a phone of 360 by 640, or 667 by 340 on its side. They use a GPU that's drawn in software, so the frame rate on a real one hasn't been measured.
 
 ## Where the spec was silent
 
