@@ -8,7 +8,7 @@ import ./sim/pool { Pool, outline }
 import ./sim/route { Route }
 import ./viewer {
   color_of, hurry_through, is_sand, is_slate, is_water, let_pass, middle_of, open_desert,
-  opening_scene, paleness, pixel_of, point_at, ring, shows_pool, tap,
+  opening_scene, paleness, pixel_of, point_at, ring, shows_falcon_circling, shows_pool, tap,
 }
 
 with test_tabs
@@ -288,11 +288,6 @@ test "the viewer is told when there's no room for another pool, and keeps the sh
   tap(tab, vec2(-120, -250))
   expect tab.has_text(css(".toast"), "There's no room for another pool.")
   expect tab.texts(css(".showers")) == ["1 shower"]
-}
-
-// She circles about 34 from her goal, and may be anywhere on that circle.
-fn shows_falcon_circling(tab: BrowserTab, goal: Vec2) -> Bool {
-  List.filled_by(36, k => color_of(tab, goal + direction(F32(k) * tau / 36) * 34)).any(is_slate)
 }
 
 test "the falcon leaves her perch for a tap, and follows a drag" {

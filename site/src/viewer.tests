@@ -49,6 +49,10 @@ pub fn pixel_of(place: Vec2) -> (F64, F64) {
   (F64(pixel.x), F64(pixel.y))
 }
 
+pub fn place_at(point: (F64, F64)) -> Vec2 {
+  (vec2(F32(point.0), F32(point.1)) - window / 2) / pixels_per_unit
+}
+
 pub fn color_of(tab: BrowserTab, place: Vec2) -> TestColor {
   (x, y) = pixel_of(place)
   tab.color_at(css("canvas"), x, y)
@@ -101,6 +105,11 @@ pub fn is_water(color: TestColor) -> Bool { color.b > color.r + 30 and color.g >
 pub fn is_sand(color: TestColor) -> Bool { color.r > color.g + 40 and color.r > color.b + 40 }
 
 pub fn is_slate(color: TestColor) -> Bool { color.r < 90 and color.r < color.b < 125 }
+
+// She circles about 34 from her goal, and may be anywhere on that circle.
+pub fn shows_falcon_circling(tab: BrowserTab, goal: Vec2) -> Bool {
+  List.filled_by(36, k => color_of(tab, goal + direction(F32(k) * tau / 36) * 34)).any(is_slate)
+}
 
 // Her tree is in the middle of the desert, so this suits any window that's looking there.
 pub fn is_falcon_in_tree(tab: BrowserTab) -> Bool {

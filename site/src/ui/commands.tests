@@ -20,6 +20,16 @@ test "a pause stops the desert, and a hurry runs it four times as fast" {
   expect tab.texts(css(".clock")) == ["Afternoon of day 1"]
 }
 
+test "at one frame a second, the desert goes at a quarter of its pace and doesn't catch up" {
+  set_time_limit(10m)
+  tab = open_desert()
+  tab.set_frame_rate(1)
+  wait(150s)
+  expect tab.texts(css(".clock")) == ["Morning of day 1"]
+  wait(10s)
+  expect tab.texts(css(".clock")) == ["Afternoon of day 1"]
+}
+
 test "keys alone can steer the falcon, open a pool, zoom and follow a father" {
   set_time_limit(10m)
   tab = open_desert()
@@ -67,6 +77,36 @@ test "keys take the view as far as a drag does, in every direction" {
     drag_by(tab, F64(x) * 200.0, F64(y) * 200.0)
     expect by_keys == label_places(tab) and by_keys != before
   }
+}
+
+type Look = by_key | by_drag | zoom_out
+
+test "the view goes with a father until it's moved, and his card stays open after that" {
+  set_time_limit(10m)
+  look = each(Look.by_key, :by_drag, :zoom_out)
+  tab = open_desert()
+  for key in ["z", "z", "z", "f"] { tab.press(key) }
+  wait(1s)
+  expect tab.texts(css(".father h2")) == ["Flying to Honey Well"]
+  at_first = label_places(tab)
+  wait(2s)
+  expect label_places(tab) != at_first
+
+  match look {
+    :by_key => tab.press("shift+left")
+    :by_drag => drag_by(tab, 100.0, 0.0)
+    :zoom_out => tab.press("x")
+  }
+
+  before = label_places(tab)
+  var has_moved = false
+  for _ in 0..20 {
+    wait(250ms)
+    if label_places(tab) != before { has_moved = true }
+  }
+
+  expect has_moved == (look is :zoom_out)
+  expect tab.texts(css(".father h2")) == ["Racing home from Honey Well"]
 }
 
 // ## Undo

@@ -64,3 +64,29 @@ test "a season ends with a notice, and its table is kept while the desert goes o
   expect tab.texts(css(".season, .clock")) == ["Season 2", "Morning of day 1"]
   expect tab.count(css(".toast")) == 1
 }
+
+test "left alone, the first season always fledges 877, on the same water each day" with test_tabs {
+  set_time_limit(10m)
+  tab = open_desert()
+  tab.click("Hurry")
+  wait(97s)
+  expect tab.has_text(css(".toast"), "Season 1 is over, and 877 broods fledged. The best is 877.")
+
+  tab.click("Season")
+  expect rows(tab, 2) == [
+    "1 125.5 L 1,177 0 0",
+    "2 137.3 L 1,198 0 0",
+    "3 109.7 L 928 0 0",
+    "4 111.0 L 951 425 0",
+    "5 104.4 L 944 877 0",
+  ]
+}
+
+test "keys do nothing to the desert while the record is open" with test_tabs {
+  set_time_limit(10m)
+  tab = open_desert()
+  tab.click("Season")
+  for key in ["o", "p", "b", "escape"] { tab.press(key) }
+  expect tab.count(role(:dialog)) == 0 and tab.texts(css(".showers")) == ["2 showers"]
+  expect tab.attribute("Pause", "aria-pressed") == "false" and tab.count(css(".legend")) == 0
+}

@@ -1,7 +1,7 @@
 import test_tabs { BoundingBox, BrowserTab, becomes_true, css, wait }
 import ../viewer {
-  click_at, is_falcon_in_tree, let_pass, middle_of, open_desert, opening_scene, point_at, tap,
-  touch_at,
+  click_at, is_falcon_in_tree, let_pass, middle_of, open_desert, opening_scene, place_at, point_at,
+  shows_falcon_circling, tap, touch_at,
 }
 
 with test_tabs
@@ -36,6 +36,29 @@ test "two taps on one pool cost one shower" {
   tab.click("Pause")
   for _ in 0..2 { tap(tab, sky_mirror) }
   expect tab.texts(css(".showers")) == ["1 shower"] and tab.count(css(".toast")) == 0
+}
+
+test "with Pool chosen, a drag spends no shower" {
+  set_time_limit(10m)
+  tab = open_desert()
+  tab.point_at(css("body"), 400.0, 130.0)
+  tab.pointer_down()
+  tab.point_at(css("body"), 500.0, 200.0)
+  tab.pointer_up()
+  expect pool_count(tab) == 3 and held(tab) == "2 showers" and not tab.is_visible("Undo")
+}
+
+test "the falcon goes back to her tree after a drag, though the button is still down" {
+  set_time_limit(10m)
+  tab = open_desert()
+  tab.click("Falcon")
+  tab.point_at(css("body"), 300.0, 450.0)
+  tab.pointer_down()
+  tab.point_at(css("body"), 200.0, 450.0)
+  let_pass(tab, 24s)
+  expect shows_falcon_circling(tab, place_at((200.0, 450.0))) and not is_falcon_in_tree(tab)
+  let_pass(tab, 12s)
+  expect is_falcon_in_tree(tab)
 }
 
 // ## Where a button has just been
@@ -99,6 +122,40 @@ test "after Undo, a click elsewhere works at once, and one where it was works a 
   wait(1500ms)
   click_at(tab, undo)
   expect held(tab) == "1 shower"
+}
+
+test "a press where Undo was does nothing, however long it's held" {
+  set_time_limit(10m)
+  tab = open_desert()
+  tab.click("Pause")
+  click_at(tab, (400.0, 130.0))
+  undo = middle_of(tab.bounding_box("Undo"))
+  click_at(tab, undo)
+  wait(150ms)
+  tab.pointer_down()
+  wait(2s)
+  tab.pointer_up()
+  expect pool_count(tab) == 3 and held(tab) == "2 showers"
+
+  click_at(tab, undo)
+  expect held(tab) == "1 shower"
+}
+
+test "when a longer hint pushes Undo aside, a click where it was does nothing for a second" {
+  set_time_limit(10m)
+  tab = open_desert()
+  tab.click("Pause")
+  click_at(tab, (400.0, 130.0))
+  tab.click("Falcon")
+  expect tab.bounding_box("Undo").x < 590.0
+  tab.click(pool_button)
+  expect tab.bounding_box("Undo").x > 590.0
+  click_at(tab, (590.0, 500.0))
+  expect held(tab) == "1 shower"
+
+  wait(1500ms)
+  click_at(tab, (590.0, 500.0))
+  expect held(tab) == "0 showers"
 }
 
 fn double_click_on(tab: BrowserTab, button: Str) {
