@@ -1,4 +1,5 @@
-// The whole simulation, a tick at a time. It knows nothing of the screen.
+// The whole simulation, a tick at a time. It knows nothing of the screen. This file has the
+// desert's state and the order of a tick, and each of its parts has one subject.
 import math { tau }
 import random { Rng }
 import shading { Vec2, direction }
@@ -15,29 +16,10 @@ import ./land { Land }
 import ./pool { Pool, full_radius, shower_ticks }
 import ./route { Route }
 
+part desert/siting, desert/rain, desert/spending, desert/hunting, desert/fathers, desert/queue
+part desert/fans, desert/night, desert/dawn
+
 pub const usual_nest_count = 1600
-
-// Rain that's asked for this near to a pool falls on that pool, so that no two overlap.
-const pool_spacing = 2.7 * full_radius
-
-// A shower comes on any night when the shores have places for fewer birds than this.
-const fewest_places = 380
-
-// The falcon stays this long where the viewer sends her. Left alone, she raids once each morning.
-const steered_ticks = 25 * ticks_per_second
-const raid_starts_at = 26 * ticks_per_second
-const raid_ticks = 4 * ticks_per_second
-
-// The fans are drawn from this many of the latest flights.
-pub const kept_flights = 4000
-
-pub data Flight { route: Route, pool: PoolId, is_scouting: Bool, started: Int }
-
-// A brood that left this nest at the last dawn. It flew if it had fledged, and otherwise walked.
-pub data Departure { nest: Vec2, stage: Stage }
-
-// What came of the viewer's asking for a shower.
-pub type ShowerOutcome = spent | already_raining | none_left | no_room
 
 pub type Desert {
   pub readonly land: Land,
@@ -99,235 +81,6 @@ pub fn Desert.opening_scene(land: Land) -> Desert {
   desert.showers = Showers()
   while desert.tick < ticks_per_day + 16 * ticks_per_second { desert.step() }
   desert
-}
-
-// ## Opening pools
-
-// The viewer's shower, which waits as a cloud, and makes the one before it fall. If it's refused,
-// nothing changes.
-pub fn Desert.spend_shower(edit self, place: Vec2) -> ShowerOutcome {
-  claim @ledger == old @ledger and @tick == old @tick
-  claim if result is :spent {
-    @showers.held == old @showers.held - 1
-      and @showers.spent_today == old @showers.spent_today + 1
-      and @cloud is some(cloud)
-      and cloud.ticks_left == 5 * ticks_per_second
-      and not (old self).is_under_shower(cloud.site.pool)
-      and @has_started_only_its_cloud(old self)
-  } else {
-    identical(self, old self)
-  }
-
-  // It's only refused for a reason that's true.
-  claim if result is :none_left { old @showers.held == 0 }
-  claim if result is :no_room {
-    every id in 0..max_pools { @has_pool(id) or @has_cloud_over(id) }
-  }
-
-  claim if result is :already_raining {
-    (old self).site_near((old @land).confine(place)) is some(site)
-      and (old self).is_under_shower(site.pool)
-  }
-
-  if @site_near(@land.confine(place)) is some(near) and @is_under_shower(near.pool) {
-    return :already_raining
-  }
-
-  if @showers.held == 0 { return :none_left }
-  site = @site_for(place) else return :no_room
-
-  @burst_cloud()
-  @showers.spend()
-  @cloud = Cloud { site }
-  :spent
-}
-
-// Takes back the viewer's latest shower, if it's still waiting.
-pub fn Desert.take_back_shower(edit self) {
-  claim @cloud is none
-  claim if old @cloud is none { identical(self, old self) }
-
-  // The viewer has it again. It's the latest, so it comes off today's count if that has any, and
-  // otherwise off yesterday's row.
-  claim if old @cloud is not none {
-    @showers.held == min(old @showers.held + 1, 3)
-      and if old @showers.spent_today > 0 {
-        @showers.spent_today == old @showers.spent_today - 1 and @ledger == old @ledger
-      } else {
-        @showers.spent_today == old @showers.spent_today
-          and @ledger.season.has_struck_one_shower(old @ledger.season)
-      }
-  }
-
-  // No water moves, no father is turned back, no pool or fan changes, and the clock stays as it is.
-  claim identical(self, Desert { ..old self, cloud: none, showers: @showers, ledger: @ledger })
-  claim @ledger.differs_only_in_season(old @ledger)
-
-  if @cloud.take() is none { return }
-  if @showers.spent_today == 0 { @ledger.strike_shower() }
-  @showers.take_back()
-}
-
-fn Desert.has_pool(self, id: PoolId) -> Bool { @pools.any(pool => pool.id == id) }
-
-pub fn Desert.has_cloud_over(self, id: PoolId) -> Bool { @cloud?.site.pool == id }
-
-fn Desert.is_under_shower(self, id: PoolId) -> Bool {
-  claim result == (@is_raining_on(id) or (@cloud is some(cloud) and cloud.site.pool == id))
-
-  @has_cloud_over(id) or @pools.any(pool => pool.id == id and pool.rain_ticks > 0)
-}
-
-// Whether a whole shower has begun where there was a cloud, if there was one, and nowhere else.
-spec fn Desert.has_started_only_its_cloud(self, before: Desert) -> Bool {
-  if before.cloud is some(cloud) {
-    @has_started_one_shower(cloud.site.pool, before)
-  } else {
-    pool.have_same_showers(@pools, before.pools)
-  }
-}
-
-// Whether a whole shower has begun on this pool, and every other has as much of its own left.
-spec fn Desert.has_started_one_shower(self, id: PoolId, before: Desert) -> Bool {
-  (any pool in @pools { pool.id == id and pool.rain_ticks == shower_ticks })
-    and every pool in @pools {
-      pool.id == id
-        or any was in before.pools { was.id == pool.id and was.rain_ticks == pool.rain_ticks }
-    }
-}
-
-fn Desert.burst_cloud(edit self) {
-  cloud = @cloud.take() else return
-  @rain_on(cloud.site)
-}
-
-// Sends a free shower, which opens a pool or refills the one that's there. Returns none if it would
-// have opened one too many.
-pub fn Desert.rain_at(edit self, place: Vec2) -> PoolId? {
-  claim @ledger == old @ledger
-  claim if result is some(id) {
-    any pool in @pools { pool.id == id and pool.rain_ticks == shower_ticks }
-  }
-
-  claim @has_started_only_whole_showers(old self) and @has_kept_showers(old self, 0)
-
-  site = try @site_for(place)
-  @rain_on(site)
-  site.pool
-}
-
-fn Desert.rain_on(edit self, site: Site) {
-  if @has_pool(site.pool) { return @refill(site.pool) }
-
-  @pools.push(Pool(site.pool, site.at, F32(@rng.float()) * 100))
-  @move_flooded_nests()
-}
-
-fn Desert.refill(edit self, id: PoolId) {
-  claim @ledger == old @ledger and @pools.size == old @pools.size
-  claim every index, was in old @pools {
-    @pools[index].id == was.id
-      and @pools[index].rain_ticks == if was.id == id { shower_ticks } else { was.rain_ticks }
-  }
-
-  for edit pool in @pools {
-    if pool.id == id { pool.start_shower() }
-  }
-}
-
-// Sandgrouse chicks can walk from the day they hatch, so a brood wanders off to dry ground.
-fn Desert.move_flooded_nests(edit self) {
-  claim @has_same_homecomers(old self)
-
-  for edit bird in @birds {
-    while @pools.any(pool => pool.pan_covers(bird.route.nest)) {
-      bird.move_nest(@land.confine(bird.route.nest + direction(F32(@rng.float()) * tau) * 40))
-    }
-  }
-}
-
-// Where the pools are, including one that the viewer's cloud has yet to open.
-pub fn Desert.sites(self) -> List<Site> {
-  var sites = @pools.map(pool => Site { pool: pool.id, at: pool.at })
-  if @cloud is some(cloud) and not @has_pool(cloud.site.pool) { sites.push(cloud.site) }
-  sites
-}
-
-// Where rain that's asked for at this place would fall, or none if there's no room for it.
-fn Desert.site_for(self, place: Vec2) -> Site? {
-  at = @land.confine(place)
-  @site_near(at) else Site { pool: try @unused_pool_id(), at }
-}
-
-fn Desert.site_near(self, place: Vec2) -> Site? {
-  nearest = try @sites().min_by(site => (site.at - place).length().to_int_clamped())
-  if (nearest.at - place).length() < pool_spacing { nearest } else { none }
-}
-
-fn Desert.unused_pool_id(self) -> PoolId? {
-  for id in 0..max_pools {
-    if not @has_pool(id) and not @has_cloud_over(id) { return id }
-  }
-
-  none
-}
-
-// ## The falcon
-
-pub fn Desert.steer_falcon(edit self, place: Vec2) {
-  claim @ledger == old @ledger
-
-  @falcon.send(@land.confine(place), steered_ticks)
-}
-
-fn Desert.fly_falcon(edit self) {
-  claim @has_same_homecomers(old self)
-
-  is_raid_due = @tick % ticks_per_day == raid_starts_at and not @falcon.is_hunting()
-  if is_raid_due and @busiest_pool() is some(pool) { @falcon.send(pool.at, raid_ticks) }
-
-  @falcon.step()
-  for edit bird in @birds {
-    if @falcon.scares(bird.at) { bird.startle(@falcon.at, edit @rng) }
-  }
-}
-
-fn Desert.busiest_pool(self) -> Pool? {
-  @pools.max_by(pool => @ledger.fathers.count(father => father.is_visiting(pool.id)))
-}
-
-// ## Time
-
-spec fn Desert.is_raining(self) -> Bool {
-  any pool in @pools { pool.rain_ticks > 0 }
-}
-
-spec fn Desert.is_raining_on(self, id: PoolId) -> Bool {
-  any pool in @pools { pool.id == id and pool.rain_ticks > 0 }
-}
-
-// A whole shower is still there to be seen after the tick that it starts in.
-spec fn Desert.has_started_only_whole_showers(self, before: Desert) -> Bool {
-  every pool in @pools {
-    pool.rain_ticks == 0 or pool.rain_ticks == shower_ticks or before.is_raining_on(pool.id)
-  }
-}
-
-// Whether each pool that was under a shower is still there, and has as much of that left, less
-// `ticks`.
-spec fn Desert.has_kept_showers(self, before: Desert, ticks: Int) -> Bool {
-  every was in before.pools {
-    was.rain_ticks == 0 or any pool in @pools {
-      pool.id == was.id and pool.rain_ticks >= was.rain_ticks - ticks
-    }
-  }
-}
-
-// Whether the same birds are flying home.
-spec fn Desert.has_same_homecomers(self, before: Desert) -> Bool {
-  @birds.size == before.birds.size and every id, was in before.birds {
-    (@birds[id].activity is :flying_home) == (was.activity is :flying_home)
-  }
 }
 
 pub fn Desert.step(edit self) {
@@ -426,173 +179,4 @@ pub fn Desert.step(edit self) {
 
   // The day turns as the clock reaches dawn, so the page never shows dawn on the day before.
   if Period.dawn.begins(@tick) { @end_day() }
-}
-
-fn Desert.end_day(edit self) {
-  proved require @tick.floor_mod(ticks_per_day) == 0
-  proved require @cloud is none or @showers.spent_today > 0
-  claim every id, was in old @ledger.season.broods {
-    brood = @ledger.season.broods[id]
-    brood.water == 0
-      and brood.stage == if old @ledger.season.day() < 5 { was.next_stage() } else { 0 }
-  }
-
-  @departures = @broods_due_to_leave()
-  @ledger.end_day(@showers.spent_today)
-  @showers.end_day()
-}
-
-fn Desert.broods_due_to_leave(self) -> List<Departure> {
-  is_last_day = @ledger.season.day() == days_per_season
-  @birds.filter_map(bird => {
-    brood = @ledger.season.broods[bird.id]
-    is_leaving = not brood.is_fledged() and (is_last_day or brood.next_stage() == fledging_stage)
-    if is_leaving {
-      Departure { nest: bird.route.nest, stage: brood.next_stage() }
-    } else {
-      none
-    }
-  })
-}
-
-fn Desert.step_cloud(edit self) {
-  claim @ledger == old @ledger and @has_same_homecomers(old self)
-  claim @has_started_only_whole_showers(old self) and @has_kept_showers(old self, 0)
-  claim if old @cloud?.ticks_left == 1 {
-    @has_started_only_its_cloud(old self)
-  } else {
-    pool.have_same_showers(@pools, old @pools)
-  }
-
-  cloud = @cloud else return
-  if cloud.ticks_left == 1 { return @burst_cloud() }
-
-  @cloud = Cloud { ..cloud, ticks_left: cloud.ticks_left - 1 }
-}
-
-fn Desert.step_pools(edit self, period: Period) {
-  claim if not old @is_raining() { @ledger.supplied == old @ledger.supplied }
-  claim every id in 0..max_pools {
-    (old self).is_raining_on(id) or @ledger.pools[id] <= (old @ledger.pools)[id]
-  }
-
-  claim @pools.size == old @pools.size
-  claim every index, was in old @pools {
-    @pools[index].id == was.id and @pools[index].rain_ticks == max(was.rain_ticks - 1, 0)
-  }
-
-  for edit pool in @pools { pool.step(edit @ledger, period) }
-}
-
-fn Desert.step_birds(edit self, period: Period) {
-  claim @ledger.has_gained_nothing(old @ledger) and pool.have_same_showers(@pools, old @pools)
-  claim @birds.size == old @birds.size and every id, was in old @birds {
-    has_goal = (old @ledger).fathers[id].memory.favorite() is not none
-      and not (old @ledger).season.broods[id].is_fledged()
-    @birds[id].has_moved_on(was, period, has_goal)
-  }
-
-  claim @ledger.season.has_same_record(old @ledger.season)
-  claim every id, was in old @ledger.season.broods {
-    brood = @ledger.season.broods[id]
-    brood.stage == was.stage
-      and brood.water == was.water + @birds[id].delivered_since((old @birds)[id])
-  }
-
-  for turn, edit bird in @birds {
-    invariant every id in turn..@birds.size { @ledger.fathers[id] == (old @ledger).fathers[id] }
-
-    bird.step(edit @ledger, edit @pools, period, edit @rng)
-  }
-}
-
-fn Desert.wake_birds(edit self) {
-  claim @has_same_homecomers(old self)
-
-  for edit bird in @birds { bird.wake(edit @rng) }
-}
-
-fn Desert.record_flights(edit self) {
-  for bird in @birds {
-    if bird.has_just_set_out() and @ledger.fathers[bird.id].trip is some(trip) {
-      @flights.push(Flight {
-        route: bird.route,
-        pool: trip.pool,
-        is_scouting: trip.is_scouting,
-        started: @tick,
-      })
-    }
-  }
-
-  @flights.remove_range(0, max(@flights.size - kept_flights, 0))
-}
-
-// Sand covers the old pans, and rain keeps a desert that nobody tends from drying out for good. It
-// keeps clear of the viewer's cloud, whose shower would otherwise be wasted.
-fn Desert.pass_night(edit self) {
-  claim @ledger.has_gained_nothing(old @ledger)
-  claim @has_started_only_whole_showers(old self) and @has_kept_showers(old self, 0)
-  claim @has_same_homecomers(old self)
-  claim if old @is_short_of_water() {
-    any pool in @pools { pool.rain_ticks == shower_ticks }
-  }
-
-  needs_rain = @is_short_of_water()
-  for index in reverse 0..@pools.size {
-    if @pools[index].is_covered() { @bury_pan(index) }
-  }
-
-  if needs_rain and @rain_at(@thirstiest_place()) is none {
-    lowest = @pools.min_by(pool => (@has_cloud_over(pool.id), @ledger.pools[pool.id]))
-      else panic("the desert is full of pools")
-    @refill(lowest.id)
-  }
-}
-
-fn Desert.is_short_of_water(self) -> Bool { @pools.sum(pool => pool.places()) < fewest_places }
-
-// The pan and its fan stay on the map unless the ledger lets it go.
-fn Desert.bury_pan(edit self, index: Size) {
-  claim @ledger.has_gained_nothing(old @ledger)
-  claim every pool in @pools { pool.rain_ticks == 0 or (old self).is_raining_on(pool.id) }
-  claim if old @pools[index].rain_ticks == 0 { @has_kept_showers(old self, 0) }
-
-  id = @pools[index].id
-  if not @ledger.bury(id) { return }
-  _ = @pools.remove(index)
-  @flights.retain(flight => flight.pool != id)
-}
-
-// Of a few places that are picked at random, the one that's farthest from any pool. If rain there
-// would fall under the viewer's cloud, they're picked again.
-fn Desert.thirstiest_place(edit self) -> Vec2 {
-  sites = @sites()
-  loop {
-    places = List.filled_by(12, _ => @land.random_place(edit @rng) * 0.68)
-    farthest = places.max_by(
-      place => sites.map(site => (site.at - place).length().to_int_clamped()).min() else 0
-    ) else panic("there are twelve places")
-    near = @site_near(farthest) else return farthest
-    if not @has_cloud_over(near.pool) { return farthest }
-  }
-}
-
-// Each free place at a shore goes to whoever landed there first.
-fn Desert.give_out_places(edit self) {
-  claim @has_same_homecomers(old self)
-
-  var free = List.filled(max_pools, 0), queue = List<(Size, PoolId)>()
-  for pool in @pools { free[pool.id] = pool.places() }
-  for bird in @birds {
-    pool = @ledger.fathers[bird.id].trip?.pool else continue
-    if bird.activity is :soaking { free[pool] -= 1 }
-    if bird.activity is :waiting { queue.push((bird.id, pool)) }
-  }
-
-  queue.sort_by(((id, _)) => -@birds[id].stay_ticks)
-  for (id, pool) in queue {
-    if free[pool] <= 0 { continue }
-    free[pool] -= 1
-    @birds[id].take_place()
-  }
 }
