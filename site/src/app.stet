@@ -23,10 +23,10 @@ import ./world
 // Water enters only by a shower. Nothing but a pool's own step pours any in, and a shower comes
 // only from the viewer, the night or the opening scene.
 claim never uses Ledger.fill except [Pool.step]
-claim never uses Pool.new except [Desert.rain_on]
-claim never uses Pool.start_shower except [Desert.rain_on, Desert.pass_night]
-claim never uses Desert.rain_on except [Desert.rain_at, Desert.burst_cloud]
-claim never uses Desert.rain_at except [Desert.pass_night, Desert.opening_scene]
+claim never uses Pool.new except [Desert.open_or_refill_pool]
+claim never uses Pool.start_shower except [Desert.open_or_refill_pool, Desert.pass_night]
+claim never uses Desert.open_or_refill_pool except [Desert.send_free_shower, Desert.burst_cloud]
+claim never uses Desert.send_free_shower except [Desert.pass_night, Desert.opening_scene]
 claim never uses Desert.burst_cloud except [Desert.spend_shower, Desert.step_cloud]
 claim never uses Desert.spend_shower except [tools.open_pool]
 

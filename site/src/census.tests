@@ -8,9 +8,9 @@ expect percent(2, 3) == 67 and percent(0, 0) == 0
 
 test "the only pool has every father, a long queue and many thirsty broods" {
   var desert = Desert(1, Land(1.6))
-  _ = desert.rain_at(vec2(100, 0))
+  _ = desert.send_free_shower(vec2(100, 0))
   for _ in 0..900 { desert.step() }
-  _ = desert.rain_at(vec2(-400, 0))
+  _ = desert.send_free_shower(vec2(-400, 0))
 
   counted = Census.of(desert)
   expect counted.in_pools + counted.in_feathers + counted.drunk + counted.evaporated
@@ -21,7 +21,7 @@ test "the only pool has every father, a long queue and many thirsty broods" {
 
 test "a pool with a place for everyone never has a queue" {
   var desert = Desert(1, Land(1.6), 100)
-  _ = desert.rain_at(vec2(100, 0))
+  _ = desert.send_free_shower(vec2(100, 0))
   for _ in 0..60 { desert.step() }
   for _ in 0..600 {
     desert.step()
@@ -35,7 +35,10 @@ test "the fathers who are said to be waiting are those who were just refused a p
 ) {
   set_time_limit(5m)
   var desert = Desert(1, Land(1.6), 4 * Int(crowd))
-  for place in [Vec2.zero(), vec2(F32(site.0), F32(site.1)) * 5] { _ = desert.rain_at(place) }
+  for place in [Vec2.zero(), vec2(F32(site.0), F32(site.1)) * 5] {
+    _ = desert.send_free_shower(place)
+  }
+
   for _ in 0..40 {
     for _ in 0..4 { desert.step() }
     asked = desert.birds.map(bird => bird.activity is :waiting)
@@ -75,7 +78,7 @@ test "the thirsty figure and the pools' shares leave out the fledged" {
 
 test "both are 0% once every brood has fledged" {
   var desert = Desert(1, Land(1.6), 1)
-  _ = desert.rain_at(desert.birds[0].route.nest * 0.9)
+  _ = desert.send_free_shower(desert.birds[0].route.nest * 0.9)
   while desert.ledger.season.day() < 4 { desert.step() }
   expect Census.of(desert).pools[0].share == 100
 

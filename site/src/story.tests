@@ -2,7 +2,7 @@ import ./sim/land { Land }
 
 test "his story follows him through a scouting trip, and on to an ordinary one" {
   var desert = Desert(1, Land(1.6), 1), told = List<Text>()
-  _ = desert.rain_at(desert.birds[0].route.nest * 0.5)
+  _ = desert.send_free_shower(desert.birds[0].route.nest * 0.5)
   while told.size < 6 {
     desert.step()
     story = Story.of(desert, 0)
@@ -63,7 +63,7 @@ test "they're still thirsty after a delivery of 5 ml, whatever they've had today
 
 test "his card says when his chicks have flown" {
   var desert = Desert(1, Land(1.6), 1)
-  _ = desert.rain_at(desert.birds[0].route.nest * 0.9)
+  _ = desert.send_free_shower(desert.birds[0].route.nest * 0.9)
   while desert.ledger.season.day() < 5 { desert.step() }
   story = Story.of(desert, 0)
   expect story.reason == "His chicks have flown."

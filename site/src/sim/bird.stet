@@ -111,7 +111,7 @@ pub fn Bird.step(
   require @id < ledger.fathers.size
 
   // He brings no water into the desert, puts none back in a pool, and can't make it rain.
-  claim ledger.has_gained_nothing(old ledger) and pool.have_same_showers(pools, old pools)
+  claim ledger.has_gained_nothing(old ledger) and pool.have_same_rain_left(pools, old pools)
   claim if pool.account_for(old pools, old ledger) { pool.account_for(pools, ledger) }
 
   // He acts for himself alone, and soaks only when he has a place at the shore.

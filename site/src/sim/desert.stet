@@ -70,7 +70,7 @@ pub fn Desert.new(seed: Int, land: Land, nest_count: Size = usual_nest_count) ->
 // that there are fans to see at once.
 pub fn Desert.opening_scene(land: Land) -> Desert {
   var desert = Desert(1, land)
-  for site in land.first_pool_sites() { _ = desert.rain_at(site) }
+  for site in land.first_pool_sites() { _ = desert.send_free_shower(site) }
 
   // The page waits for this, so it skips the first half of that day's morning.
   desert.tick = 30 * ticks_per_second
@@ -85,7 +85,10 @@ pub fn Desert.opening_scene(land: Land) -> Desert {
 
 pub fn Desert.step(edit self) {
   // Water enters only by a shower, and only a pool that's under one rises.
-  claim if @ledger.supplied != old @ledger.supplied { old @is_raining() or @is_raining() }
+  claim if @ledger.supplied != old @ledger.supplied {
+    old @is_raining_anywhere() or @is_raining_anywhere()
+  }
+
   claim every id in 0..max_pools {
     if @ledger.pools[id] > (old @ledger.pools)[id] {
       (old self).is_raining_on(id) or @is_raining_on(id)
@@ -123,10 +126,10 @@ pub fn Desert.step(edit self) {
   }
 
   // It always rains as night falls on a desert that's short of water.
-  claim if Period.night.begins(old @tick) and old @is_short_of_water() { @is_raining() }
+  claim if Period.night.begins(old @tick) and old @is_short_of_water() { @is_raining_anywhere() }
 
   // No shower is cut short, even by a burial.
-  claim @has_kept_showers(old self, 1)
+  claim @has_cut_no_rain_short(old self, 1)
 
   // A brood drinks just what its own father brings home. It grows only at dawn, by one stage if it
   // has had 60 ml that day and hasn't fledged. After the fifth day, a new one takes its place.

@@ -9,7 +9,7 @@ const far_away = vec2(0, 400)
 
 fn desert_with(sites: [Vec2], nest_count: Size = 200) -> Desert {
   var desert = Desert(1, Land(1.6), nest_count)
-  for site in sites { _ = desert.rain_at(site) }
+  for site in sites { _ = desert.send_free_shower(site) }
   desert
 }
 
@@ -41,7 +41,7 @@ test "without crowds, the desert is divided by which pool is nearer" {
 test "a new pool wins over the nests around it within a morning" {
   var desert = desert_with([west])
   desert.run_with_falcon(far_away, 500)
-  expect desert.rain_at(east) == 1
+  expect desert.send_free_shower(east) == 1
   desert.run_with_falcon(far_away, 850)
 
   // The farthest fathers only have time for one more trip, and four in five spend it there.
@@ -77,8 +77,8 @@ test "nobody is given a place at a full shore, or ahead of one who landed earlie
 
 test "rain refills a pool that it falls beside, and can't open a tenth" {
   var desert = desert_with(List.filled_by(9, k => vec2(F32(k) * 150 - 600, 0)), 0)
-  expect desert.rain_at(vec2(0, 300)) is none
-  expect desert.rain_at(vec2(90, 30)) == 5
+  expect desert.send_free_shower(vec2(0, 300)) is none
+  expect desert.send_free_shower(vec2(90, 30)) == 5
   expect desert.pools.size == 9
 }
 
@@ -114,7 +114,7 @@ test "left alone, the falcon raids the busiest pool" {
 test "no nest is left under a new pool" {
   var desert = desert_with([], 1600)
   expect desert.birds.any(bird => (bird.route.nest - east).length() < 44)
-  _ = desert.rain_at(east)
+  _ = desert.send_free_shower(east)
   expect desert.birds.all(
     bird => (bird.route.nest - east).length() > 44 and bird.at == bird.route.nest
   )
@@ -295,7 +295,7 @@ test "a pan is buried even if some fathers get nothing from any other pool" {
   desert.run(ticks_per_day / 2)
   desert.parch(0)
   for _ in 0..3 {
-    for site in tended { _ = desert.rain_at(site) }
+    for site in tended { _ = desert.send_free_shower(site) }
     desert.run_checked_until(desert.tick + ticks_per_day)
   }
 
@@ -327,7 +327,7 @@ type Meddling =
 fn Desert.suffer(edit self, meddling: [Meddling], center: Vec2, spacing: F32) {
   for act in meddling {
     match act {
-      :rain(x, y) => _ = @rain_at(center + vec2(F32(x), F32(y)) * spacing)
+      :rain(x, y) => _ = @send_free_shower(center + vec2(F32(x), F32(y)) * spacing)
       :spend(x, y) => _ = @spend_shower(center + vec2(F32(x), F32(y)) * spacing)
       :undo => @take_back_shower()
       :steer(x, y) => @steer_falcon(center + vec2(F32(x), F32(y)) * spacing)
@@ -363,7 +363,7 @@ test "every nest is on dry ground in the desert, wherever pools are opened" (
   shape: u8,
 ) {
   var desert = Desert(1, Land(F32(shape) / 100), 400)
-  for (x, y) in showers { _ = desert.rain_at(vec2(F32(x), F32(y)) * 7) }
+  for (x, y) in showers { _ = desert.send_free_shower(vec2(F32(x), F32(y)) * 7) }
   for bird in desert.birds {
     nest = bird.route.nest
     expect nest.x.abs() <= desert.land.size.x / 2 and nest.y.abs() <= desert.land.size.y / 2
@@ -384,7 +384,7 @@ test "a dry pan is gone in three nights, wherever the viewer keeps water" (
   center = desert.land.confine(vec2(F32(oasis.0), F32(oasis.1)) * 8) * 0.9
   for _ in 0..3 {
     for k in 0..3 {
-      _ = desert.rain_at(center + direction(F32(k) * tau / 3) * 80)
+      _ = desert.send_free_shower(center + direction(F32(k) * tau / 3) * 80)
     }
 
     desert.run(ticks_per_day)
@@ -450,7 +450,7 @@ test "the opening scene is on the first day, and no brood counts the day before"
 test "a father rests once his brood has fledged, and sets out for the next with what he knew" {
   var desert = desert_with([], 1)
   site = desert.birds[0].route.nest * 0.9
-  _ = desert.rain_at(site)
+  _ = desert.send_free_shower(site)
   desert.run_checked_until(4 * ticks_per_day)
   (memory, drunk) = (copy desert.ledger.fathers[0].memory, desert.ledger.drunk)
   expect desert.ledger.season.broods[0].is_fledged() and memory.favorite() == 0
@@ -583,7 +583,7 @@ test "a night shower never picks a place under the viewer's cloud, even in a cro
   // Between them, these nine cover nearly all the ground that the night picks from.
   var desert = Desert(1, Land { size: vec2(760, 760) }, 0)
   for k in 0..8 {
-    _ = desert.rain_at(vec2(F32(k / 3 - 1), F32(k % 3 - 1)) * 170)
+    _ = desert.send_free_shower(vec2(F32(k / 3 - 1), F32(k % 3 - 1)) * 170)
   }
 
   expect desert.spend_shower(vec2(170, 170)) == :spent
@@ -828,7 +828,7 @@ test "they agree too when fathers are still flying home at dawn, through three s
 // short yesterday.
 fn Desert.neediest_place(self, fell_short: [Bool]) -> Vec2 {
   wet = @sites().filter(
-    site => @is_under_shower(site.pool)
+    site => @has_cloud_or_rain_over(site.pool)
       or @pools.any(pool => pool.id == site.pool and pool.radius > 30)
   )
   needy = @birds

@@ -42,7 +42,7 @@ pub spec fn account_for(pools: [Pool], ledger: Ledger) -> Bool {
 }
 
 // Whether these are the same pools, and each has as much of its shower left.
-pub spec fn have_same_showers(pools: [Pool], before: [Pool]) -> Bool {
+pub spec fn have_same_rain_left(pools: [Pool], before: [Pool]) -> Bool {
   pools.size == before.size and every index, was in before {
     pools[index].id == was.id and pools[index].rain_ticks == was.rain_ticks
   }

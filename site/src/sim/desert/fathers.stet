@@ -8,7 +8,7 @@ fn Desert.wake_birds(edit self) {
 }
 
 fn Desert.step_birds(edit self, period: Period) {
-  claim @ledger.has_gained_nothing(old @ledger) and pool.have_same_showers(@pools, old @pools)
+  claim @ledger.has_gained_nothing(old @ledger) and pool.have_same_rain_left(@pools, old @pools)
   claim @birds.size == old @birds.size and every id, was in old @birds {
     has_goal = (old @ledger).fathers[id].memory.favorite() is not none
       and not (old @ledger).season.broods[id].is_fledged()

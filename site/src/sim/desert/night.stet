@@ -8,7 +8,7 @@ const fewest_places = 380
 // keeps clear of the viewer's cloud, whose shower would otherwise be wasted.
 fn Desert.pass_night(edit self) {
   claim @ledger.has_gained_nothing(old @ledger)
-  claim @has_started_only_whole_showers(old self) and @has_kept_showers(old self, 0)
+  claim @is_new_rain_full_length(old self) and @has_cut_no_rain_short(old self, 0)
   claim @has_same_homecomers(old self)
   claim if old @is_short_of_water() {
     any pool in @pools { pool.rain_ticks == shower_ticks }
@@ -19,10 +19,10 @@ fn Desert.pass_night(edit self) {
     if @pools[index].is_covered() { @bury_pan(index) }
   }
 
-  if needs_rain and @rain_at(@thirstiest_place()) is none {
+  if needs_rain and @send_free_shower(@thirstiest_place()) is none {
     lowest = @pools.min_by(pool => (@has_cloud_over(pool.id), @ledger.pools[pool.id]))
       else panic("the desert is full of pools")
-    @refill(lowest.id)
+    @refill_pool(lowest.id)
   }
 }
 
@@ -32,7 +32,7 @@ fn Desert.is_short_of_water(self) -> Bool { @pools.sum(pool => pool.places()) < 
 fn Desert.bury_pan(edit self, index: Size) {
   claim @ledger.has_gained_nothing(old @ledger)
   claim every pool in @pools { pool.rain_ticks == 0 or (old self).is_raining_on(pool.id) }
-  claim if old @pools[index].rain_ticks == 0 { @has_kept_showers(old self, 0) }
+  claim if old @pools[index].rain_ticks == 0 { @has_cut_no_rain_short(old self, 0) }
 
   id = @pools[index].id
   if not @ledger.bury(id) { return }

@@ -1,29 +1,30 @@
 // Rain on the pools, whoever sent it. It opens a pool or refills one, and then runs down.
 part of desert
 
-// Sends a free shower, which opens a pool or refills the one that's there. Returns none if it would
-// have opened one too many.
-pub fn Desert.rain_at(edit self, place: Vec2) -> PoolId? {
+// The night and the opening scene send these, which fall at once and cost the viewer nothing.
+// Returns the pool that it falls on, or none if it would have opened one too many.
+pub fn Desert.send_free_shower(edit self, place: Vec2) -> PoolId? {
   claim @ledger == old @ledger
   claim if result is some(id) {
     any pool in @pools { pool.id == id and pool.rain_ticks == shower_ticks }
   }
 
-  claim @has_started_only_whole_showers(old self) and @has_kept_showers(old self, 0)
+  claim @is_new_rain_full_length(old self) and @has_cut_no_rain_short(old self, 0)
 
   site = try @site_for(place)
-  @rain_on(site)
+  @open_or_refill_pool(site)
   site.pool
 }
 
-fn Desert.rain_on(edit self, site: Site) {
-  if @has_pool(site.pool) { return @refill(site.pool) }
+// Starts the rain of any shower, free or spent, once its site has been chosen.
+fn Desert.open_or_refill_pool(edit self, site: Site) {
+  if @has_pool(site.pool) { return @refill_pool(site.pool) }
 
   @pools.push(Pool(site.pool, site.at, F32(@rng.float()) * 100))
   @move_flooded_nests()
 }
 
-fn Desert.refill(edit self, id: PoolId) {
+fn Desert.refill_pool(edit self, id: PoolId) {
   claim @ledger == old @ledger and @pools.size == old @pools.size
   claim every index, was in old @pools {
     @pools[index].id == was.id
@@ -47,7 +48,7 @@ fn Desert.move_flooded_nests(edit self) {
 }
 
 fn Desert.step_pools(edit self, period: Period) {
-  claim if not old @is_raining() { @ledger.supplied == old @ledger.supplied }
+  claim if not old @is_raining_anywhere() { @ledger.supplied == old @ledger.supplied }
   claim every id in 0..max_pools {
     (old self).is_raining_on(id) or @ledger.pools[id] <= (old @ledger.pools)[id]
   }
@@ -62,7 +63,7 @@ fn Desert.step_pools(edit self, period: Period) {
 
 // ## Words for claims about rain
 
-spec fn Desert.is_raining(self) -> Bool {
+spec fn Desert.is_raining_anywhere(self) -> Bool {
   any pool in @pools { pool.rain_ticks > 0 }
 }
 
@@ -70,8 +71,9 @@ spec fn Desert.is_raining_on(self, id: PoolId) -> Bool {
   any pool in @pools { pool.id == id and pool.rain_ticks > 0 }
 }
 
-// A whole shower is still there to be seen after the tick that it starts in.
-spec fn Desert.has_started_only_whole_showers(self, before: Desert) -> Bool {
+// Whether any rain that has begun since `before` has all of its time still to run. Such rain is
+// still there to be seen after the tick that it starts in.
+spec fn Desert.is_new_rain_full_length(self, before: Desert) -> Bool {
   every pool in @pools {
     pool.rain_ticks == 0 or pool.rain_ticks == shower_ticks or before.is_raining_on(pool.id)
   }
@@ -79,7 +81,7 @@ spec fn Desert.has_started_only_whole_showers(self, before: Desert) -> Bool {
 
 // Whether each pool that was under a shower is still there, and has as much of that left, less
 // `ticks`.
-spec fn Desert.has_kept_showers(self, before: Desert, ticks: Int) -> Bool {
+spec fn Desert.has_cut_no_rain_short(self, before: Desert, ticks: Int) -> Bool {
   every was in before.pools {
     was.rain_ticks == 0 or any pool in @pools {
       pool.id == was.id and pool.rain_ticks >= was.rain_ticks - ticks
@@ -88,16 +90,16 @@ spec fn Desert.has_kept_showers(self, before: Desert, ticks: Int) -> Bool {
 }
 
 // Whether a whole shower has begun where there was a cloud, if there was one, and nowhere else.
-spec fn Desert.has_started_only_its_cloud(self, before: Desert) -> Bool {
+spec fn Desert.has_turned_cloud_to_rain(self, before: Desert) -> Bool {
   if before.cloud is some(cloud) {
-    @has_started_one_shower(cloud.site.pool, before)
+    @has_begun_rain_only_on(cloud.site.pool, before)
   } else {
-    pool.have_same_showers(@pools, before.pools)
+    pool.have_same_rain_left(@pools, before.pools)
   }
 }
 
 // Whether a whole shower has begun on this pool, and every other has as much of its own left.
-spec fn Desert.has_started_one_shower(self, id: PoolId, before: Desert) -> Bool {
+spec fn Desert.has_begun_rain_only_on(self, id: PoolId, before: Desert) -> Bool {
   (any pool in @pools { pool.id == id and pool.rain_ticks == shower_ticks })
     and every pool in @pools {
       pool.id == id

@@ -15,8 +15,8 @@ pub fn Desert.spend_shower(edit self, place: Vec2) -> ShowerOutcome {
       and @showers.spent_today == old @showers.spent_today + 1
       and @cloud is some(cloud)
       and cloud.ticks_left == 5 * ticks_per_second
-      and not (old self).is_under_shower(cloud.site.pool)
-      and @has_started_only_its_cloud(old self)
+      and not (old self).has_cloud_or_rain_over(cloud.site.pool)
+      and @has_turned_cloud_to_rain(old self)
   } else {
     identical(self, old self)
   }
@@ -29,10 +29,10 @@ pub fn Desert.spend_shower(edit self, place: Vec2) -> ShowerOutcome {
 
   claim if result is :already_raining {
     (old self).site_near((old @land).confine(place)) is some(site)
-      and (old self).is_under_shower(site.pool)
+      and (old self).has_cloud_or_rain_over(site.pool)
   }
 
-  if @site_near(@land.confine(place)) is some(near) and @is_under_shower(near.pool) {
+  if @site_near(@land.confine(place)) is some(near) and @has_cloud_or_rain_over(near.pool) {
     return :already_raining
   }
 
@@ -45,7 +45,7 @@ pub fn Desert.spend_shower(edit self, place: Vec2) -> ShowerOutcome {
   :spent
 }
 
-fn Desert.is_under_shower(self, id: PoolId) -> Bool {
+fn Desert.has_cloud_or_rain_over(self, id: PoolId) -> Bool {
   claim result == (@is_raining_on(id) or (@cloud is some(cloud) and cloud.site.pool == id))
 
   @has_cloud_over(id) or @pools.any(pool => pool.id == id and pool.rain_ticks > 0)
@@ -85,11 +85,11 @@ pub fn Desert.has_cloud_over(self, id: PoolId) -> Bool { @cloud?.site.pool == id
 
 fn Desert.step_cloud(edit self) {
   claim @ledger == old @ledger and @has_same_homecomers(old self)
-  claim @has_started_only_whole_showers(old self) and @has_kept_showers(old self, 0)
+  claim @is_new_rain_full_length(old self) and @has_cut_no_rain_short(old self, 0)
   claim if old @cloud?.ticks_left == 1 {
-    @has_started_only_its_cloud(old self)
+    @has_turned_cloud_to_rain(old self)
   } else {
-    pool.have_same_showers(@pools, old @pools)
+    pool.have_same_rain_left(@pools, old @pools)
   }
 
   cloud = @cloud else return
@@ -100,5 +100,5 @@ fn Desert.step_cloud(edit self) {
 
 fn Desert.burst_cloud(edit self) {
   cloud = @cloud.take() else return
-  @rain_on(cloud.site)
+  @open_or_refill_pool(cloud.site)
 }
