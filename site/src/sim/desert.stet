@@ -83,78 +83,16 @@ pub fn Desert.opening_scene(land: Land) -> Desert {
   desert
 }
 
+// One tick. What it does to the rain, the cloud, the night and the dawn is spelled out at the end
+// of each one's part.
 pub fn Desert.step(edit self) {
-  // Water enters only by a shower, and only a pool that's under one rises.
-  claim if @ledger.supplied != old @ledger.supplied {
-    old @is_raining_anywhere() or @is_raining_anywhere()
-  }
-
-  claim every id in 0..max_pools {
-    if @ledger.pools[id] > (old @ledger.pools)[id] {
-      (old self).is_raining_on(id) or @is_raining_on(id)
-    }
-  }
-
-  // The viewer's cloud stays as it is until its time is up, and then its whole shower falls.
-  spec is_cloud_due = old @cloud?.ticks_left == 1
-  claim if old @cloud is some(was) and not is_cloud_due {
-    @cloud is some(cloud)
-      and identical(cloud.site, was.site)
-      and cloud.ticks_left == was.ticks_left - 1
-  } else {
-    @cloud is none
-  }
-
-  claim if old @cloud is some(was) and is_cloud_due {
-    any pool in @pools {
-      pool.id == was.site.pool and pool.rain_ticks == shower_ticks - 1
-    }
-  }
-
-  // No other shower starts, unless night is falling. Each one runs down.
-  claim if not Period.night.begins(old @tick) and is_cloud_due {
-    every pool in @pools {
-      (old self).has_cloud_over(pool.id) or any was in old @pools {
-        was.id == pool.id and pool.rain_ticks == max(was.rain_ticks - 1, 0)
-      }
-    }
-  }
-
-  claim if not Period.night.begins(old @tick) and not is_cloud_due {
-    @pools.size == old @pools.size
-      and every index, was in old @pools { @pools[index].rain_ticks == max(was.rain_ticks - 1, 0) }
-  }
-
-  // It always rains as night falls on a desert that's short of water.
-  claim if Period.night.begins(old @tick) and old @is_short_of_water() { @is_raining_anywhere() }
-
-  // No shower is cut short, even by a burial.
+  claim @has_gained_only_rain(old self)
+  claim @has_run_rain_down(old self)
   claim @has_cut_no_rain_short(old self, 1)
-
-  // A brood drinks just what its own father brings home. It grows only at dawn, by one stage if it
-  // has had 60 ml that day and hasn't fledged. After the fifth day, a new one takes its place.
-  claim @birds.size == old @birds.size and every id, was in old @ledger.season.broods {
-    water = was.water + @birds[id].delivered_since((old @birds)[id])
-    brood = @ledger.season.broods[id]
-    if not Period.dawn.begins(@tick) {
-      brood.stage == was.stage and brood.water == water
-    } else if old @ledger.season.day() < 5 {
-      brood.stage == min(was.stage + (if water >= 60 * 20 { 1 } else { 0 }), 4) and brood.water == 0
-    } else {
-      brood.stage == 0 and brood.water == 0
-    }
-  }
-
-  // The day turns at each dawn and at no other time, and that's all that changes the viewer's
-  // showers.
-  claim if Period.dawn.begins(@tick) {
-    @ledger.season.day() == (old @ledger.season.day()) % 5 + 1
-      and @ledger.season.latest_day()?.showers_spent == some(old @showers.spent_today)
-      and @showers.held == min(old @showers.held + 1, 3)
-      and @showers.spent_today == 0
-  } else {
-    @ledger.season.has_same_record(old @ledger.season) and @showers == old @showers
-  }
+  claim @has_counted_cloud_down(old self)
+  claim @has_night_rain_if_needed(old self)
+  claim @has_fed_and_grown_broods(old self)
+  claim @has_turned_day_only_at_dawn(old self)
 
   // The clock goes on, every pool and bird has one turn, and the birds wake only at dawn.
   claim @tick == old @tick + 1

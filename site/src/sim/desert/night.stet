@@ -53,3 +53,11 @@ fn Desert.thirstiest_place(edit self) -> Vec2 {
     if not @has_cloud_over(near.pool) { return farthest }
   }
 }
+
+// ## What a tick does
+
+// It always rains as night falls on a desert that's short of water.
+spec fn Desert.has_night_rain_if_needed(self, before: Desert) -> Bool {
+  needs_rain = Period.night.begins(before.tick) and before.is_short_of_water()
+  not needs_rain or @is_raining_anywhere()
+}

@@ -106,3 +106,32 @@ spec fn Desert.has_begun_rain_only_on(self, id: PoolId, before: Desert) -> Bool 
         or any was in before.pools { was.id == pool.id and was.rain_ticks == pool.rain_ticks }
     }
 }
+
+// ## What a tick does
+
+// Water enters only by a shower, and only a pool that's under one rises.
+spec fn Desert.has_gained_only_rain(self, before: Desert) -> Bool {
+  has_rained = before.is_raining_anywhere() or @is_raining_anywhere()
+  (has_rained or @ledger.supplied == before.ledger.supplied) and every id in 0..max_pools {
+    if @ledger.pools[id] > before.ledger.pools[id] {
+      before.is_raining_on(id) or @is_raining_on(id)
+    }
+  }
+}
+
+// Unless night is falling, all rain runs down, and none starts but from a cloud whose time is up.
+spec fn Desert.has_run_rain_down(self, before: Desert) -> Bool {
+  if Period.night.begins(before.tick) { return true }
+
+  if before.cloud?.ticks_left == 1 {
+    every pool in @pools {
+      before.has_cloud_over(pool.id) or any was in before.pools {
+        was.id == pool.id and pool.rain_ticks == max(was.rain_ticks - 1, 0)
+      }
+    }
+  } else {
+    @pools.size == before.pools.size and every index, was in before.pools {
+      @pools[index].rain_ticks == max(was.rain_ticks - 1, 0)
+    }
+  }
+}

@@ -102,3 +102,19 @@ fn Desert.burst_cloud(edit self) {
   cloud = @cloud.take() else return
   @open_or_refill_pool(cloud.site)
 }
+
+// ## What a tick does
+
+// The viewer's cloud stays as it is until its time is up, and then its whole shower falls.
+spec fn Desert.has_counted_cloud_down(self, before: Desert) -> Bool {
+  was = before.cloud else return @cloud is none
+  if was.ticks_left == 1 {
+    @cloud is none and any pool in @pools {
+      pool.id == was.site.pool and pool.rain_ticks == shower_ticks - 1
+    }
+  } else {
+    @cloud is some(cloud)
+      and identical(cloud.site, was.site)
+      and cloud.ticks_left == was.ticks_left - 1
+  }
+}
