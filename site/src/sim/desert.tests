@@ -13,6 +13,11 @@ fn desert_with(sites: [Vec2], nest_count: Size = 200) -> Desert {
   desert
 }
 
+// Sites from west to east, far enough apart that each gets a pool of its own.
+fn row_of_sites(count: Size, y: F32) -> List<Vec2> {
+  List.filled_by(count, k => vec2(F32(k) * 150 - 600, y))
+}
+
 fn Desert.run(edit self, ticks: Int) {
   for _ in 0..ticks { @step() }
 }
@@ -76,7 +81,7 @@ test "nobody is given a place at a full shore, or ahead of one who landed earlie
 }
 
 test "rain refills a pool that it falls beside, and can't open a tenth" {
-  var desert = desert_with(List.filled_by(9, k => vec2(F32(k) * 150 - 600, 0)), 0)
+  var desert = desert_with(row_of_sites(9, 0), 0)
   expect desert.send_free_shower(vec2(0, 300)) is none
   expect desert.send_free_shower(vec2(90, 30)) == 5
   expect desert.pools.size == 9
@@ -121,7 +126,7 @@ test "no nest is left under a new pool" {
 }
 
 test "a brood that a pool at the edge displaces stays in the desert" {
-  desert = desert_with(List.filled_by(9, k => vec2(F32(k) * 150 - 600, 410)), 1600)
+  desert = desert_with(row_of_sites(9, 410), 1600)
   expect desert.birds.count(bird => desert.land.confine(bird.route.nest) != bird.route.nest) == 0
 }
 
@@ -317,18 +322,18 @@ test "a new pool doesn't inherit the fan of a buried one that had its number" {
 // ## Whatever the viewer does
 
 type Meddling =
-  | rain(x: i8, y: i8)
-  | spend(x: i8, y: i8)
+  | free_shower(x: i8, y: i8)
+  | tap(x: i8, y: i8)
   | undo
   | steer(x: i8, y: i8)
   | wait(ticks: u8)
 
-// The viewer's touches fall on a grid round `center`, whose points are `spacing` apart.
+// Showers and touches fall on a grid round `center`, whose points are `spacing` apart.
 fn Desert.suffer(edit self, meddling: [Meddling], center: Vec2, spacing: F32) {
   for act in meddling {
     match act {
-      :rain(x, y) => _ = @send_free_shower(center + vec2(F32(x), F32(y)) * spacing)
-      :spend(x, y) => _ = @spend_shower(center + vec2(F32(x), F32(y)) * spacing)
+      :free_shower(x, y) => _ = @send_free_shower(center + vec2(F32(x), F32(y)) * spacing)
+      :tap(x, y) => _ = @spend_shower(center + vec2(F32(x), F32(y)) * spacing)
       :undo => @take_back_shower()
       :steer(x, y) => @steer_falcon(center + vec2(F32(x), F32(y)) * spacing)
       :wait(ticks) => for _ in 0..ticks { @step_and_check() }
@@ -402,7 +407,7 @@ test "a desert with no water at all gets a shower on its first night" {
 }
 
 test "with no room for another pool, the night's shower refills the lowest" {
-  var desert = desert_with(List.filled_by(9, k => vec2(F32(k) * 150 - 600, -400)), 0)
+  var desert = desert_with(row_of_sites(9, -400), 0)
   desert.run(nightfall - 1)
   for id in 0..max_pools {
     desert.parch(if id == 6 { 5000 } else { 20_000 }, pool: id)
@@ -513,7 +518,7 @@ test "a pool that's under a shower takes no other until that has ended" {
 }
 
 test "a shower that's refused for want of room is kept" {
-  var desert = desert_with(List.filled_by(9, k => vec2(F32(k) * 150 - 600, 0)), 0)
+  var desert = desert_with(row_of_sites(9, 0), 0)
   expect desert.spend_shower(vec2(0, 300)) == :no_room and desert.showers.held == 2
 }
 
@@ -557,7 +562,7 @@ test "spending another makes the one before fall at once" {
 // Puddles along the north edge, on the last tick before a night that will bring a shower. The
 // lower a puddle's number, the less it has.
 fn puddles_at_dusk(count: Size) -> Desert {
-  var desert = desert_with(List.filled_by(count, k => vec2(F32(k) * 150 - 600, -400)), 0)
+  var desert = desert_with(row_of_sites(count, -400), 0)
   desert.run(nightfall - 1)
   for id in 0..count { desert.parch(5000 + 1000 * id, pool: id) }
   desert.step()
@@ -678,8 +683,8 @@ test "a night shower can't be taken back" {
 
 // ## Against a plain model
 
-// The ticket's rules, worked out from nothing but the birds' landings and what came of each tap.
-// `latest` is the viewer's latest shower, until it's taken back.
+// The rules of seasons, showers and Undo, worked out from nothing but the birds' landings and what
+// came of each tap. `latest` is the viewer's latest shower, until it's taken back.
 data Model {
   stages: List<Int>,
   water: List<Int>,
@@ -768,14 +773,23 @@ fn Model.pass_dawn(edit self, drunk: Int) {
   if @rows.size % 5 == 0 { @stages.fill(0) }
 }
 
+// The model is mostly about showers, so two of these five spend them.
+type ViewerAct =
+  | tap(x: i8, y: i8)
+  | two_taps(sites: [(i8, i8); 2])
+  | undo
+  | steer(x: i8, y: i8)
+  | wait(ticks: u8)
+
 test "the broods, the record and the showers agree with the model, whatever the viewer does" (
-  meddling: List<Meddling>,
+  acts: List<ViewerAct>,
 ) {
   set_time_limit(5m)
   var desert = desert_with([west], 12), model = Model(12)
-  for act in meddling {
+  for act in acts {
     match act {
-      :rain(x, y) | :spend(x, y) => model.tap(edit desert, vec2(F32(x), F32(y)) * 6)
+      :tap(x, y) => model.tap(edit desert, vec2(F32(x), F32(y)) * 6)
+      :two_taps(sites) => for (x, y) in sites { model.tap(edit desert, vec2(F32(x), F32(y)) * 6) }
       :steer(x, y) => desert.steer_falcon(vec2(F32(x), F32(y)) * 6)
       :undo => model.undo(edit desert)
       :wait(ticks) => for _ in 0..4 * Int(ticks) { model.step(edit desert) }
