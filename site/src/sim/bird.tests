@@ -1,4 +1,6 @@
 import shading { vec2 }
+import ./desert { Desert }
+import ./land { Land }
 import ./pool { shower_ticks }
 
 // One father, whose nest is `distance` from the center of a full pool.
@@ -88,4 +90,19 @@ test "he gets home even if he's frightened at every tick" {
   }
 
   expect commute.bird.activity is :resting
+}
+
+test "whenever the pause comes, a tap on the very middle of a father picks him" {
+  set_time_limit(2m)
+  var desert = Desert.opening_scene(Land(1.6))
+  for between in [F32(0), 0.33, 0.5, 0.99] {
+    for tapped in desert.birds {
+      middle = tapped.position(between)
+      picked = nearest(desert.birds, middle, between) else panic("there are fathers")
+      expect desert.birds[picked].position(between) == middle
+    }
+
+    // The last of these is in the falcon's raid, when some are fleeing.
+    for _ in 0..80 { desert.step() }
+  }
 }
