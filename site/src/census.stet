@@ -6,8 +6,6 @@ import ./sim/cloud { Site }
 import ./sim/day { Period }
 import ./sim/desert { Desert }
 
-const drops_per_milliliter = 20.0
-
 // `share` is the percentage of the unfledged broods whose fathers favor it.
 pub data PoolCount { key id: PoolId, at: Vec2, drops: Int, share: Int, waiting: Int, is_dry: Bool }
 
@@ -72,9 +70,3 @@ pub fn PoolCount.summary(self) -> Text {
   if @is_dry { return "Dry" }
   if @waiting == 0 { "{@share}% of nests" } else { "{@share}% of nests, {@waiting} waiting" }
 }
-
-pub fn liters(drops: Int) -> Text {
-  "{(F64(drops) / drops_per_milliliter / 1000.0).to_fixed(1)} L"
-}
-
-pub fn milliliters(drops: Int) -> Text { "{(F64(drops) / drops_per_milliliter).to_fixed(1)} ml" }

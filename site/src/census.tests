@@ -2,8 +2,6 @@ import shading { vec2 }
 import ./sim/land { Land }
 import ./story { Story }
 
-expect liters(5_000_000) == "250.0 L" and liters(3200) == "0.2 L"
-expect milliliters(500) == "25.0 ml"
 expect percent(2, 3) == 67 and percent(0, 0) == 0
 
 test "the only pool has every father, a long queue and many thirsty broods" {

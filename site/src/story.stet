@@ -1,6 +1,6 @@
 // One father's story, in the words and figures that the page shows while he's followed.
-import ./census { milliliters }
 import ./rules/brood { Brood, fledging_stage }
+import ./rules/drops { milliliters_rounded_down }
 import ./rules/father { Trip }
 import ./rules/memory { Load, PoolId, max_pools }
 import ./sim/bird { Bird }
@@ -62,8 +62,8 @@ fn explain(trip: Trip?, brood: Brood) -> Text {
 }
 
 fn describe_brood(brood: Brood) -> Text {
-  // A drop is 0.05 ml. This rounds down, or a brood that's one short would seem to have had 60.
-  water = milliliters(brood.water - brood.water % 2)
+  // A brood that's one drop short mustn't seem to have had its 60 ml.
+  water = milliliters_rounded_down(brood.water)
   stage = "stage {brood.stage} of {fledging_stage}"
   if brood.is_fledged() {
     "Fledged at {stage} · {water} today"

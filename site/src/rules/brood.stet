@@ -1,13 +1,14 @@
 // One nest's chicks: what they've drunk today, and how far they've grown.
+import ./drops { drops_per_milliliter }
 import ./memory { Load }
 
-// A brood grows on a day's water if that's at least this many drops, which is 60 ml.
-pub const daily_need = 1200
+// A brood grows on a day's water if that's at least this much.
+pub const daily_need = 60 * drops_per_milliliter
 
 pub const fledging_stage = 4
 
-// A brood is thirsty after a delivery of fewer drops than this, which is 7.5 ml.
-const enough_to_drink = 150
+// A brood is thirsty after a delivery of less than this, which is 7.5 ml.
+const enough_to_drink = 75 * drops_per_milliliter / 10
 
 pub type Stage = Int where 0 <= it <= fledging_stage
 

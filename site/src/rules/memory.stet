@@ -1,9 +1,10 @@
 // What one father remembers of each pool, and which pool that makes his favorite.
+import ./drops { drops_per_milliliter }
 
 pub const max_pools = 9
 
-// A sandgrouse's breast feathers hold about 25 ml, which is this many drops.
-pub const full_load = 500
+// A sandgrouse's breast feathers hold about this much.
+pub const full_load = 25 * drops_per_milliliter
 
 pub type PoolId = Int where 0 <= it < max_pools
 pub type Load = Int where 0 <= it <= full_load

@@ -1,10 +1,11 @@
 // A waterhole: where it is, the shape of its shore, and how it fills and dries.
 import shading { Vec2, direction, mix, sin, sqrt }
+import ../rules/drops { drops_per_liter }
 import ../rules/ledger { Ledger }
 import ../rules/memory { Load, PoolId, full_load, max_pools }
 import ./day { Period, ticks_per_second }
 
-pub const full_drops = 5_000_000
+pub const full_drops = 250 * drops_per_liter
 pub const full_radius = 44.0
 pub const pan_radius = full_radius + 7
 pub const shower_ticks = 3 * ticks_per_second

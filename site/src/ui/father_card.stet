@@ -1,6 +1,6 @@
 // What the father who's being followed is doing, and what he remembers.
 import icons { Icon }
-import ../census { milliliters }
+import ../rules/drops { milliliters }
 import ../rules/memory { full_load }
 import ../story { Story }
 import ./figures { PoolName }

@@ -1,5 +1,5 @@
 import test_tabs { css }
-import ../census { milliliters }
+import ../rules/drops { milliliters }
 import ../viewer { click_at, is_water, let_pass, open_desert, opening_scene, paleness, tap }
 
 with test_tabs

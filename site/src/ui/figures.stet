@@ -1,8 +1,8 @@
 // The title, the tally of water, and each pool's label.
 import shading { Vec2 }
 import ../camera { Camera }
-import ../census { liters }
 import ../labels { Disk, Leader, Sheet }
+import ../rules/drops { liters }
 import ../rules/memory { PoolId }
 import ../sim/pool { pan_radius }
 import ../waterholes { Waterhole }

@@ -2,7 +2,7 @@ import random
 import shading { vec2 }
 import test_tabs { BoundingBox, BrowserTab, css, wait }
 import ../area { Area }
-import ../census { liters }
+import ../rules/drops { liters }
 import ../sim/land { Land }
 import ../viewer { click_at, let_pass, middle_of, open_desert, opening_scene, pixel_of, tap }
 

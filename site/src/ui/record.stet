@@ -4,7 +4,7 @@ import icons { Icon }
 import extra/data_table
 import widgets/dialog { Dialog }
 import widgets/toasts
-import ../census { liters }
+import ../rules/drops { liters }
 import ../rules/season { Day }
 import ../world
 
