@@ -64,7 +64,9 @@ test "the thirsty figure and the pools' shares leave out the fledged" {
   for _ in 0..700 { desert.step() }
 
   unfledged = desert.birds.filter(bird => desert.ledger.season.broods[bird.id].stage < 4)
-  thirsty = unfledged.count(bird => bird.last_delivery < 150)
+  thirsty = unfledged.count(
+    bird => desert.ledger.season.broods[bird.id].last_drink is some(drops) and drops < 150
+  )
   counted = Census.of(desert)
   expect 100 < unfledged.size < 1500 and thirsty > 20
   expect (F64(counted.thirsty) - 100.0 * F64(thirsty) / F64(unfledged.size)).abs() <= 0.5

@@ -53,6 +53,7 @@ pub fn draw(edit pass: RenderPass, desert: Desert, between: F32, light: Light) {
 
 fn Nest.of(bird: Bird, father: Father, brood: Brood, between: F32) -> Nest {
   seconds = (F32(bird.ticks) + between) / F32(ticks_per_second)
+  brought = if bird.activity is :resting and bird.last_delivery is some(drops) { drops } else { 0 }
   Nest {
     at: bird.route.nest,
     tint: father.memory.favorite().map(pool => waterholes.tints[pool]) else scrape_color,
@@ -62,7 +63,7 @@ fn Nest.of(bird: Bird, father: Father, brood: Brood, between: F32) -> Nest {
       :flying_out => smoothstep(0.6, 0, seconds)
       else => 0
     },
-    drink: if bird.activity is :resting { F32(bird.last_delivery) / F32(full_load) } else { 0 },
+    drink: F32(brought) / F32(full_load),
     seconds_home: seconds,
     chick_size: chick_size(brood.stage),
     is_empty: brood.is_fledged(),

@@ -12,7 +12,9 @@ const enough_to_drink = 75 * drops_per_milliliter / 10
 
 pub type Stage = Int where 0 <= it <= fledging_stage
 
-// `water` is the drops that it has drunk since dawn. `last_drink` is none until its first delivery.
+// `water` is the drops that it has drunk since dawn. `last_drink` is none until its first delivery,
+// and decides whether it's thirsty. Don't use its father's `last_delivery` for that, since he may
+// have brought it to last season's brood.
 pub type Brood {
   pub readonly stage: Stage = 0,
   pub readonly water: Int = 0,

@@ -25,6 +25,10 @@ pub type Activity = resting | flying_out | waiting | soaking | fleeing | flying_
 // `id` is his place in the ledger, which has his water, his memory and the pool that he chose.
 // `ticks` is how long he has been at his activity, and `stay_ticks` how long ago he landed.
 // `escape` reaches from where he took fright to the far end of the loop that he then flies.
+//
+// `last_delivery` is what he last brought home, and sizes the blue ring at his nest. His brood's
+// `last_drink` is the same until a season ends, when the new brood has none. The ring has to
+// outlast that and thirst mustn't, which is why there are two.
 pub type Bird {
   pub readonly id: Size,
   pub readonly route: Route,
@@ -34,7 +38,7 @@ pub type Bird {
   pub readonly activity: Activity = :resting,
   pub readonly ticks: Int = 0,
   pub readonly stay_ticks: Int = 0,
-  pub readonly last_delivery: Load = full_load,
+  pub readonly last_delivery: Load? = none,
   rest_ticks: Int = 0,
   escape: Vec2 = Vec2.zero(),
 }
@@ -82,7 +86,8 @@ pub spec fn Bird.has_moved_on(self, before: Bird, period: Period, has_goal: Bool
 
 // The drops that he has brought home, if he has landed at his nest since he was `before`.
 pub spec fn Bird.delivered_since(self, before: Bird) -> Int {
-  if before.activity is :flying_home and @activity is :resting { @last_delivery } else { 0 }
+  has_landed = before.activity is :flying_home and @activity is :resting
+  if has_landed and @last_delivery is some(drops) { drops } else { 0 }
 }
 
 // Fathers wake at different times, or they'd all reach the water together.
@@ -131,7 +136,9 @@ pub fn Bird.step(
 
   // His chicks drink only as his flight home ends, and no more than he soaked up.
   claim if old @activity is :flying_home and @activity is :resting {
-    ledger.drunk == old ledger.drunk + @last_delivery and @last_delivery <= was.soaked()
+    @last_delivery is some(drops)
+      and ledger.drunk == old ledger.drunk + drops
+      and drops <= was.soaked()
   } else {
     ledger.drunk == old ledger.drunk and @last_delivery == old @last_delivery
   }

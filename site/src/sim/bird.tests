@@ -70,6 +70,19 @@ test "a brood is thirsty after a trip that brought too little, until a better on
   expect not commute.ledger.season.broods[0].is_thirsty()
 }
 
+test "his last delivery is his brood's last drink, until a new season brings a new brood" {
+  var commute = Commute(130)
+  expect commute.bird.last_delivery is none and commute.ledger.season.broods[0].last_drink is none
+
+  commute.run_until(:waiting)
+  commute.bird.take_place()
+  commute.run_until(:resting)
+  expect commute.bird.last_delivery == 462 and commute.ledger.season.broods[0].last_drink == 462
+
+  for _ in 0..5 { commute.ledger.end_day(0) }
+  expect commute.bird.last_delivery == 462 and commute.ledger.season.broods[0].last_drink is none
+}
+
 test "a fright takes him off the water, dries him, and sends him back to the queue" {
   var commute = Commute(130)
   commute.run_until(:waiting)

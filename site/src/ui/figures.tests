@@ -18,7 +18,7 @@ test "the page says where the water is, and keeps that up to date" {
     "Drunk {liters(ledger.drunk)}",
     "Evaporated {liters(ledger.evaporated)}",
   ]
-  thirsty = desert.birds.count(bird => bird.last_delivery < 150)
+  thirsty = ledger.season.broods.count(brood => brood.last_drink is some(drops) and drops < 150)
   expect tab.texts(css(".thirst")) == ["{(thirsty + 8) / 16}% of broods thirsty"]
   expect tab.texts(css(".season, .clock")) == ["Season 1", "Morning of day 1"]
 

@@ -22,8 +22,9 @@ pub fn step_and_check(edit desert: Desert) {
       desert.check_trip(bird, was else trip, trip)
       soaked[trip.pool] += trip.soaked - (was?.soaked else 0)
     } else if was is some(trip) {
-      desert.check_arrival(bird, trip)
-      delivered += bird.last_delivery
+      drops = bird.last_delivery else panic("he has just come home")
+      desert.check_arrival(bird, trip, drops)
+      delivered += drops
     }
   }
 
@@ -64,9 +65,13 @@ fn Desert.check_trip(self, bird: Bird, was: Trip, trip: Trip) {
   }
 }
 
-fn Desert.check_arrival(self, bird: Bird, trip: Trip) {
-  expect is_at_nest(bird) and bird.last_delivery <= trip.soaked
-  expect @ledger.fathers[bird.id].memory.delivery(trip.pool) == bird.last_delivery
+fn Desert.check_arrival(self, bird: Bird, trip: Trip, drops: Int) {
+  expect is_at_nest(bird) and drops <= trip.soaked
+  expect @ledger.fathers[bird.id].memory.delivery(trip.pool) == drops
+
+  // If this tick ended the season, the brood that drank has gone.
+  is_new_season = @tick % (5 * ticks_per_day) == 0
+  expect @ledger.season.broods[bird.id].last_drink == if is_new_season { none } else { some(drops) }
 }
 
 // A pool's number may be given out again in the tick that it's buried, so this goes by its site.

@@ -59,7 +59,10 @@ fn Model.step(edit self, edit desert: Desert) {
   was_out = desert.birds.map(bird => bird.activity is not :resting)
   desert.step()
   for id, bird in desert.birds {
-    if was_out[id] and bird.activity is :resting { @water[id] += bird.last_delivery }
+    if was_out[id] and bird.activity is :resting {
+      @water[id] += bird.last_delivery else panic("he has just come home")
+    }
+
     if bird.has_just_set_out() { expect @stages[id] < 4 }
   }
 
