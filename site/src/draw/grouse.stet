@@ -9,7 +9,7 @@ import ../rules/memory { full_load }
 import ../sim/bird { Bird }
 import ../sim/desert { Desert }
 import ./light { Light }
-import ./shapes { circle, taper }
+import ./shapes { taper }
 
 const back_color = srgb(0xf2d7a4)
 const head_color = srgb(0xffd98a)

@@ -1,7 +1,7 @@
 // The falcon, seen from above, and the circle in which she scares birds.
 import gpu
 import graphics { RenderPass }
-import shading { Quad, Rgb, Rgba, Vec2, abs, mix, sin, smoothstep, srgb, vec2, white }
+import shading { Quad, Rgb, Rgba, Vec2, abs, mix, sin, smoothstep, srgb, vec2 }
 import ../sim/falcon { Falcon, scare_radius }
 import ./light { Light }
 import ./shapes { taper }

@@ -1,7 +1,7 @@
 // Pools, each in a pan of cracked clay that shows how large it once was.
 import gpu
 import graphics { RenderPass }
-import shading { Quad, Rgb, Rgba, Vec2, abs, noise, sin, smoothstep, srgb, vec2, white }
+import shading { Quad, Rgb, Rgba, Vec2, noise, sin, smoothstep, srgb, vec2, white }
 import ../sim/pool { Pool, burial_ticks, full_radius, outline, pan_radius }
 import ./light { Light }
 import ./shapes { Cell }

@@ -3,6 +3,7 @@ import icons { Icon }
 import ../draw/marks
 import ../rules/season { Standing }
 import ../world
+import ./css_color { css_color }
 
 table label_of(standing: Standing) -> Str {
   :fledged        => "Fledged"
@@ -29,13 +30,11 @@ pub view Legend() {
 }
 
 pub view Mark(standing: Standing) {
-  hex = marks.hex_of(standing)
-
   <svg
     class="mark"
     viewBox="-12 -12 24 24"
     aria-hidden="true"
-    style.color="rgb({hex >> 16} {(hex >> 8) & 255} {hex & 255})"
+    style.color="{css_color(marks.hex_of(standing))}"
   >
     match standing {
       :fledged => <path d="M-9 -4.5 0 4.5 9 -4.5"/>

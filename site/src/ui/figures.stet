@@ -8,6 +8,7 @@ import ../sim/pool { pan_radius }
 import ../waterholes { Waterhole }
 import ../world
 import ./broods { Legend }
+import ./css_color { css_color }
 
 pub view Heading() {
   <header class="heading">
@@ -57,8 +58,7 @@ pub view PoolLabels(sheet: Sheet) {
       label = @labels[index] else continue
       if not label.overlaps(sheet.window) { continue }
       Leader { from, to } = @disks[index].leader_from(label)
-      hex = Waterhole.of(pool.id).hex
-      <g style.color="rgb({hex >> 16} {(hex >> 8) & 255} {hex & 255})">
+      <g style.color="{css_color(Waterhole.of(pool.id).hex)}">
         <line x1={from.0} y1={from.1} x2={to.0} y2={to.1}/>
         <circle cx={to.0} cy={to.1} r="2.5"/>
       </g>
@@ -77,7 +77,7 @@ fn disk_of(camera: Camera, pool: Vec2) -> Disk {
 
 // A pool's name, in the color of its fan.
 pub view PoolName(pool: PoolId) {
-  hex = Waterhole.of(pool).hex
+  waterhole = Waterhole.of(pool)
 
-  <b style.color="rgb({hex >> 16} {(hex >> 8) & 255} {hex & 255})">{Waterhole.of(pool).label}</b>
+  <b style.color="{css_color(waterhole.hex)}">{waterhole.label}</b>
 }

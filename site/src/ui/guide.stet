@@ -1,9 +1,9 @@
 // A short guide to what's on the screen, and the button that opens it.
 import icons { Icon }
-import widgets/dialog { Dialog }
 import widgets/shortcuts
 import ./broods { Mark }
 import ./commands
+import ./titled_dialog { TitledDialog }
 
 pub view GuideButton() {
   var is_open = false
@@ -20,11 +20,7 @@ pub view GuideButton() {
 }
 
 view Guide(on.close) {
-  <Dialog class="guide" aria-label="A field guide" on.close={on.close()}>
-    <header class="row">
-      <h2>"A field guide"</h2>
-      <button class="end" on.click={on.close()}>"Close"</button>
-    </header>
+  <TitledDialog class="guide" title="A field guide" on.close={on.close()}>
     <div class="columns">
       <div class="stack">
         <p>
@@ -90,5 +86,5 @@ view Guide(on.close) {
         <shortcuts.Sheet commands={commands.all}/>
       </div>
     </div>
-  </Dialog>
+  </TitledDialog>
 }

@@ -1,4 +1,4 @@
-import test_tabs { css, role }
+import test_tabs { role }
 import ../viewer { open_desert }
 
 with test_tabs

@@ -2,11 +2,11 @@
 // end.
 import icons { Icon }
 import extra/data_table
-import widgets/dialog { Dialog }
 import widgets/toasts
 import ../rules/drops { liters }
 import ../rules/season { Day }
 import ../world
+import ./titled_dialog { TitledDialog }
 
 // The desert changes at every tick, and these only at dawn.
 live season_number = world.desert.ledger.season.number
@@ -36,17 +36,13 @@ pub view SeasonButton() {
 }
 
 view Record(on.close) {
-  <Dialog class="record" aria-label="The record" on.close={on.close()}>
-    <header class="row">
-      <h2>"The record"</h2>
-      <button class="end" on.click={on.close()}>"Close"</button>
-    </header>
+  <TitledDialog class="record" title="The record" on.close={on.close()}>
     <DayTable title="Season {@season_number}" days={@days}/>
     if not @last_days.is_empty() {
       <DayTable title="Last season" days={@last_days}/>
       <p class="best">"The most that any season has fledged is {@most_fledged.with_commas()}."</p>
     }
-  </Dialog>
+  </TitledDialog>
 }
 
 view DayTable(title: Str, days: List<Day>) {
