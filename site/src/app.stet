@@ -13,9 +13,10 @@ import ./sim/pool { Pool }
 import ./ui/broods { BroodsButton }
 import ./ui/commands
 import ./ui/father_card { FatherCard }
-import ./ui/figures
 import ./ui/guide { GuideButton }
+import ./ui/heading { Heading }
 import ./ui/lookout
+import ./ui/pool_labels { PoolLabels }
 import ./ui/record { SeasonButton }
 import ./ui/tools
 import ./world
@@ -28,7 +29,7 @@ claim never uses Pool.start_shower except [Desert.open_or_refill_pool, Desert.pa
 claim never uses Desert.open_or_refill_pool except [Desert.send_free_shower, Desert.burst_cloud]
 claim never uses Desert.send_free_shower except [Desert.pass_night, Desert.opening_scene]
 claim never uses Desert.burst_cloud except [Desert.spend_shower, Desert.step_cloud]
-claim never uses Desert.spend_shower except [tools.open_pool]
+claim never uses Desert.spend_shower except [tools.spend_shower]
 
 // Nothing starts a trip, soaks a father or feeds his chicks without his acting it out.
 claim never uses Ledger.set_out except [Bird.step]
@@ -121,8 +122,8 @@ view Page() {
     if @has_gpu == false {
       <p class="no-gpu" role="alert">"This page needs a browser that has WebGPU."</p>
     } else {
-      if lookout.sheet is some(sheet) { <figures.PoolLabels sheet={sheet}/> }
-      <figures.Heading/>
+      if lookout.sheet is some(sheet) { <PoolLabels sheet={sheet}/> }
+      <Heading/>
       if world.followed_story is some(story) {
         <FatherCard story={story} on.close={world.stop_following()}/>
       }

@@ -29,7 +29,7 @@ pub table Pace | rate: F64 {
 pub var pace = Pace.steady
 pub var desert = Desert.opening_scene(Land(window_size().x / window_size().y))
 pub var camera = Camera(@desert.land, window_size())
-pub var figures = Census.of(@desert)
+pub var census = Census.of(@desert)
 pub var marks_broods = false
 
 var followed: Size? = none
@@ -50,7 +50,7 @@ fn window_size() -> Vec2 {
 
 pub fn spend_shower(place: Vec2) -> ShowerOutcome {
   outcome = @desert.spend_shower(place)
-  @figures = Census.of(@desert)
+  @census = Census.of(@desert)
   outcome
 }
 
@@ -58,7 +58,7 @@ pub live can_take_back = @desert.cloud is not none
 
 pub fn take_back_shower() {
   @desert.take_back_shower()
-  @figures = Census.of(@desert)
+  @census = Census.of(@desert)
 }
 
 pub fn steer_falcon(place: Vec2) { @desert.steer_falcon(place) }
@@ -96,7 +96,7 @@ pub fn advance(seconds: F64) {
   @between += min(seconds, longest_frame_seconds) * @pace.rate * F64(ticks_per_second)
   while @between >= 1.0 {
     @desert.step()
-    if @desert.tick % ticks_per_census == 0 { @figures = Census.of(@desert) }
+    if @desert.tick % ticks_per_census == 0 { @census = Census.of(@desert) }
     @between -= 1.0
   }
 

@@ -21,7 +21,7 @@ pub view BroodsButton() {
 
 pub view Legend() {
   <dl class="legend glass" aria-label="How the broods are doing">
-    for (standing, count) in world.figures.standings key standing.name {
+    for (standing, count) in world.census.standings key standing.name {
       <div>
         <dt>{label_of(standing)}</dt><dd><Mark standing={standing}/>{count.with_commas()}</dd>
       </div>

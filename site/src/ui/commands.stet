@@ -10,7 +10,7 @@ pub table Action | label: Str                               | keys: Str {
   south          | "Steer the falcon south"                 | "down"
   west           | "Steer the falcon west"                  | "left"
   east           | "Steer the falcon east"                  | "right"
-  open_pool      | "Open a pool where she's circling"       | "o"
+  spend_shower   | "Open a pool where she's circling"       | "o"
   undo           | "Take back your latest shower"           | "u"
   follow         | "Follow the father who's nearest to her" | "f"
   broods         | "Show or hide the map of broods"         | "b"
@@ -46,7 +46,7 @@ fn run(action: Action) {
     :south => world.steer_falcon(goal + vec2(0, nudge))
     :west => world.steer_falcon(goal - vec2(nudge, 0))
     :east => world.steer_falcon(goal + vec2(nudge, 0))
-    :open_pool => tools.open_pool(goal)
+    :spend_shower => tools.spend_shower(goal)
     :undo => world.take_back_shower()
     :follow => world.follow_nearest(goal)
     :broods => world.toggle_marks()

@@ -3,7 +3,7 @@ import icons { Icon }
 import ../rules/drops { milliliters }
 import ../rules/memory { full_load }
 import ../story { Story }
-import ./figures { PoolName }
+import ./pool_labels { PoolName }
 
 pub view FatherCard(story: Story, on.close) {
   <aside class="father glass" aria-label="The father that you're following">

@@ -61,13 +61,14 @@ fn use_at(place: Vec2) {
   if not @is_meant { return }
 
   match @tool {
-    :pool => open_pool(place)
+    :pool => spend_shower(place)
     :falcon => world.steer_falcon(place)
     :follow => world.follow_nearest(place)
   }
 }
 
-pub fn open_pool(place: Vec2) {
+// Opens a pool or refills one, or else tells the viewer why not.
+pub fn spend_shower(place: Vec2) {
   match world.spend_shower(place) {
     :spent | :already_raining => {}
     :none_left => toasts.show("You have no showers left. The next comes at dawn.")
@@ -92,9 +93,9 @@ pub view Buttons() {
         {choice.label}
         if choice is :pool {
           <span class="showers">
-            {world.figures.showers}
+            {world.census.showers}
             <span class="sr-only">
-              if world.figures.showers == 1 { " shower" } else { " showers" }
+              if world.census.showers == 1 { " shower" } else { " showers" }
             </span>
           </span>
         }

@@ -1,30 +1,10 @@
 import random
 import shading { vec2 }
 import test_tabs { BoundingBox, BrowserTab, css, wait }
-import ../area { Area }
-import ../rules/drops { liters }
 import ../sim/land { Land }
-import ../viewer { click_at, let_pass, middle_of, open_desert, opening_scene, pixel_of, tap }
+import ../viewer { click_at, middle_of, open_desert, opening_scene, pixel_of, tap }
 
 with test_tabs
-
-test "the page says where the water is, and keeps that up to date" {
-  set_time_limit(10m)
-  (tab, desert) = (open_desert(), opening_scene())
-  ledger = desert.ledger
-  expect tab.texts(css(".tally div")) == [
-    "In pools {liters(ledger.pools.sum())}",
-    "In feathers {liters(ledger.fathers.sum(father => father.carried()))}",
-    "Drunk {liters(ledger.drunk)}",
-    "Evaporated {liters(ledger.evaporated)}",
-  ]
-  thirsty = ledger.season.broods.count(brood => brood.last_drink is some(drops) and drops < 150)
-  expect tab.texts(css(".thirst")) == ["{(thirsty + 8) / 16}% of broods thirsty"]
-  expect tab.texts(css(".season, .clock")) == ["Season 1", "Morning of day 1"]
-
-  let_pass(tab, 1s)
-  expect tab.texts(css(".tally div"))[2] != "Drunk {liters(ledger.drunk)}"
-}
 
 test "each pool has its name, its water and its share of the nests just under it" {
   set_time_limit(10m)
