@@ -14,6 +14,11 @@ const cost_of_covering_pool = 300
 const cost_of_crossing = 100
 const cost_of_nearing_pool = 50
 
+// In the first round, a label sees only those that were placed before it. In the second it sees
+// them all, and in the third it can use a spot that one of those has since left. A fourth moved no
+// label in 1,200 layouts that were drawn at random.
+const rounds = 3
+
 // Whether each label that shows is wholly in the room, and covers no other.
 spec fn Sheet.is_tidy(self, labels: [Area?]) -> Bool {
   every index in 0..labels.size {
@@ -36,11 +41,10 @@ pub fn Sheet.lay_out(self, pools: [Disk]) -> List<Area?> {
   if loose.has(none) { @place_each(pools, keeps_to_rows: true) } else { loose }
 }
 
-// Gives each pool in turn the best spot that's free. In later rounds, each can see where the rest
-// went.
+// In each round, gives each pool in turn the best spot that's free.
 fn Sheet.place_each(self, pools: [Disk], keeps_to_rows: Bool = false) -> List<Area?> {
   var labels: List<Area?> = List.filled(pools.size, none)
-  for _ in 0..3 {
+  for _ in 0..rounds {
     for index in 0..pools.size {
       last = labels[index].take()
       labels[index] = @best_spot(pools[index], last, pools, labels, keeps_to_rows)
@@ -115,13 +119,12 @@ fn Sheet.rows(self) -> List<Area> {
 fn cost(spot: Area, pool: Disk, pools: [Disk], labels: [Area?]) -> Int {
   (distance, leader) = (pool.distance_to(spot), pool.leader_from(spot).area())
 
-  // Anywhere just off the rim is as good as anywhere else.
-  var total = max(pool.radius - distance, 0) + max(distance - pool.radius * 5 / 4, 0)
+  var total = max(pool.radius - distance, 0) + max(distance - pool.just_off_rim(), 0)
   for other in pools {
-    if other.distance_to(spot) < other.radius * 3 / 4 { total += cost_of_covering_pool }
+    if other.distance_to(spot) < other.water_radius() { total += cost_of_covering_pool }
     if other == pool { continue }
-    if other.distance_to(spot) < distance + pool.radius / 2 { total += cost_of_nearing_pool }
-    if other.distance_to(leader) < other.radius / 2 { total += cost_of_crossing }
+    if other.distance_to(spot) < distance + pool.clear_lead() { total += cost_of_nearing_pool }
+    if other.distance_to(leader) < other.middle_radius() { total += cost_of_crossing }
   }
 
   for index, placed in labels {
@@ -132,6 +135,21 @@ fn cost(spot: Area, pool: Disk, pools: [Disk], labels: [Area?]) -> Int {
 
   total
 }
+
+// These four are shares of the radius, so that they suit any zoom.
+
+// From the rim to here, one spot is as good as another. A gap that small is hardly seen, and
+// shouldn't outweigh the preference for going under the pool.
+fn Disk.just_off_rim(self) -> Int { @radius * 5 / 4 }
+
+// A full pool's water reaches about this far. A label may cover the sand beyond it.
+fn Disk.water_radius(self) -> Int { @radius * 3 / 4 }
+
+// A label looks like this pool's only if every other pool is at least this much farther from it.
+fn Disk.clear_lead(self) -> Int { @radius / 2 }
+
+// A pool's own line ends within this, so another that passed through could be taken for it.
+fn Disk.middle_radius(self) -> Int { @radius / 2 }
 
 fn Disk.area(self) -> Area {
   Area { left: @x - @radius, top: @y - @radius, right: @x + @radius, bottom: @y + @radius }
