@@ -11,11 +11,12 @@ import ./sim/bird { Bird }
 import ./sim/desert { Desert }
 import ./sim/pool { Pool }
 import ./ui/broods { BroodsButton }
+import ./ui/button_watch
 import ./ui/commands
 import ./ui/father_card { FatherCard }
 import ./ui/guide { GuideButton }
 import ./ui/heading { Heading }
-import ./ui/lookout
+import ./ui/label_room
 import ./ui/pool_labels { PoolLabels }
 import ./ui/record { SeasonButton }
 import ./ui/tools
@@ -73,6 +74,21 @@ claim never uses world.follow_nearest except [tools.use_at, commands.run]
 var screen: HTMLCanvasElement? = none
 var has_gpu: Bool? = none
 
+// A button can come and go between two frames, and can also move without the markup changing.
+task watch_layout {
+  observer = MutationObserver(_ => measure_layout())
+  observer.observe(document.document_element, child_list: true, subtree: true)
+  loop {
+    _ = await Window.next_frame()
+    measure_layout()
+  }
+}
+
+fn measure_layout() {
+  button_watch.look()
+  label_room.measure()
+}
+
 // A browser may take its GPU away, as after a long sleep. The desert is all on the CPU, so it goes
 // on from where it was.
 task find_gpu {
@@ -122,7 +138,7 @@ view Page() {
     if @has_gpu == false {
       <p class="no-gpu" role="alert">"This page needs a browser that has WebGPU."</p>
     } else {
-      if lookout.sheet is some(sheet) { <PoolLabels sheet={sheet}/> }
+      if label_room.sheet is some(sheet) { <PoolLabels sheet={sheet}/> }
       <Heading/>
       if world.followed_story is some(story) {
         <FatherCard story={story} on.close={world.stop_following()}/>

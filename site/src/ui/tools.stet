@@ -5,7 +5,7 @@ import shading { Vec2, vec2 }
 import extra/gestures
 import widgets/toasts
 import ../world
-import ./lookout
+import ./button_watch
 
 pub table Tool | label: Str | hint: Str {
   pool         | "Pool"     | "Tap the sand to open a pool, or tap a pool to refill it."
@@ -31,7 +31,7 @@ pub fn press(event: PointerEvent) {
   if event.button != 0 { return }
 
   @pointers.press(event)
-  @is_meant = @pointers.count() == 1 and not lookout.is_where_button_was(event)
+  @is_meant = @pointers.count() == 1 and not button_watch.is_where_button_was(event)
 }
 
 // This hears every press on the page, after `press` does, since a pinch may have a finger on a
