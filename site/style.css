@@ -1,12 +1,13 @@
 @import "stet/look";
 @palette { color: #f0c48a; gray: warm }
 
-/* A finger may scroll a panel, but no pinch magnifies the page, since one on the sand couldn't
-   bring it back. */
+/* A finger may scroll a panel, but two can't magnify the page, and the canvas takes every touch for
+   itself. src/ui/pinch.stet lists all the rules for a pinch. */
 *, ::backdrop { touch-action: pan-x pan-y; }
+canvas { touch-action: none; }
 
 html, body { margin: 0; height: 100%; overflow: hidden; background: #3a140e; }
-canvas { position: fixed; inset: 0; width: 100%; height: 100%; touch-action: none; }
+canvas { position: fixed; inset: 0; width: 100%; height: 100%; }
 .no-gpu { position: fixed; inset: 45% 1rem auto; text-align: center; }
 
 /* Everything else floats over the desert, on smoked glass. */

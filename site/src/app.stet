@@ -17,6 +17,7 @@ import ./ui/father_card { FatherCard }
 import ./ui/guide { GuideButton }
 import ./ui/heading { Heading }
 import ./ui/label_room
+import ./ui/pinch
 import ./ui/pool_labels { PoolLabels }
 import ./ui/record { SeasonButton }
 import ./ui/tools
@@ -119,9 +120,8 @@ view Page() {
   <main
     class="dark"
     on.keydown={commands.press(event)}
-    on.pointerdown={tools.notice_second_finger(event)}
-    // This is a trackpad's pinch, which mustn't magnify the page any more than a finger's may.
-    on.wheel={if event.ctrl { event.prevent_default() }}
+    on.pointerdown={pinch.notice_finger_anywhere(event)}
+    on.wheel={pinch.keep_page_size(event)}
   >
     <canvas
       role="img"

@@ -7,8 +7,8 @@ import ./sim/desert { Desert }
 import ./sim/pool { Pool, outline }
 import ./sim/route { Route }
 import ./viewer {
-  color_of, hurry_through, is_sand, is_slate, is_water, let_pass, middle_of, open_desert,
-  opening_scene, paleness, pixel_of, point_at, ring, shows_falcon_circling, shows_pool, tap,
+  color_of, hurry_through, is_sand, is_slate, is_water, let_pass, open_desert, opening_scene,
+  paleness, point_at, ring, shows_falcon_circling, shows_pool, tap,
 }
 
 with test_tabs
@@ -113,23 +113,6 @@ test "each pool's flights draw a pale fan in its own color" {
 
   // The sand shows through every fan, so they're compared with each other.
   expect sky.b - sky.g > bone.b - bone.g + 8 and bone.b - bone.g > honey.b - honey.g + 8
-}
-
-test "a pinch zooms in on the place between the fingers, and the wheel zooms out again" {
-  set_time_limit(10m)
-  (tab, pool, canvas) = (open_desert(), opening_scene().pools[0], css("canvas"))
-  (x, y) = pixel_of(pool.at)
-  tab.finger_down(canvas, x - 20.0, y, finger: 1)
-  tab.finger_down(canvas, x + 20.0, y, finger: 2)
-  tab.finger_move(canvas, x - 120.0, y, finger: 1)
-  tab.finger_move(canvas, x + 120.0, y, finger: 2)
-  for finger in 1..=2 { tab.finger_up(finger) }
-  let_pass(tab, 250ms)
-  expect ring(tab, pool.at, 100).count(is_water) >= 8
-
-  for _ in 0..10 { tab.scroll_by(canvas, 0.0, 200.0) }
-  let_pass(tab, 250ms)
-  expect ring(tab, pool.at, 100).count(is_water) == 0 and shows_pool(tab, pool.at)
 }
 
 // The first frame is drawn a third of the way through a tick.
@@ -434,70 +417,4 @@ test "on a phone, the map, a father's card and the record fit, and every button 
 
   tab.tap("Stop following")
   expect tab.count(css(".father")) == 0
-}
-
-// ## Pinches
-
-// Spreads two fingers about a point of the target, and returns whether that magnified the page. A
-// test's tab goes back to its own size as they lift, though a phone doesn't.
-fn pinch_magnifies_page(tab: BrowserTab, target: Str, x: F64, y: F64) -> Bool {
-  toolbar = tab.bounding_box(css(".toolbar"))
-  tab.finger_down(target, x - 10.0, y, finger: 1)
-  tab.finger_down(target, x + 10.0, y, finger: 2)
-  tab.finger_move(target, x - 120.0, y, finger: 1)
-  tab.finger_move(target, x + 40.0, y, finger: 2)
-  is_magnified = tab.bounding_box(css(".toolbar")) != toolbar
-  for finger in 1..=2 { tab.finger_up(finger) }
-  is_magnified
-}
-
-test "a pinch on the record, a father's card or the field guide leaves the page its own size" {
-  set_time_limit(10m)
-  tab = open_desert(width: 390, height: 844, has_touch: true)
-  tab.tap("Season")
-  expect not pinch_magnifies_page(tab, css(".record"), 187.0, 97.0)
-  tab.tap("Close")
-
-  tab.press("f")
-  expect not pinch_magnifies_page(tab, css(".father"), 150.0, 80.0)
-  tab.tap("Stop following")
-
-  tab.tap("Field guide")
-  expect not pinch_magnifies_page(tab, css(".guide"), 180.0, 300.0)
-
-  // One finger still scrolls it to its end.
-  (guide, last_key) = (tab.bounding_box(css(".guide")), css(".guide kbd.shortcut"))
-  for _ in 0..4 {
-    tab.finger_down(css(".guide"), 180.0, 700.0)
-    tab.finger_move(css(".guide"), 180.0, 50.0)
-    tab.finger_up()
-  }
-
-  expect tab.bounding_boxes(last_key).all(key => key.y + key.height < guide.y + guide.height)
-}
-
-test "wherever a pinch lands, it leaves the page its own size" {
-  set_time_limit(15m)
-  tab = open_desert(width: 390, height: 844, has_touch: true)
-  tab.press("p")
-
-  // These bring up a card, the legend, Undo and a message.
-  for key in ["f", "b", "o", "up", "up", "up", "up", "o", "up", "up", "up", "up", "o"] {
-    tab.press(key)
-  }
-
-  parts = tab.bounding_boxes(css(".tally, .legend, .father, .hint, .undo, .toolbar, .toast"))
-  expect parts.size == 7
-  for (x, y) in parts.map(middle_of) { expect not pinch_magnifies_page(tab, css("body"), x, y) }
-
-  // The first and last of these rows are outside either dialog.
-  for opener in ["Season", "Field guide"] {
-    for y in [5.0, 60.0, 390.0, 470.0, 839.0] {
-      if tab.count(css("dialog")) == 0 { tab.tap(opener) }
-      dialog = tab.bounding_box(css("dialog"))
-      expect not pinch_magnifies_page(tab, css("dialog"), 195.0 - dialog.x, y - dialog.y)
-    }
-
-    tab.press("escape")
-  }
 }

@@ -126,3 +126,5 @@ pub fn lone_birds(desert: Desert) -> List<Bird> {
   nests = desert.birds.map(bird => bird.route.nest)
   desert.birds.filter(bird => nests.count(nest => (nest - bird.route.nest).length() < 16) == 1)
 }
+
+pub const pool_button = css(".segmented button:first-child")

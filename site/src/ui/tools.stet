@@ -1,11 +1,11 @@
 // What a touch does to the desert, and the buttons that choose that.
-import browser
 import icons { Icon }
 import shading { Vec2, vec2 }
 import extra/gestures
 import widgets/toasts
 import ../world
 import ./button_watch
+import ./pinch
 
 pub table Tool | label: Str | hint: Str {
   pool         | "Pool"     | "Tap the sand to open a pool, or tap a pool to refill it."
@@ -16,9 +16,8 @@ pub table Tool | label: Str | hint: Str {
 var tool = Tool.pool
 var pointers = gestures.Pointers.new()
 
-// Whether the press that's under way was surely meant for the desert. If not, it can still move the
-// camera, but the tool does nothing.
-var is_meant = true
+// Whether the press that's under way landed where a button had just been.
+var is_stray = false
 
 pub fn choose(chosen: Tool) { @tool = chosen }
 
@@ -31,17 +30,11 @@ pub fn press(event: PointerEvent) {
   if event.button != 0 { return }
 
   @pointers.press(event)
-  @is_meant = @pointers.count() == 1 and not button_watch.is_where_button_was(event)
+  pinch.notice_fingers_on_sand(@pointers.count())
+  @is_stray = button_watch.is_where_button_was(event)
 }
 
-// This hears every press on the page, after `press` does, since a pinch may have a finger on a
-// panel. To the browser, a finger is primary if no other was down as it landed.
-pub fn notice_second_finger(event: PointerEvent) {
-  pointer = browser.event_of(event.handle)?.as<browser.PointerEvent>()
-  if pointer?.is_primary == false { @is_meant = false }
-}
-
-// One finger steers the falcon while she's chosen. Otherwise a drag moves the camera.
+// One finger steers the falcon while she's chosen. Otherwise a drag or a pinch moves the camera.
 pub fn move(event: PointerEvent) {
   motion = @pointers.move(event) else return
   if @tool is :falcon and motion.pointer_count == 1 {
@@ -57,8 +50,9 @@ pub fn lift(event: PointerEvent) {
 
 pub fn cancel(event: PointerEvent) { @pointers.cancel(event) }
 
+// A press that may not have been meant for the desert can still move the camera, but no tool works.
 fn use_at(place: Vec2) {
-  if not @is_meant { return }
+  if @is_stray or pinch.has_had_two_fingers { return }
 
   match @tool {
     :pool => spend_shower(place)

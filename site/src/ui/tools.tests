@@ -1,7 +1,7 @@
 import test_tabs { BoundingBox, BrowserTab, becomes_true, css, wait }
 import ../viewer {
   click_at, is_falcon_in_tree, let_pass, middle_of, open_desert, opening_scene, place_at, point_at,
-  shows_falcon_circling, tap, touch_at,
+  pool_button, shows_falcon_circling, tap, touch_at,
 }
 
 with test_tabs
@@ -190,8 +190,6 @@ type Exit =
   | message_dismissed
   | message_runs_out
 
-const pool_button = css(".segmented button:first-child")
-
 // Brings up a button on a paused page, and sends it away. Returns where it was.
 fn send_away(tab: BrowserTab, exit: Exit) -> BoundingBox {
   match exit {
@@ -263,75 +261,4 @@ test "however a button leaves, no tool works where it was for a second, and then
   tab.press("p")
   let_pass(tab, 2s)
   expect is_falcon_in_tree(tab)
-}
-
-// ## Two fingers
-
-test "a pinch zooms the view and leaves the falcon in her tree, and a fresh tap then steers her" {
-  set_time_limit(10m)
-  (tab, canvas) = (open_desert(width: 390, height: 844, has_touch: true), css("canvas"))
-  tab.tap("Falcon")
-  label = tab.bounding_boxes(css(".pool-labels li"))[2]
-  tab.finger_down(canvas, 150.0, 500.0, finger: 1)
-  tab.finger_down(canvas, 250.0, 600.0, finger: 2)
-  tab.finger_move(canvas, 135.0, 485.0, finger: 1)
-  tab.finger_move(canvas, 265.0, 615.0, finger: 2)
-  tab.finger_up(1)
-  tab.finger_move(canvas, 266.0, 615.0, finger: 2)
-  tab.finger_up(2)
-  expect tab.bounding_boxes(css(".pool-labels li"))[2].y < label.y - 50.0
-
-  for _ in 0..2 { tab.press("x") }
-  let_pass(tab, 4s)
-  expect is_falcon_in_tree(tab)
-
-  touch_at(tab, (100.0, 200.0))
-  let_pass(tab, 2s)
-  expect not is_falcon_in_tree(tab)
-}
-
-// What a touch does with its finger on the sand, after its other finger has lifted.
-type Ending = lift | slip | drag | tap_beside
-
-fn end_touch(tab: BrowserTab, ending: Ending) {
-  match ending {
-    :lift => {}
-    :slip => tab.finger_move(css("body"), 151.0, 300.0, finger: 2)
-    :drag => tab.finger_move(css("body"), 100.0, 200.0, finger: 2)
-    :tap_beside => touch_at(tab, (300.0, 200.0))
-  }
-
-  tab.finger_up(2)
-}
-
-test "wherever the other finger lands, no tool works once a touch has had two" {
-  set_time_limit(15m)
-  tab = open_desert(width: 390, height: 844, has_touch: true)
-  for key in ["p", "f"] { tab.press(key) }
-  others = [(250.0, 400.0)] + tab.bounding_boxes(css(".father, .toolbar")).map(middle_of)
-  for tool in [pool_button, "Follow", "Falcon"] {
-    tab.tap(tool)
-    before = tab.texts(css(".father, .showers"))
-    for (x, y) in others {
-      for ending in Ending.all {
-        // Finger 2 is the one on the sand, and it's sometimes the first to land.
-        var fingers = [(1, (x, y)), (2, (150.0, 300.0))]
-        if ending is :lift | :drag { fingers.reverse() }
-        for (finger, at) in fingers { tab.finger_down(css("body"), at.0, at.1, finger: finger) }
-        tab.finger_up(1)
-        end_touch(tab, ending)
-        expect tab.texts(css(".father, .showers")) == before
-      }
-    }
-  }
-
-  tab.press("p")
-  let_pass(tab, 2s)
-  expect is_falcon_in_tree(tab)
-
-  // A fresh drag steers her.
-  tab.finger_down(css("body"), 150.0, 300.0, finger: 2)
-  end_touch(tab, :drag)
-  let_pass(tab, 2s)
-  expect not is_falcon_in_tree(tab)
 }
