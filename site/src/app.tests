@@ -7,8 +7,9 @@ import ./sim/desert { Desert }
 import ./sim/pool { Pool, outline }
 import ./sim/route { Route }
 import ./viewer {
-  color_of, hurry_through, is_sand, is_slate, is_water, let_pass, open_desert, opening_scene,
-  paleness, point_at, ring, shows_falcon_circling, shows_pool, tap,
+  check_parts_fit, click_place, color_of, hurry_through, is_sand, is_slate, is_water, label_count,
+  label_texts, let_pass, open_desert, opening_scene, paleness, point_at, ring, showers_held,
+  shows_falcon_circling, shows_pool,
 }
 
 with test_tabs
@@ -45,7 +46,7 @@ test "a pool that dries up leaves a pan of cracked clay, which sand drifts over 
   tab = open_desert(pixel_ratio: 2.0)
   tab.click("Hurry")
   hurry_through(tab, desert.tick - opened_at)
-  expect tab.texts(css(".pool-labels li"))[0] == "Bone Pan 0.0 L Dry"
+  expect label_texts(tab)[0] == "Bone Pan 0.0 L Dry"
   bed = [F32(2), 6, 10, 14, 18, 22, 26, 30, 34, 38].flat_map(radius => ring(tab, site, radius))
   expect bed.count(is_clay) >= 100 and not bed.any(is_water)
   expect 8 <= bed.count(color => color.g < 105) <= 40  // These are its cracks.
@@ -220,7 +221,7 @@ test "a tap brings a shower, which leaves a pool" {
   (tab, site) = (open_desert(), vec2(-120, -250))
   expect not shows_pool(tab, site)
   sunlit = ring(tab, site, 68).sum(color => color.r)
-  tap(tab, site)
+  click_place(tab, site)
   let_pass(tab, 1s)
   expect ring(tab, site, 68).sum(color => color.r) < sunlit - 100
 
@@ -241,7 +242,7 @@ test "a tap shows at once where its shower is, by day and by night, with a dial 
   tab = open_desert()
   for site in [vec2(-120, -250), opening_scene().pools[1].at] {
     tab.press("p")
-    tap(tab, site)
+    click_place(tab, site)
     let_pass(tab, 250ms)
     expect dial_marks(tab, site) >= 11
 
@@ -263,14 +264,14 @@ test "the viewer is told when there's no room for another pool, and keeps the sh
   // The first night opens a fourth pool. The viewer opens three on day 2, and then one a day.
   for k in 0..5 {
     if k is 0 | 3 | 4 { wait(20s) }
-    tap(tab, vec2(F32(k) * 130 - 300, 280))
+    click_place(tab, vec2(F32(k) * 130 - 300, 280))
   }
 
-  expect tab.count(css(".toast")) == 0 and tab.count(css(".pool-labels li")) == 9
+  expect tab.count(css(".toast")) == 0 and label_count(tab) == 9
   wait(20s)
-  tap(tab, vec2(-120, -250))
+  click_place(tab, vec2(-120, -250))
   expect tab.has_text(css(".toast"), "There's no room for another pool.")
-  expect tab.texts(css(".showers")) == ["1 shower"]
+  expect showers_held(tab) == "1 shower"
 }
 
 test "the falcon leaves her perch for a tap, and follows a drag" {
@@ -279,7 +280,7 @@ test "the falcon leaves her perch for a tap, and follows a drag" {
   expect is_slate(color_of(tab, Vec2.zero()))
   tab.click("Falcon")
   expect tab.is_visible("Tap or drag to steer the falcon over a shore.")
-  tap(tab, first)
+  click_place(tab, first)
   let_pass(tab, 4s)
   expect shows_falcon_circling(tab, first) and not is_slate(color_of(tab, Vec2.zero()))
 
@@ -330,22 +331,7 @@ test "on a phone, everything fits and nothing overlaps" {
   tab = open_desert()
   tab.resize(360, 700)
   tab.press("f")
-  boxes = tab.bounding_boxes(css(".heading hgroup, .tally, .father, .hint, .toolbar"))
-  expect boxes.size == 5
-  for index, box in boxes {
-    expect box.x >= 0.0 and box.x + box.width <= 360.0
-    expect not boxes[..index].any(other => other.overlaps(box))
-  }
-}
-
-// Everything that matches is in the window, and none of it covers any other.
-fn check_fit(tab: BrowserTab, target: Str, count: Int, width: Int, height: Int) {
-  boxes = tab.bounding_boxes(css(target))
-  expect boxes.size == count
-  for index, box in boxes {
-    expect 0.0 <= box.x <= F64(width) - box.width and 0.0 <= box.y <= F64(height) - box.height
-    expect not boxes[..index].any(other => other.overlaps(box))
-  }
+  check_parts_fit(tab, ".heading hgroup, .tally, .father, .hint, .toolbar", 5, (360, 700))
 }
 
 test "on a phone, Undo is large enough for a thumb, and covers and moves none of the controls" {
@@ -361,18 +347,17 @@ test "on a phone, Undo is large enough for a thumb, and covers and moves none of
     tab.press("o")
   }
 
-  check_fit(
+  check_parts_fit(
     tab,
     ".heading hgroup, .tally, .legend, .father, .hint, .undo, .toolbar, .toast",
     8,
-    width,
-    height,
+    (width, height),
   )
   undo = tab.bounding_box("Undo")
   expect undo.width >= 44.0 and undo.height >= 44.0 and tab.bounding_box(css(".toolbar")) == toolbar
 
   tab.tap("Undo")
-  expect tab.texts(css(".showers")) == ["1 shower"] and not tab.is_visible("Undo")
+  expect showers_held(tab) == "1 shower" and not tab.is_visible("Undo")
 }
 
 test "on a phone, the map, a father's card and the record fit, and every button can be reached" {
@@ -393,25 +378,24 @@ test "on a phone, the map, a father's card and the record fit, and every button 
   // As the season ends, the figures are long, he knows several pools, and the notice is up.
   tab.press("f")
   wait(97s)
-  check_fit(
+  check_parts_fit(
     tab,
     ".heading hgroup, .tally, .legend, .father, .hint, .toolbar, .toast",
     7,
-    width,
-    height,
+    (width, height),
   )
-  check_fit(tab, ".toolbar button, .father button", 9, width, height)
+  check_parts_fit(tab, ".toolbar button, .father button", 9, (width, height))
   tab.tap("Dismiss")
 
   tab.tap("Season")
-  check_fit(tab, ".record", 1, width, height)
+  check_parts_fit(tab, ".record", 1, (width, height))
   (record, cells) = (tab.bounding_box(css(".record")), tab.bounding_boxes(css("th, td")))
   expect cells.size == 30 and not tab.overflows_horizontally(css(".record"))
   expect cells.all(cell => record.x < cell.x < record.x + record.width - 20.0 - cell.width)
   tab.tap("Close")
 
   tab.tap("Field guide")
-  check_fit(tab, ".guide", 1, width, height)
+  check_parts_fit(tab, ".guide", 1, (width, height))
   expect not tab.overflows_horizontally(css(".guide"))
   tab.tap("Close")
 

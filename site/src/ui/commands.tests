@@ -1,6 +1,9 @@
 import shading { vec2 }
 import test_tabs { BrowserTab, css, wait }
-import ../viewer { let_pass, open_desert, opening_scene, shows_pool, tap }
+import ../viewer {
+  click_place, drag, label_boxes, label_count, label_texts, let_pass, middle_of, open_desert,
+  opening_scene, showers_held, shows_pool, touch_at,
+}
 
 with test_tabs
 
@@ -54,16 +57,7 @@ test "keys can move a close view to a pool at the side" {
   expect label_places(tab)[1].0 == before + 600.0
 }
 
-fn drag_by(tab: BrowserTab, x: F64, y: F64) {
-  tab.point_at(css("canvas"), 480.0, 300.0)
-  tab.pointer_down()
-  tab.point_at(css("canvas"), 480.0 + x, 300.0 + y)
-  tab.pointer_up()
-}
-
-fn label_places(tab: BrowserTab) -> List<(F64, F64)> {
-  tab.bounding_boxes(css(".pool-labels li")).map(box => (box.x, box.y))
-}
+fn label_places(tab: BrowserTab) -> List<(F64, F64)> { label_boxes(tab).map(box => (box.x, box.y)) }
 
 test "keys take the view as far as a drag does, in every direction" {
   set_time_limit(10m)
@@ -74,7 +68,7 @@ test "keys take the view as far as a drag does, in every direction" {
     before = label_places(tab)
     for _ in 0..6 { tab.press("shift+{key}") }
     by_keys = label_places(tab)
-    drag_by(tab, F64(x) * 200.0, F64(y) * 200.0)
+    drag(tab, (480.0, 300.0), (480.0 + F64(x) * 200.0, 300.0 + F64(y) * 200.0))
     expect by_keys == label_places(tab) and by_keys != before
   }
 }
@@ -94,7 +88,7 @@ test "the view goes with a father until it's moved, and his card stays open afte
 
   match look {
     :by_key => tab.press("shift+left")
-    :by_drag => drag_by(tab, 100.0, 0.0)
+    :by_drag => drag(tab, (480.0, 300.0), (580.0, 300.0))
     :zoom_out => tab.press("x")
   }
 
@@ -113,12 +107,8 @@ test "the view goes with a father until it's moved, and his card stays open afte
 
 const far_sand = [vec2(-120, -250), vec2(-100, 280), vec2(550, -50)]
 
-fn held(tab: BrowserTab) -> Text { tab.texts(css(".showers"))[0] }
-
-fn labels(tab: BrowserTab) -> List<Text> { tab.texts(css(".pool-labels li")) }
-
 fn liters_in(tab: BrowserTab, label: Size) -> F64 {
-  labels(tab)[label].words().list()[2].to_float() else panic("a pool's name has two words")
+  label_texts(tab)[label].words().list()[2].to_float() else panic("a pool's name has two words")
 }
 
 // Hurries past the first dawn, and reads the showers spent from the record's first row.
@@ -134,16 +124,16 @@ test "Undo takes back a tap on the sand, which leaves no pool and isn't recorded
   tab = open_desert()
   tab.click("Pause")
   expect not tab.is_visible("Undo")
-  tap(tab, far_sand[0])
-  expect held(tab) == "1 shower" and tab.is_visible("Undo") and labels(tab).size == 4
+  click_place(tab, far_sand[0])
+  expect showers_held(tab) == "1 shower" and tab.is_visible("Undo") and label_count(tab) == 4
 
   tab.click("Undo")
-  expect held(tab) == "2 showers" and not tab.is_visible("Undo") and labels(tab).size == 3
+  expect showers_held(tab) == "2 showers" and not tab.is_visible("Undo") and label_count(tab) == 3
 
   // The keys still work, though the button that had the focus has gone.
   tab.press("p")
   let_pass(tab, 10s)
-  expect labels(tab).size == 3 and not shows_pool(tab, far_sand[0])
+  expect label_count(tab) == 3 and not shows_pool(tab, far_sand[0])
   expect spent_on_first_day(tab) == "0"
 }
 
@@ -151,12 +141,12 @@ test "U takes back a tap on a pool, whose liters then only fall" {
   set_time_limit(10m)
   tab = open_desert()
   tab.click("Pause")
-  expect labels(tab)[1].starts_with("Sky Mirror")
+  expect label_texts(tab)[1].starts_with("Sky Mirror")
   var liters = liters_in(tab, 1)
-  tap(tab, opening_scene().pools[1].at)
-  expect held(tab) == "1 shower"
+  click_place(tab, opening_scene().pools[1].at)
+  expect showers_held(tab) == "1 shower"
   tab.press("u")
-  expect held(tab) == "2 showers"
+  expect showers_held(tab) == "2 showers"
 
   tab.click("Pause")
   for _ in 0..20 {
@@ -169,16 +159,16 @@ test "U takes back a tap on a pool, whose liters then only fall" {
 test "after five seconds a shower is final, and fills its pool" {
   set_time_limit(10m)
   tab = open_desert()
-  tap(tab, far_sand[0])
+  click_place(tab, far_sand[0])
   wait(4500ms)
   expect tab.is_visible("Undo")
   wait(1500ms)
   expect not tab.is_visible("Undo")
   tab.press("u")
-  expect held(tab) == "1 shower"
+  expect showers_held(tab) == "1 shower"
 
   wait(4s)
-  expect labels(tab).size == 4 and liters_in(tab, 3) > 200.0
+  expect label_count(tab) == 4 and liters_in(tab, 3) > 200.0
   expect spent_on_first_day(tab) == "1"
 }
 
@@ -186,18 +176,18 @@ test "a tap with no showers left leaves Undo, which takes back only the latest" 
   set_time_limit(10m)
   tab = open_desert()
   tab.click("Pause")
-  for site in far_sand { tap(tab, site) }
+  for site in far_sand { click_place(tab, site) }
   expect tab.has_text(css(".toast"), "You have no showers left.")
   expect not tab.bounding_box(css(".toast")).overlaps(tab.bounding_box("Undo"))
 
   tab.click("Undo")
-  expect held(tab) == "1 shower" and not tab.is_visible("Undo")
+  expect showers_held(tab) == "1 shower" and not tab.is_visible("Undo")
   tab.press("u")
-  expect held(tab) == "1 shower"
+  expect showers_held(tab) == "1 shower"
 
   tab.click("Pause")
   let_pass(tab, 10s)
-  expect labels(tab).size == 4 and shows_pool(tab, far_sand[0])
+  expect label_count(tab) == 4 and shows_pool(tab, far_sand[0])
 }
 
 test "a pause holds Undo's five seconds, and a hurry shortens them" {
@@ -206,9 +196,9 @@ test "a pause holds Undo's five seconds, and a hurry shortens them" {
   tab.click("Pause")
   tab.press("o")
   wait(1m)
-  expect held(tab) == "1 shower"
+  expect showers_held(tab) == "1 shower"
   tab.click("Undo")
-  expect held(tab) == "2 showers"
+  expect showers_held(tab) == "2 showers"
 
   tab.click("Hurry")
   tab.press("o")
@@ -223,26 +213,26 @@ test "a night shower brings no Undo, and U leaves it falling" {
   tab = open_desert()
   wait(54s)
   tab.press("p")
-  expect labels(tab).size == 4 and liters_in(tab, 3) < 200.0 and not tab.is_visible("Undo")
+  expect label_count(tab) == 4 and liters_in(tab, 3) < 200.0 and not tab.is_visible("Undo")
   before = tab.screen()
   tab.press("u")
   expect tab.screen() == before
 
   tab.press("p")
   wait(3s)
-  expect liters_in(tab, 3) == 250.0 and held(tab) == "2 showers"
+  expect liters_in(tab, 3) == 250.0 and showers_held(tab) == "2 showers"
 }
 
 test "a shower that's taken back just after dawn comes off the row that the record shows" {
   set_time_limit(10m)
   tab = open_desert()
   wait(62s)
-  tap(tab, opening_scene().pools[1].at)
+  click_place(tab, opening_scene().pools[1].at)
   wait(3s)
   tab.click("Pause")
   for (spent, showers) in [("1", "2 showers"), ("0", "3 showers")] {
     tab.click("Season")
-    expect tab.texts(css(".record tbody tr > *"))[4] == spent and held(tab) == showers
+    expect tab.texts(css(".record tbody tr > *"))[4] == spent and showers_held(tab) == showers
     tab.click("Close")
     tab.press("u")
   }
@@ -256,8 +246,7 @@ test "a touch on the sand just where Undo then appears doesn't press it" {
   tab.press("u")
   wait(1s)
 
-  tab.finger_down(css("canvas"), undo.x + undo.width / 2.0, undo.y + undo.height / 2.0)
-  tab.finger_up()
+  touch_at(tab, middle_of(undo))
   wait(1s)
-  expect held(tab) == "1 shower" and tab.is_visible("Undo")
+  expect showers_held(tab) == "1 shower" and tab.is_visible("Undo")
 }

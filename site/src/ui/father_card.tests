@@ -1,6 +1,8 @@
 import test_tabs { css }
 import ../rules/drops { milliliters }
-import ../viewer { click_at, is_water, let_pass, open_desert, opening_scene, paleness, tap }
+import ../viewer {
+  click_at, click_place, drag, is_water, let_pass, open_desert, opening_scene, paleness,
+}
 
 with test_tabs
 
@@ -18,7 +20,7 @@ test "a tap picks out a father, and shows his water and his memories" {
   father = desert.ledger.fathers[bird.id]
 
   tab.click("Follow")
-  tap(tab, bird.at)
+  click_place(tab, bird.at)
   expect tab.texts(css(".father hgroup"))
     == ["Racing home from Sky Mirror He remembers no better pool."]
   expect tab.texts(css(".father .load"))
@@ -41,7 +43,7 @@ test "the father who's followed has a bright circle round him" {
     else panic("nobody has just come home")
   expect paleness(tab, bird.at, 11.5) < 160
   tab.click("Follow")
-  tap(tab, bird.at)
+  click_place(tab, bird.at)
   let_pass(tab, 250ms)
   expect paleness(tab, bird.at, 11.5) > 200
 }
@@ -54,12 +56,7 @@ test "a click on a flying father picks him, though another is about to be nearer
 
   // The wheel zooms in nine times on the middle, and a drag brings back what was at (388, 110).
   for _ in 0..10 { tab.scroll_by(css("canvas"), 0.0, -200.0) }
-  for _ in 0..8 {
-    tab.point_at(css("canvas"), 400.0, 200.0)
-    tab.pointer_down()
-    tab.point_at(css("canvas"), 400.0 + 92.0, 200.0 + 190.0)
-    tab.pointer_up()
-  }
+  for _ in 0..8 { drag(tab, (400.0, 200.0), (400.0 + 92.0, 200.0 + 190.0)) }
 
   let_pass(tab, 250ms)
 

@@ -1,7 +1,7 @@
 import test_tabs { BrowserTab, css }
 import ../viewer {
-  is_falcon_in_tree, is_water, let_pass, middle_of, open_desert, opening_scene, pixel_of,
-  pool_button, ring, shows_pool, touch_at,
+  is_falcon_in_tree, is_water, label_boxes, let_pass, middle_of, open_desert, opening_scene,
+  pixel_of, pool_button, ring, shows_pool, touch_at,
 }
 
 with test_tabs
@@ -29,7 +29,7 @@ test "a pinch zooms the view and leaves the falcon in her tree, and a fresh tap 
   set_time_limit(10m)
   (tab, canvas) = (open_desert(width: 390, height: 844, has_touch: true), css("canvas"))
   tab.tap("Falcon")
-  label = tab.bounding_boxes(css(".pool-labels li"))[2]
+  label = label_boxes(tab)[2]
   tab.finger_down(canvas, 150.0, 500.0, finger: 1)
   tab.finger_down(canvas, 250.0, 600.0, finger: 2)
   tab.finger_move(canvas, 135.0, 485.0, finger: 1)
@@ -37,7 +37,7 @@ test "a pinch zooms the view and leaves the falcon in her tree, and a fresh tap 
   tab.finger_up(1)
   tab.finger_move(canvas, 266.0, 615.0, finger: 2)
   tab.finger_up(2)
-  expect tab.bounding_boxes(css(".pool-labels li"))[2].y < label.y - 50.0
+  expect label_boxes(tab)[2].y < label.y - 50.0
 
   for _ in 0..2 { tab.press("x") }
   let_pass(tab, 4s)

@@ -2,14 +2,27 @@ import random
 import shading { vec2 }
 import test_tabs { BoundingBox, BrowserTab, css, wait }
 import ../sim/land { Land }
-import ../viewer { click_at, middle_of, open_desert, opening_scene, pixel_of, tap }
+import ../viewer {
+  check_fit, click_at, click_place, label_boxes, label_count, label_texts, middle_of, open_desert,
+  opening_scene, pixel_of,
+}
 
 with test_tabs
+
+// The labels that are in the window, once it's checked that each is wholly so, and covers nothing.
+fn labels_in_sight(tab: BrowserTab, size: (Int, Int)) -> List<BoundingBox> {
+  window = tab.bounding_box(css("canvas"))
+  labels = label_boxes(tab).filter(label => label.overlaps(window))
+  controls = tab.bounding_boxes(css(".heading hgroup, .tally, .legend, .hint, .undo, .toolbar"))
+  check_fit(labels, size, controls)
+  expect not tab.overflows_horizontally(css(".pool-labels li"))
+  labels
+}
 
 test "each pool has its name, its water and its share of the nests just under it" {
   set_time_limit(10m)
   (tab, desert) = (open_desert(), opening_scene())
-  (labels, boxes) = (tab.texts(css(".pool-labels li")), tab.bounding_boxes(css(".pool-labels li")))
+  (labels, boxes) = (label_texts(tab), label_boxes(tab))
   for id, name in ["Bone Pan", "Sky Mirror", "Honey Well"] {
     followers = desert.ledger.fathers.count(father => father.memory.favorite() == id)
     water = liters(desert.ledger.pools[id])
@@ -24,25 +37,15 @@ test "a pool that's opened during a pause gets its label at once" {
   tab = open_desert()
   tab.click("Pause")
   tab.press("o")
-  expect tab.texts(css(".pool-labels li")).last() == "Sage Spring 0.0 L 0% of nests"
+  expect label_texts(tab).last() == "Sage Spring 0.0 L 0% of nests"
 }
 
 test "a pool at the bottom of the window has its label in sight" {
   set_time_limit(10m)
   tab = open_desert()
-  tap(tab, vec2(-500, 400))
-  label = tab.bounding_boxes(css(".pool-labels li"))[3]
+  click_place(tab, vec2(-500, 400))
+  label = label_boxes(tab)[3]
   expect label.y + label.height <= 600.0
-}
-
-fn check_labels_are_clear(tab: BrowserTab, right: F64, bottom: F64) {
-  labels = tab.bounding_boxes(css(".pool-labels li"))
-  controls = tab.bounding_boxes(css(".heading hgroup, .tally, .hint, .undo, .toolbar"))
-  expect labels.size == 5
-  for label in labels {
-    expect 0.0 <= label.x <= right - label.width and 0.0 <= label.y <= bottom - label.height
-    expect not controls.any(control => control.overlaps(label))
-  }
 }
 
 test "wherever a pool is opened, its label is near it, in the window, and clear of the controls" {
@@ -54,18 +57,14 @@ test "wherever a pool is opened, its label is near it, in the window, and clear 
   // A fresh page has showers for two pools, so each one tries the top and bottom of one column.
   column = each(F64(2), right / 2.0, right - 2.0)
   points = [(column, F64(2)), (column, bottom - 2.0)]
-  for (x, y) in points {
-    tab.point_at(css("canvas"), x, y)
-    tab.pointer_down()
-    tab.pointer_up()
-  }
+  for point in points { click_at(tab, point) }
 
   expect tab.is_visible("Undo")
-  check_labels_are_clear(tab, right, bottom)
+  expect labels_in_sight(tab, (width, height)).size == 5 and label_count(tab) == 5
   wait(6s)
-  check_labels_are_clear(tab, right, bottom)
+  expect labels_in_sight(tab, (width, height)).size == 5 and label_count(tab) == 5
 
-  labels = tab.bounding_boxes(css(".pool-labels li"))
+  labels = label_boxes(tab)
   for index, (x, y) in points {
     label = labels[3 + index]
     expect (label.y - y).abs() < 140.0
@@ -90,22 +89,12 @@ test "a label moves down to clear the legend" {
   set_time_limit(10m)
   (width, height) = each((960, 600), (390, 844))
   tab = open_desert(width: width, height: height)
-  tab.point_at(css("canvas"), F64(width) - 50.0, 2.0)
-  tab.pointer_down()
-  tab.pointer_up()
-  label = tab.bounding_boxes(css(".pool-labels li"))[3]
+  click_at(tab, (F64(width) - 50.0, 2.0))
+  label = label_boxes(tab)[3]
   tab.press("b")
   legend = tab.bounding_box(css(".legend"))
   expect legend.overlaps(label)
-  expect not tab.bounding_boxes(css(".pool-labels li")).any(moved => legend.overlaps(moved))
-}
-
-fn check_labels_are_apart(tab: BrowserTab, count: Int) {
-  labels = tab.bounding_boxes(css(".pool-labels li"))
-  expect labels.size == count
-  for index, label in labels {
-    expect not labels[..index].any(other => other.overlaps(label))
-  }
+  expect not label_boxes(tab).any(moved => legend.overlaps(moved))
 }
 
 test "the label of a pool just south of Bone Pan doesn't cover Bone Pan's" {
@@ -113,11 +102,10 @@ test "the label of a pool just south of Bone Pan doesn't cover Bone Pan's" {
   tab = open_desert()
   click_at(tab, (670.0, 515.0))
   wait(15s)
-  check_labels_are_apart(tab, 4)
+  expect labels_in_sight(tab, (960, 600)).size == 4 and label_count(tab) == 4
 
   // Bone Pan's is on the side that's away from the new pool, and a line joins each to its own.
-  (labels, lines) =
-    (tab.bounding_boxes(css(".pool-labels li")), tab.bounding_boxes(css(".leaders g")))
+  (labels, lines) = (label_boxes(tab), tab.bounding_boxes(css(".leaders g")))
   dots = tab.bounding_boxes(css(".leaders circle")).map(middle_of)
   bone_pan = pixel_of(opening_scene().pools[0].at)
   expect labels[0].y + labels[0].height < bone_pan.1
@@ -135,22 +123,7 @@ test "on a short phone that's left alone, the six labels of day 5 are apart" {
   tab.press("h")
   wait(80s)
   expect tab.texts(css(".clock")) == ["Morning of day 5"]
-  check_labels_are_apart(tab, 6)
-}
-
-// The labels that are in the window, once it's checked that each is wholly so, and covers nothing.
-fn labels_in_sight(tab: BrowserTab) -> List<BoundingBox> {
-  window = tab.bounding_box(css("canvas"))
-  labels = tab.bounding_boxes(css(".pool-labels li")).filter(label => label.overlaps(window))
-  controls = tab.bounding_boxes(css(".heading hgroup, .tally, .legend, .hint, .undo, .toolbar"))
-  for index, label in labels {
-    expect 0.0 <= label.x <= window.width - label.width
-    expect 0.0 <= label.y <= window.height - label.height
-    expect not (controls + labels[..index]).any(other => other.overlaps(label))
-  }
-
-  expect not tab.overflows_horizontally(css(".pool-labels li"))
-  labels
+  expect labels_in_sight(tab, (390, 664)).size == 6 and label_count(tab) == 6
 }
 
 test "nine labels stay apart, clear of the controls and still, in any window and any view" {
@@ -166,10 +139,10 @@ test "nine labels stay apart, clear of the controls and still, in any window and
 
   // The figures change all morning, and no label moves.
   wait(1500ms)
-  before = labels_in_sight(tab)
+  before = labels_in_sight(tab, (390, 664))
   for _ in 0..8 {
     wait(500ms)
-    expect labels_in_sight(tab) == before
+    expect labels_in_sight(tab, (390, 664)) == before
   }
 
   tab.press("p")
@@ -179,13 +152,13 @@ test "nine labels stay apart, clear of the controls and still, in any window and
     wait(250ms)
     for _ in 0..2 {
       tab.press("b")
-      expect labels_in_sight(tab).size == 9
+      expect labels_in_sight(tab, (width, height)).size == 9
     }
 
     keys = ["z", "z", "b", "shift+up", "shift+down", "shift+down", "shift+left", "shift+right"]
     for _ in 0..10 {
       tab.press(keys[rng.below(keys.size)])
-      _ = labels_in_sight(tab)
+      _ = labels_in_sight(tab, (width, height))
     }
 
     for _ in 0..6 { tab.press("x") }
@@ -196,5 +169,5 @@ test "nine labels stay apart, clear of the controls and still, in any window and
   oldest = tab.texts(css(".pool-labels b"))[..8].list()
   tab.resize(640, 280)
   wait(250ms)
-  expect labels_in_sight(tab).size == 8 and tab.texts(css(".pool-labels b")) == oldest
+  expect labels_in_sight(tab, (640, 280)).size == 8 and tab.texts(css(".pool-labels b")) == oldest
 }

@@ -1,6 +1,6 @@
 import shading { vec2 }
 import test_tabs { BrowserTab, css, role, wait }
-import ../viewer { open_desert, opening_scene, tap }
+import ../viewer { click_place, open_desert, opening_scene, showers_held }
 
 expect summary(2, 1, 1250) == "Season 2 is over, and 1 brood fledged. The best is 1,250."
 
@@ -11,7 +11,7 @@ fn rows(tab: BrowserTab, table: Int) -> List<Text> {
 test "the first row comes at dawn, with the showers that were spent" with test_tabs {
   set_time_limit(10m)
   tab = open_desert()
-  for site in [vec2(-120, -250), vec2(-100, 280), vec2(550, -50)] { tap(tab, site) }
+  for site in [vec2(-120, -250), vec2(-100, 280), vec2(550, -50)] { click_place(tab, site) }
   tab.click("Hurry")
   tab.click("Season")
   expect tab.has_text(role(:dialog), "The first row comes at dawn.")
@@ -21,7 +21,7 @@ test "the first row comes at dawn, with the showers that were spent" with test_t
   cells = tab.texts(css(".record tbody tr > *"))
   expect cells.size == 5 and (cells[0], cells[3], cells[4]) == ("1", "0", "2")
   tab.click("Close")
-  expect tab.count(role(:dialog)) == 0 and tab.texts(css(".showers")) == ["1 shower"]
+  expect tab.count(role(:dialog)) == 0 and showers_held(tab) == "1 shower"
 }
 
 // The rows of an untended season, worked out from Drunk and the broods as each dawn comes.
@@ -87,6 +87,6 @@ test "keys do nothing to the desert while the record is open" with test_tabs {
   tab = open_desert()
   tab.click("Season")
   for key in ["o", "p", "b", "escape"] { tab.press(key) }
-  expect tab.count(role(:dialog)) == 0 and tab.texts(css(".showers")) == ["2 showers"]
+  expect tab.count(role(:dialog)) == 0 and showers_held(tab) == "2 showers"
   expect tab.attribute("Pause", "aria-pressed") == "false" and tab.count(css(".legend")) == 0
 }

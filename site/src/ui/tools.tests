@@ -1,7 +1,7 @@
 import test_tabs { BoundingBox, BrowserTab, becomes_true, css, wait }
 import ../viewer {
-  click_at, is_falcon_in_tree, let_pass, middle_of, open_desert, opening_scene, place_at, point_at,
-  pool_button, shows_falcon_circling, tap, touch_at,
+  click_at, click_place, drag, is_falcon_in_tree, label_count, let_pass, middle_of, open_desert,
+  opening_scene, place_at, point_at, pool_button, showers_held, shows_falcon_circling, touch_at,
 }
 
 with test_tabs
@@ -11,41 +11,38 @@ test "a right click doesn't open a pool" {
   tab = open_desert()
   point_at(tab, vec2(-120, -250))
   tab.right_click(css("canvas"))
-  expect tab.count(css(".pool-labels li")) == 3
+  expect label_count(tab) == 3
 
-  tap(tab, vec2(-120, -250))
-  expect tab.count(css(".pool-labels li")) == 4
+  click_place(tab, vec2(-120, -250))
+  expect label_count(tab) == 4
 }
 
 test "two taps spend the viewer's showers, and a third by tap or key only brings a message" {
   set_time_limit(10m)
   tab = open_desert()
   expect tab.texts(css(".segmented button"))[0] == "Pool 2 showers"
-  for site in [vec2(-120, -250), vec2(-100, 280)] { tap(tab, site) }
-  expect tab.texts(css(".showers")) == ["0 showers"] and tab.count(css(".toast")) == 0
+  for site in [vec2(-120, -250), vec2(-100, 280)] { click_place(tab, site) }
+  expect showers_held(tab) == "0 showers" and tab.count(css(".toast")) == 0
 
-  tap(tab, vec2(550, -50))
+  click_place(tab, vec2(550, -50))
   expect tab.has_text(css(".toast"), "You have no showers left. The next comes at dawn.")
   tab.press("o")
-  expect tab.count(css(".toast")) == 2 and tab.count(css(".pool-labels li")) == 5
+  expect tab.count(css(".toast")) == 2 and label_count(tab) == 5
 }
 
 test "two taps on one pool cost one shower" {
   set_time_limit(10m)
   (tab, sky_mirror) = (open_desert(), opening_scene().pools[1].at)
   tab.click("Pause")
-  for _ in 0..2 { tap(tab, sky_mirror) }
-  expect tab.texts(css(".showers")) == ["1 shower"] and tab.count(css(".toast")) == 0
+  for _ in 0..2 { click_place(tab, sky_mirror) }
+  expect showers_held(tab) == "1 shower" and tab.count(css(".toast")) == 0
 }
 
 test "with Pool chosen, a drag spends no shower" {
   set_time_limit(10m)
   tab = open_desert()
-  tab.point_at(css("body"), 400.0, 130.0)
-  tab.pointer_down()
-  tab.point_at(css("body"), 500.0, 200.0)
-  tab.pointer_up()
-  expect pool_count(tab) == 3 and held(tab) == "2 showers" and not tab.is_visible("Undo")
+  drag(tab, (400.0, 130.0), (500.0, 200.0))
+  expect label_count(tab) == 3 and showers_held(tab) == "2 showers" and not tab.is_visible("Undo")
 }
 
 test "the falcon goes back to her tree after a drag, though the button is still down" {
@@ -63,10 +60,6 @@ test "the falcon goes back to her tree after a drag, though the button is still 
 
 // ## Where a button has just been
 
-fn held(tab: BrowserTab) -> Text { tab.texts(css(".showers"))[0] }
-
-fn pool_count(tab: BrowserTab) -> Int { tab.count(css(".pool-labels li")) }
-
 test "a double click on Undo costs no shower, even in a pause" {
   set_time_limit(10m)
   tab = open_desert()
@@ -78,7 +71,7 @@ test "a double click on Undo costs no shower, even in a pause" {
   wait(150ms)
   click_at(tab, undo)
   wait(10s)
-  expect pool_count(tab) == 3 and held(tab) == "2 showers" and not tab.is_visible("Undo")
+  expect label_count(tab) == 3 and showers_held(tab) == "2 showers" and not tab.is_visible("Undo")
 }
 
 test "a double tap on Undo costs no shower" {
@@ -91,7 +84,7 @@ test "a double tap on Undo costs no shower" {
   wait(150ms)
   touch_at(tab, undo)
   wait(10s)
-  expect pool_count(tab) == 3 and held(tab) == "2 showers" and not tab.is_visible("Undo")
+  expect label_count(tab) == 3 and showers_held(tab) == "2 showers" and not tab.is_visible("Undo")
 }
 
 test "a tap that's just too late for Undo costs no second shower" {
@@ -103,7 +96,7 @@ test "a tap that's just too late for Undo costs no second shower" {
   expect not tab.is_visible("Undo")
   touch_at(tab, undo)
   wait(10s)
-  expect pool_count(tab) == 3 and held(tab) == "1 shower"
+  expect label_count(tab) == 3 and showers_held(tab) == "1 shower"
 }
 
 test "after Undo, a click elsewhere works at once, and one where it was works a little later" {
@@ -115,13 +108,13 @@ test "after Undo, a click elsewhere works at once, and one where it was works a 
   click_at(tab, undo)
   wait(150ms)
   click_at(tab, (400.0, 130.0))
-  expect held(tab) == "1 shower"
+  expect showers_held(tab) == "1 shower"
 
   click_at(tab, undo)
-  expect held(tab) == "2 showers"
+  expect showers_held(tab) == "2 showers"
   wait(1500ms)
   click_at(tab, undo)
-  expect held(tab) == "1 shower"
+  expect showers_held(tab) == "1 shower"
 }
 
 test "a press where Undo was does nothing, however long it's held" {
@@ -135,10 +128,10 @@ test "a press where Undo was does nothing, however long it's held" {
   tab.pointer_down()
   wait(2s)
   tab.pointer_up()
-  expect pool_count(tab) == 3 and held(tab) == "2 showers"
+  expect label_count(tab) == 3 and showers_held(tab) == "2 showers"
 
   click_at(tab, undo)
-  expect held(tab) == "1 shower"
+  expect showers_held(tab) == "1 shower"
 }
 
 test "when a longer hint pushes Undo aside, a click where it was does nothing for a second" {
@@ -151,11 +144,11 @@ test "when a longer hint pushes Undo aside, a click where it was does nothing fo
   tab.click(pool_button)
   expect tab.bounding_box("Undo").x > 590.0
   click_at(tab, (590.0, 500.0))
-  expect held(tab) == "1 shower"
+  expect showers_held(tab) == "1 shower"
 
   wait(1500ms)
   click_at(tab, (590.0, 500.0))
-  expect held(tab) == "0 showers"
+  expect showers_held(tab) == "0 showers"
 }
 
 fn double_click_on(tab: BrowserTab, button: Str) {
@@ -171,12 +164,12 @@ test "a double click closes the record, the field guide or a father's card, and 
   for opener in ["Season", "Field guide"] {
     tab.click(opener)
     double_click_on(tab, "Close")
-    expect tab.count(css("dialog")) == 0 and held(tab) == "2 showers"
+    expect tab.count(css("dialog")) == 0 and showers_held(tab) == "2 showers"
   }
 
   tab.press("f")
   double_click_on(tab, "Stop following")
-  expect tab.count(css(".father")) == 0 and held(tab) == "2 showers"
+  expect tab.count(css(".father")) == 0 and showers_held(tab) == "2 showers"
 }
 
 // Each way in which a button leaves the screen.
@@ -253,7 +246,7 @@ test "however a button leaves, no tool works where it was for a second, and then
     // That took 0.9 seconds.
     wait(110ms)
     click_at(tab, middle_of(box))
-    expect held(tab) == "0 showers"
+    expect showers_held(tab) == "0 showers"
     tab.press("u")
     wait(1s)
   }
