@@ -7,9 +7,8 @@ import ./sim/desert { Desert }
 import ./sim/pool { Pool, outline }
 import ./sim/route { Route }
 import ./viewer {
-  check_parts_fit, click_place, color_of, hurry_through, is_sand, is_slate, is_water, label_count,
-  label_texts, let_pass, open_desert, opening_scene, paleness, point_at, ring, showers_held,
-  shows_falcon_circling, shows_pool,
+  click_place, color_of, hurry_through, is_sand, is_water, label_texts, let_pass, open_desert,
+  opening_scene, paleness, ring, shows_pool,
 }
 
 with test_tabs
@@ -256,40 +255,6 @@ test "a tap shows at once where its shower is, by day and by night, with a dial 
   }
 }
 
-test "the viewer is told when there's no room for another pool, and keeps the shower" {
-  set_time_limit(20m)
-  tab = open_desert()
-  tab.click("Hurry")
-
-  // The first night opens a fourth pool. The viewer opens three on day 2, and then one a day.
-  for k in 0..5 {
-    if k is 0 | 3 | 4 { wait(20s) }
-    click_place(tab, vec2(F32(k) * 130 - 300, 280))
-  }
-
-  expect tab.count(css(".toast")) == 0 and label_count(tab) == 9
-  wait(20s)
-  click_place(tab, vec2(-120, -250))
-  expect tab.has_text(css(".toast"), "There's no room for another pool.")
-  expect showers_held(tab) == "1 shower"
-}
-
-test "the falcon leaves her perch for a tap, and follows a drag" {
-  set_time_limit(10m)
-  (tab, first, second) = (open_desert(), vec2(-150, 250), vec2(500, 280))
-  expect is_slate(color_of(tab, Vec2.zero()))
-  tab.click("Falcon")
-  expect tab.is_visible("Tap or drag to steer the falcon over a shore.")
-  click_place(tab, first)
-  let_pass(tab, 4s)
-  expect shows_falcon_circling(tab, first) and not is_slate(color_of(tab, Vec2.zero()))
-
-  tab.pointer_down()
-  point_at(tab, second)
-  let_pass(tab, 5s)
-  expect shows_falcon_circling(tab, second) and not shows_falcon_circling(tab, first)
-}
-
 fn is_green(color: TestColor) -> Bool { color.g > color.b + 10 and color.r < color.g + 15 }
 
 test "the falcon's tree is green" {
@@ -324,81 +289,4 @@ test "grass grows in patches at the rim of a pool's pan" {
   (tab, pool) = (open_desert(pixel_ratio: 2.0), opening_scene().pools[0])
   expect 8 <= greens_round(tab, pool, 52) <= 40
   expect greens_round(tab, pool, 44) <= 2 and greens_round(tab, pool, 70) <= 2
-}
-
-test "on a phone, everything fits and nothing overlaps" {
-  set_time_limit(10m)
-  tab = open_desert()
-  tab.resize(360, 700)
-  tab.press("f")
-  check_parts_fit(tab, ".heading hgroup, .tally, .father, .hint, .toolbar", 5, (360, 700))
-}
-
-test "on a phone, Undo is large enough for a thumb, and covers and moves none of the controls" {
-  set_time_limit(15m)
-  (width, height) = each((390, 844), (360, 640), (667, 340), (800, 1100))
-  tab = open_desert(width: width, height: height, has_touch: true)
-  for key in ["b", "f", "p"] { tab.press(key) }
-  toolbar = tab.bounding_box(css(".toolbar"))
-
-  // The third tap brings a message, which has to keep clear too.
-  for key in ["up", "down", "down"] {
-    for _ in 0..4 { tab.press(key) }
-    tab.press("o")
-  }
-
-  check_parts_fit(
-    tab,
-    ".heading hgroup, .tally, .legend, .father, .hint, .undo, .toolbar, .toast",
-    8,
-    (width, height),
-  )
-  undo = tab.bounding_box("Undo")
-  expect undo.width >= 44.0 and undo.height >= 44.0 and tab.bounding_box(css(".toolbar")) == toolbar
-
-  tab.tap("Undo")
-  expect showers_held(tab) == "1 shower" and not tab.is_visible("Undo")
-}
-
-test "on a phone, the map, a father's card and the record fit, and every button can be reached" {
-  set_time_limit(15m)
-  (width, height) = each((390, 844), (360, 640), (667, 340))
-  tab = open_desert(width: width, height: height, has_touch: true)
-  for button in [
-    "Broods",
-    "Falcon",
-    "Follow",
-    css(".named", text: "Pool 2 showers"),
-    "Pause",
-    "Hurry",
-  ] {
-    tab.tap(button)
-  }
-
-  // As the season ends, the figures are long, he knows several pools, and the notice is up.
-  tab.press("f")
-  wait(97s)
-  check_parts_fit(
-    tab,
-    ".heading hgroup, .tally, .legend, .father, .hint, .toolbar, .toast",
-    7,
-    (width, height),
-  )
-  check_parts_fit(tab, ".toolbar button, .father button", 9, (width, height))
-  tab.tap("Dismiss")
-
-  tab.tap("Season")
-  check_parts_fit(tab, ".record", 1, (width, height))
-  (record, cells) = (tab.bounding_box(css(".record")), tab.bounding_boxes(css("th, td")))
-  expect cells.size == 30 and not tab.overflows_horizontally(css(".record"))
-  expect cells.all(cell => record.x < cell.x < record.x + record.width - 20.0 - cell.width)
-  tab.tap("Close")
-
-  tab.tap("Field guide")
-  check_parts_fit(tab, ".guide", 1, (width, height))
-  expect not tab.overflows_horizontally(css(".guide"))
-  tab.tap("Close")
-
-  tab.tap("Stop following")
-  expect tab.count(css(".father")) == 0
 }

@@ -1,7 +1,8 @@
-import test_tabs { css }
+import test_tabs { css, wait }
 import ../rules/drops { milliliters }
 import ../viewer {
-  click_at, click_place, drag, is_water, let_pass, open_desert, opening_scene, paleness,
+  click_at, click_place, drag, is_water, label_boxes, let_pass, open_desert, opening_scene,
+  paleness,
 }
 
 with test_tabs
@@ -66,4 +67,34 @@ test "a click on a flying father picks him, though another is about to be nearer
   click_at(tab, (388.0, 110.0))
   expect tab.texts(css(".father h2")) == ["Racing home from Honey Well"]
   expect tab.texts(css(".father .load"))[0].starts_with("Carrying")
+}
+
+type Look = by_key | by_drag | zoom_out
+
+test "the view goes with a father until it's moved, and his card stays open after that" {
+  set_time_limit(10m)
+  look = each(Look.by_key, :by_drag, :zoom_out)
+  tab = open_desert()
+  for key in ["z", "z", "z", "f"] { tab.press(key) }
+  wait(1s)
+  expect tab.texts(css(".father h2")) == ["Flying to Honey Well"]
+  at_first = label_boxes(tab)
+  wait(2s)
+  expect label_boxes(tab) != at_first
+
+  match look {
+    :by_key => tab.press("shift+left")
+    :by_drag => drag(tab, (480.0, 300.0), (580.0, 300.0))
+    :zoom_out => tab.press("x")
+  }
+
+  before = label_boxes(tab)
+  var has_moved = false
+  for _ in 0..20 {
+    wait(250ms)
+    if label_boxes(tab) != before { has_moved = true }
+  }
+
+  expect has_moved == (look is :zoom_out)
+  expect tab.texts(css(".father h2")) == ["Racing home from Honey Well"]
 }
