@@ -5,7 +5,8 @@ import ../viewer { color_of, let_pass, lone_birds, open_desert, opening_scene }
 
 with test_tabs
 
-// The ticket's four kinds, in its order.
+// Which of the map's four kinds a brood is, worked out apart from Season.standing. They're in the
+// legend's order: fledged, too far behind, had 60 ml and still short.
 fn kind_of(desert: Desert, nest: Size) -> Size {
   brood = desert.ledger.season.broods[nest]
   missed_days = desert.ledger.season.days.size - brood.stage
